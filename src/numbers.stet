@@ -88,3 +88,18 @@ pub fn FloatFormat.show(self, bytes: [u8]) -> Text {
   bits = unsigned(bytes, @order)
   if @is_double { "{F64.from_bits(bits)}" } else { "{F32.from_bits(u32(bits))}" }
 }
+
+// Reads a number as a user types it, such as 12, -3 or 0xFF. Its digits have to fit in 64 bits.
+pub fn parse_integer(text: Str) -> i128? {
+  digits = text.trim_prefix("-").lower_ascii()
+  radix = if digits.starts_with("0x") { 16 } else { 10 }
+  if digits is "" | "0x" { return none }
+
+  var value: i128 = 0
+  for digit in digits.trim_prefix("0x").bytes {
+    value = value * radix + try digit.to_digit(radix)
+    if value > u64.max_value() { return none }
+  }
+
+  if text.starts_with("-") { -value } else { value }
+}

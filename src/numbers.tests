@@ -29,3 +29,9 @@ test "a float is shown in its own precision" {
   expect FloatFormat { is_double: false, order: :big }.show([0x3d, 0xcc, 0xcc, 0xcd]) == "0.1"
   expect FloatFormat { is_double: true, order: :little }.show([0, 0, 0, 0, 0, 0, 4, 0xc0]) == "-2.5"
 }
+
+test "a typed number is decimal or hexadecimal, up to 64 bits" {
+  expect parse_integer("12") == 12 and parse_integer("-0x1F") == -31
+  expect parse_integer("18446744073709551615") == 0xffff_ffff_ffff_ffff
+  expect parse_integer(each("", "-", "0x", "--1", "1f", "1.5", "18446744073709551616")) is none
+}

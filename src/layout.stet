@@ -1,0 +1,91 @@
+// A user's description of a file. README.md has its syntax, and parser.stet reads it.
+import ./numbers { FloatFormat, IntFormat }
+
+pub type TypeId = index of Layout.types
+pub type RecordId = index of Layout.records
+
+// Types that are written the same way have the same id.
+pub data Layout { types: List<Type>, records: List<Record> }
+
+pub data Record { name: Text, members: List<Member> = [] }
+pub data Member { name: Text, type_id: TypeId }
+
+pub type Type =
+  | int(IntFormat)
+  | float(FloatFormat)
+  | text(Count)
+  | bytes(Count)
+  | cstring
+  | record(RecordId)
+  | list(TypeId, Count)
+  | offset(Offset)
+
+pub data Offset {
+  format: IntFormat,
+  target: TypeId,
+  base: Base,
+  is_nullable: Bool,  // 0 means that there's no target.
+  is_circular: Bool,  // It's meant to lead back to where it came from.
+}
+
+// What an offset is measured from: the start of the file, of its own record, or of itself.
+pub type Base = file | record | here
+
+// `rest` is as many as there are before the end of the file.
+pub type Count = rest | sum(List<Term>)
+pub data Term { is_subtracted: Bool, factors: List<Factor> }
+pub type Factor = number(i128) | field(FieldPath)
+
+// The names in `header.item_count`.
+pub type FieldPath = List<Text> where it.size > 0
+
+// The top-level fields make up a record of their own, which is the first record and the first type.
+pub fn Layout.new() -> Layout {
+  var empty = Layout { types: [], records: [Record { name: "file" }] }
+  empty.types.push(:record(empty.top_record()))
+  empty
+}
+
+pub fn Layout.top_record(self) -> RecordId { RecordId.at(@records, 0) }
+pub fn Layout.top_type(self) -> TypeId { TypeId.at(@types, 0) }
+
+pub fn Record.find(self, name: Str) -> Int? { @members.find_where(member => member.name == name) }
+
+// A type as the viewer shows it, with each number's byte order spelled out.
+pub fn Layout.type_name(self, id: TypeId) -> Text {
+  match @types[id] {
+    :int(format) => format.name()
+    :float(format) => format.name()
+    :text(count) => "text[{count.source()}]"
+    :bytes(count) => "bytes[{count.source()}]"
+    :cstring => "cstring"
+    :record(record) => @records[record].name
+    :list(item, count) if @types[item] is :offset(_) => "({@type_name(item)})[{count.source()}]"
+    :list(item, count) => "{@type_name(item)}[{count.source()}]"
+    :offset(offset) => {
+      base = if offset.base is :file { "" } else { " from {offset.base.name}" }
+      "{offset.format.name()}{base} -> {@type_name(offset.target)}"
+    }
+  }
+}
+
+pub fn Count.source(self) -> Text {
+  :sum(terms) = self else return "*"
+  var source = ""
+  for index, term in terms {
+    if index > 0 {
+      source.add(if term.is_subtracted { " - " } else { " + " })
+    }
+
+    source.add(term.factors.map(factor => factor.source()).join(" * "))
+  }
+
+  source
+}
+
+fn Factor.source(self) -> Text {
+  match self {
+    :number(number) => "{number}"
+    :field(path) => path.join(".")
+  }
+}
