@@ -1,0 +1,102 @@
+// Puts fields and their problems into words.
+import ./document { Document, FieldId, Problem }
+
+// How much of a long string or a run of bytes is shown as its value.
+const preview_bytes = 96
+
+// How many of the innermost names a path shows.
+const path_names = 12
+
+// A field's own part of its path, such as "gold" or "[2]".
+pub fn name(file: Document, id: FieldId) -> Text {
+  field = file.fields[id]
+  parent = field.parent else return "file"
+  match file.type_of(parent) {
+    :record(record) => file.layout.records[record].members[field.position].name
+    else => "[{field.position}]"
+  }
+}
+
+// Such as "items[2].name".
+pub fn path(file: Document, id: FieldId) -> Text {
+  var names = List<Text>(), current = id
+  while names.size < path_names and file.fields[current].parent is some(parent) {
+    dot = if file.type_of(parent) is :record(_) { "." } else { "" }
+    names.push("{dot}{name(file, current)}")
+    current = parent
+  }
+
+  if names.is_empty() { return name(file, id) }
+  "{if current == file.top() { "" } else { "…" }}{names.reversed().join("").trim_prefix(".")}"
+}
+
+pub fn value(file: Document, id: FieldId) -> Text {
+  field = file.fields[id]
+  bytes = file.bytes_of(id)
+  match file.type_of(id) {
+    :record(record) => file.layout.records[record].name
+    :list(_, _) if not field.is_complete =>
+      "{max(field.part_count - 1, 0).with_noun("whole item", "whole items")}"
+    :list(_, _) if bytes.is_empty() => "empty"
+    :list(_, _) => field.part_count.with_noun("item", "items")
+    _ if not field.is_complete => "(unreadable)"
+    :int(format) => "{format.read(bytes)}"
+    :offset(offset) => "{offset.format.read(bytes)}"
+    :float(format) => format.show(bytes)
+    :text(_) => quoted(bytes)
+    :cstring => quoted(bytes[..bytes.size - 1])
+    :bytes(_) if bytes.is_empty() => "empty"
+    :bytes(_) =>
+      "{bytes.first_items(preview_bytes).map(byte => byte.hex(2)).join(" ")}{ellipsis(bytes)}"
+  }
+}
+
+fn ellipsis(bytes: [u8]) -> Str {
+  if bytes.size > preview_bytes { "…" } else { "" }
+}
+
+// Shows UTF-8 as it is, and escapes every byte that a terminal would hide or act on.
+pub fn quoted(bytes: [u8]) -> Text {
+  shown = bytes.first_items(preview_bytes)
+  var text = "", at = 0
+  while at < shown.size {
+    if shown.decode_char(at) is some((char, size))
+        and char >= ' '
+        and not char.is_unsafe_to_print() {
+      if char is '"' | '\\' { text.push('\\') }
+      text.push_char(char)
+      at += size
+    } else {
+      text.add(if shown[at] == 0 { `\0` } else { "\\x{shown[at].hex(2)}" })
+      at += 1
+    }
+  }
+
+  "\"{text}\"{ellipsis(bytes)}"
+}
+
+pub fn byte_count(size: Int) -> Text {
+  if size == 1 { "1 byte" } else { "{size.with_commas()} bytes" }
+}
+
+// What's wrong, worded to follow the flagged field's name.
+pub fn problem(file: Document, flagged: Problem) -> Text {
+  match flagged.fault {
+    :cut_off => "cut off by the end of the file"
+    :count_past_end(counted, count) =>
+      "count runs past the end of the file: {shortfall(file, counted, count)}"
+    :count_negative(counted, count) => "negative count: {name(file, counted)} would have {count}"
+    :count_overflows(counted) => "the count of {name(file, counted)} is too large to work out"
+    :count_missing(count) => "its count, {count}, hasn't been decoded"
+    :too_deep => "nested too deeply to decode"
+  }
+}
+
+fn shortfall(file: Document, counted: FieldId, count: i128) -> Text {
+  field = file.fields[counted]
+  if file.type_of(counted) is :list(_, _) {
+    "{field.part_count - 1} of {count} items fit"
+  } else {
+    "{file.bytes.size - field.start} of {count} bytes fit"
+  }
+}

@@ -1,0 +1,60 @@
+// A file, and the fields that its layout finds in it.
+import ./layout { Layout, Type, TypeId }
+
+pub type FieldId = index of Document.fields
+
+// The first field is the top level. A record or a list comes just before its parts, and the
+// problems are in the order of their fields.
+pub data Document {
+  bytes: List<u8>,
+  layout: Layout,
+  fields: List<Field> = [],
+  problems: List<Problem> = [],
+}
+
+pub data Field {
+  type_id: TypeId,
+  parent: FieldId?,
+  position: Size,  // which of its parent's members or items it is
+  start: Size,
+  end: Size,
+  after: Size,  // the index of the first later field that isn't inside this one
+  part_count: Size = 0,
+  is_complete: Bool = false,
+}
+
+pub data Problem { field: FieldId, fault: Fault }
+
+// `counted` is the list or the string that the flagged field gives the count of.
+pub type Fault =
+  | cut_off
+  | count_past_end(counted: FieldId, count: i128)
+  | count_negative(counted: FieldId, count: i128)
+  | count_overflows(counted: FieldId)
+  | count_missing(path: Text)
+  | too_deep
+
+pub fn Document.top(self) -> FieldId { FieldId.at(@fields, 0) }
+
+pub fn Document.type_of(self, id: FieldId) -> read Type { @layout.types[@fields[id].type_id] }
+
+pub fn Document.bytes_of(self, id: FieldId) -> [u8] { @bytes[@fields[id].start..@fields[id].end] }
+
+// The value of an integer or an offset. One that's cut off has none.
+pub fn Document.integer(self, id: FieldId) -> i128? {
+  if not @fields[id].is_complete { return none }
+  match @type_of(id) {
+    :int(format) => format.read(@bytes_of(id))
+    :offset(offset) => offset.format.read(@bytes_of(id))
+    else => none
+  }
+}
+
+// Returns none if the record has no such member, or if decoding hasn't reached it.
+pub fn Document.member(self, id: FieldId, name: Str) -> FieldId? {
+  :record(record) = @type_of(id) else return none
+  var index = Int(id) + 1
+  for _ in 0..try @layout.records[record].find(name) { index = (try @fields.get(index)).after }
+  if (try @fields.get(index)).parent != id { return none }
+  FieldId.at(@fields, index)
+}

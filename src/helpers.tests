@@ -1,0 +1,24 @@
+import ./decoder
+import ./describe
+import ./document { Document, FieldId }
+import ./parser
+
+pub fn decoded(source: Str, bytes: [u8]) -> Document {
+  decoder.decode(parser.parse(source), copy bytes)
+}
+
+// Lists the numbers and strings that were read in full, as in "items[0].id=7".
+pub fn values(file: Document) -> List<Text> {
+  var found = List<Text>()
+  for id: FieldId, field in file.fields {
+    if field.is_complete and file.type_of(id) is not :record(_) | :list(_, _) {
+      found.push("{describe.path(file, id)}={describe.value(file, id)}")
+    }
+  }
+
+  found
+}
+
+pub fn problems(file: Document) -> List<Text> {
+  file.problems.map(each => "{describe.path(file, each.field)}: {describe.problem(file, each)}")
+}
