@@ -1,22 +1,104 @@
 // Finds a layout's fields in a file. Damage never fails the decoding: it's flagged, and ends only
 // the records and lists that it's in, since nothing says where their later parts would start.
-import ./document { Document, Fault, Field, FieldId, Problem }
-import ./layout { Count, Layout, RecordId, TypeId }
 import ./counts { Amount }
+import ./document { Document, Fault, Field, FieldId, Problem }
+import ./layout { Count, Layout, Offset, RecordId, TypeId }
+import ./sharing { Key }
 
-type Decoder { file: Document, at: Size = 0 }
+// Wild offsets can lay a different long list over each byte, which would take time in proportion
+// to the square of the file's size. So they're followed only until this much has been read.
+const max_reads_per_byte = 4
+const spare_reads = 1 << 20
+
+type Decoder {
+  file: Document,
+  at: Size = 0,
+  target_types: Set<TypeId>,
+  known: Map<Key, Known> = Map(),  // the fields of those types that have been read
+  links: List<Link> = [],
+}
 
 // Why a field couldn't be finished. It has been flagged already.
-type Stop = past_end | bad_count
+type Stop = past_end | bad_count | too_deep
 
 // Where a new field goes. `scope` is the innermost record, whose members its counts name.
-type Slot { parent: FieldId?, position: Size = 0, scope: FieldId? }
+type Slot { parent: FieldId?, position: Size = 0, scope: FieldId?, is_target: Bool = false }
+
+// A field is loose if only offsets have reached it. One record or list may still take it as a part.
+// If a second does, the two overlap.
+type Known { field: FieldId, stop: Stop?, is_loose: Bool }
+
+// An offset that has been read. These wait in a queue, so that a chain of any length needs no
+// stack.
+type Link { field: FieldId, offset: Offset, scope: FieldId }
 
 pub fn decode(take layout: Layout, take bytes: List<u8>) -> Document {
-  var decoder = Decoder { file: Document { bytes, layout } }
-  decoder.read_tree(decoder.file.layout.top_type(), Slot { parent: none, scope: none })
+  // No file hangs the decoder, wherever its offsets point.
+  claim terminates
+
+  target_types = layout.target_types()
+  var decoder = Decoder { file: Document { bytes, layout }, target_types }
+  _ = decoder.read_tree(decoder.file.layout.top_type(), Slot { parent: none, scope: none })
+  decoder.follow_links()
   decoder.file.problems.sort_by_int(problem => Int(problem.field))
   take decoder.file
+}
+
+fn Decoder.follow_links(edit self) {
+  var reads_left = max_reads_per_byte * @file.bytes.size + spare_reads, next = 0
+  while next < @links.size and reads_left > 0 {
+    reads_left -= 1 + @follow(@links[next])
+    next += 1
+  }
+
+  for index in next..@links.size {
+    if @address(@links[index]) is some(address)
+        and @check_address(@links[index].field, address) is not none {
+      @flag(@links[index].field, :not_followed)
+    }
+  }
+}
+
+// Returns none for a null offset.
+fn Decoder.address(self, link: Link) -> i128? {
+  value = @file.integer(link.field) else panic("only a whole offset is queued")
+  if value == 0 and link.offset.is_nullable { return none }
+  match link.offset.base {
+    :file => value
+    :record => value + @file.fields[link.scope].start
+    :here => value + @file.fields[link.field].start
+  }
+}
+
+// The very end of the file is allowed, since an empty list fits there.
+fn Decoder.check_address(edit self, offset: FieldId, address: i128) -> Size? {
+  if 0 <= address <= @file.bytes.size { return Size(address) }
+  @flag(offset, :offset_outside(address))
+  none
+}
+
+// Returns how many bytes it read.
+fn Decoder.follow(edit self, link: Link) -> Size {
+  address = @address(link) else return 0
+  start = @check_address(link.field, address) else return 0
+  identity = sharing.identify(@file, link.offset.target, start, link.scope)
+  if identity is some(same) and @known.get(same.key) is some(known) {
+    @connect(link.field, known.field, known.stop)
+    if known.stop == :past_end { @flag_all(same.count_sources, :target_past_end(known.field)) }
+    return 0
+  }
+
+  @at = start
+  index = @file.fields.size
+  stop =
+    @read_tree(link.offset.target, Slot { parent: link.field, scope: link.scope, is_target: true })
+  @connect(link.field, FieldId.at(@file.fields, index), stop)
+  Size(@at - start)
+}
+
+fn Decoder.connect(edit self, offset: FieldId, target: FieldId, stop: Stop?) {
+  @file.targets[offset] = target
+  if stop == :past_end { @flag(offset, :target_past_end(target)) }
 }
 
 fn Decoder.flag(edit self, field: FieldId, take fault: Fault) {
@@ -27,25 +109,61 @@ fn Decoder.flag_all(edit self, fields: [FieldId], fault: Fault) {
   for field in fields { @flag(field, fault) }
 }
 
-// Reads as much of a field as there is.
-fn Decoder.read_tree(edit self, type_id: TypeId, slot: Slot) {
+// Reads as much of a field as there is, and returns what stopped it, if anything did.
+fn Decoder.read_tree(edit self, type_id: TypeId, slot: Slot) -> Stop? {
   @read_field(type_id, slot) catch e {
-    if e is TooDeep(_) {
-      @flag(FieldId.at(@file.fields, @file.fields.size - 1), :too_deep)
+    match e {
+      Stop(stop) => return stop
+      TooDeep(_) => panic("the field that holds one that's too deep turns that into a Stop")
     }
   }
+
+  none
 }
 
 fn Decoder.read_field(edit self, type_id: TypeId, slot: Slot) {
   max_depth 1000  // A record may hold a list of its own kind, so the file sets the depth.
 
   id = @open(type_id, slot)
-  @read_contents(id, slot.scope else id) catch e {
-    @close(id, is_complete: false)
-    fail e
+  scope = slot.scope else id
+  identity = if @target_types.has(type_id) {
+    sharing.identify(@file, type_id, @at, scope)
+  } else {
+    none
   }
 
+  if identity is some(same) and @adopt(id, same.key) { return }
+
+  var stop: Stop? = none
+  @read_contents(id, scope) catch e {
+    stop = match e {
+      Stop(inner) => inner
+      TooDeep(_) => :too_deep
+    }
+
+    if e is TooDeep(_) { @flag(id, :too_deep) }
+  }
+
+  @close(id, is_complete: stop is none)
+  if identity is some(same) and not @known.has(same.key) {
+    @known[same.key] = Known { field: id, stop, is_loose: slot.is_target }
+  }
+
+  if stop is some(reason) { fail reason }
+}
+
+// Makes a new field stand for a loose one that has the same key, if there is one.
+fn Decoder.adopt(edit self, id: FieldId, key: Key) -> Bool {
+  edit known = @known.get(key) else return false
+  if not known.is_loose or known.stop is not none { return false }
+  known.is_loose = false
+
+  original = known.field
+  @file.originals[id] = original
+  @file.fields[id].part_count = @file.fields[original].part_count
+  @at = @file.fields[original].end
   @close(id, is_complete: true)
+  true
 }
 
 fn Decoder.open(edit self, type_id: TypeId, slot: Slot) -> FieldId {
@@ -73,7 +191,10 @@ fn Decoder.read_contents(edit self, id: FieldId, scope: FieldId) {
   match @file.type_of(id) {
     :int(format) => @read_fixed(id, format.width)
     :float(format) => @read_fixed(id, format.width())
-    :offset(offset) => @read_fixed(id, offset.format.width)
+    :offset(offset) => {
+      @read_fixed(id, offset.format.width)
+      @links.push(Link { field: id, offset, scope })
+    }
     :cstring => @read_fixed(id, @file.bytes[@at..].find_or_end(0) + 1)
     :text(count) | :bytes(count) => @read_string(id, @amount(id, count, scope))
     :list(item, count) => @read_list(id, item, @amount(id, count, scope), scope)

@@ -83,3 +83,94 @@ test "cutting a file keeps every field before the cut, and flags it" (bytes: Lis
     if field.end > size { expect not short.problems.is_empty() }
   }
 }
+
+const chain =
+  `first: offset u8 -> Node record Node { id: u8 next: offset u8 nullable circular -> Node }`
+
+test "an offset is measured from the file, its record or itself" {
+  source = `pad: u8 r: R record R { a: offset u8 -> u8 b: offset u8 from record -> u8 c: offset i8 from here -> u8 }`
+  expect values(decoded(source, [0, 4, 4, 3, 10, 20, 30]))[4..] == ["r.a→=10", "r.b→=20", "r.c→=30"]
+}
+
+test "an offset's count may come after it" {
+  expect values(decoded("at: offset u8 -> text[n] n: u8", [2, 1, 'a', 'b'])).last() == `at→="a"`
+}
+
+test "an offset outside the file is flagged, and the fields around it are kept" {
+  file = decoded("a: u8 b: offset u8 -> u8 c: offset i8 -> u8 d: u8", [1, 5, 255, 2])
+  expect values(file) == ["a=1", "b=5", "c=-1", "d=2"]
+  expect problems(file) == [
+    "b: offset points past the end of the file, to byte 5 of 4",
+    "c: offset points before the start of the file, to byte -1",
+  ]
+}
+
+test "a huge relative offset doesn't wrap back into the file" {
+  expect problems(decoded("a: u8 b: offset u64 from here -> u8", [255; 9]))
+    == ["b: offset points past the end of the file, to byte 18446744073709551616 of 9"]
+}
+
+test "an offset is flagged exactly when its target doesn't fit" {
+  address = each(0..12)
+  file = decoded("at: offset u8 -> u24", [u8(address), 0, 0, 0, 0, 0, 0, 0])
+  expect problems(file).any(line => line.starts_with("at: ")) == (address + 3 > 8)
+}
+
+test "offsets before a bad count are still followed" {
+  expect values(decoded("at: offset u8 -> u8 n: u8 t: text[n]", [2, 99, 7])).has("at→=7")
+}
+
+test "a circle of offsets is decoded once" {
+  file = decoded(chain, [1, 10, 3, 20, 1])
+  expect values(file)
+    == ["first=1", "first→id=10", "first→next=3", "first→next→id=20", "first→next→next=1"]
+  expect file.targets.values().map(id => file.fields[id].start) == [1, 3, 1]
+}
+
+test "a chain visits the same nodes as a plain walk" (steps: List<u8>) {
+  bytes = steps.map(step => u8(Int(step) % (steps.size + 2)))
+  var visited = List<Int>(), next = bytes.first()
+  while next is some(at) and at <= bytes.size and not visited.has(at) {
+    visited.push(at)
+    next = if bytes.get(Int(at) + 1) == 0 { none } else { bytes.get(Int(at) + 1) }
+  }
+
+  file = decoded(chain, bytes)
+  nodes = file.fields[1..].filter(field => file.layout.types[field.type_id] is :record(_))
+  expect nodes.map(node => Int(node.start)) == visited
+}
+
+test "an index into a list shares its items, whichever is decoded first" {
+  (fields, bytes) = each(
+    ("one: offset u8 -> R all: offset u8 -> R[2]", [u8(3), 2, 7, 8]),
+    ("all: offset u8 -> R[2] one: offset u8 -> R", [u8(2), 3, 7, 8]),
+  )
+  expect values(decoded("{fields} record R \{ x: u8 }", bytes)).count(line => line.ends_with("x=8"))
+    == 1
+}
+
+test "a count is found in a record that an offset reached first" {
+  source = `a: offset u8 -> H b: offset u8 -> R record H { n: u8 } record R { h: H t: text[h.n] }`
+  expect values(decoded(source, [2, 2, 1, 'x'])).last() == `b→t="x"`
+}
+
+test "strings at one place are shared only if they have the same length" {
+  file =
+    decoded(`rs: R[3] record R { n: u8 at: offset u8 -> text[n] }`, [1, 6, 2, 6, 1, 6, 'a', 'b'])
+  expect values(file)[6..] == [`rs[0].at→="a"`, `rs[1].at→="ab"`]
+}
+
+test "each count and offset of a shared target that's cut off is flagged" {
+  file = decoded(`rs: R[2] record R { n: u8 at: offset u8 -> text[n] }`, [9, 4, 9, 4, 'a'])
+  expect problems(file).map(line => "{line.cut(':').0}")
+    == ["rs[0].n", "rs[0].at", "rs[1].n", "rs[1].at"]
+}
+
+test "offsets that claim the file over and over are given up, and flagged" {
+  var bytes = List<u8>()
+  for index in 0..1000 { bytes.put_le16(u16(2000 + index)) }
+  bytes.grow_by(10_000, 0)
+  file = decoded("all: (offset u16 -> bytes[*])[1000]", bytes)
+  expect file.problems.all(each => each.fault is :not_followed)
+  expect file.problems.size > 800 and file.problems.size + file.targets.size == 1000
+}

@@ -13,11 +13,12 @@ pub fn name(file: Document, id: FieldId) -> Text {
   parent = field.parent else return "file"
   match file.type_of(parent) {
     :record(record) => file.layout.records[record].members[field.position].name
+    :offset(_) => "→"
     else => "[{field.position}]"
   }
 }
 
-// Such as "items[2].name".
+// Such as "items[2].name", or "quests→next→title" through offsets.
 pub fn path(file: Document, id: FieldId) -> Text {
   var names = List<Text>(), current = id
   while names.size < path_names and file.fields[current].parent is some(parent) {
@@ -27,7 +28,8 @@ pub fn path(file: Document, id: FieldId) -> Text {
   }
 
   if names.is_empty() { return name(file, id) }
-  "{if current == file.top() { "" } else { "…" }}{names.reversed().join("").trim_prefix(".")}"
+  joined = names.reversed().join("").replace("→.", "→")
+  "{if current == file.top() { "" } else { "…" }}{joined.trim_prefix(".")}"
 }
 
 pub fn value(file: Document, id: FieldId) -> Text {
@@ -75,6 +77,8 @@ pub fn quoted(bytes: [u8]) -> Text {
   "\"{text}\"{ellipsis(bytes)}"
 }
 
+pub fn address(at: Size) -> Text { "0x{at.hex(1)}" }
+
 pub fn byte_count(size: Int) -> Text {
   if size == 1 { "1 byte" } else { "{size.with_commas()} bytes" }
 }
@@ -89,6 +93,12 @@ pub fn problem(file: Document, flagged: Problem) -> Text {
     :count_overflows(counted) => "the count of {name(file, counted)} is too large to work out"
     :count_missing(count) => "its count, {count}, hasn't been decoded"
     :too_deep => "nested too deeply to decode"
+    :offset_outside(at) if at < 0 => "offset points before the start of the file, to byte {at}"
+    :offset_outside(at) =>
+      "offset points past the end of the file, to byte {at} of {file.bytes.size}"
+    :target_past_end(target) =>
+      "its data at {address(file.fields[target].start)} runs past the end of the file"
+    :not_followed => "not followed: offsets have already claimed the file several times over"
   }
 }
 

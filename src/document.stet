@@ -10,6 +10,12 @@ pub data Document {
   layout: Layout,
   fields: List<Field> = [],
   problems: List<Problem> = [],
+  // Where each offset leads. A target's parent is the first offset that reached it, unless it's
+  // also part of a record or a list that was decoded earlier.
+  targets: Map<FieldId, FieldId> = Map(),
+  // A part of a record or a list that an offset had reached already only stands for that original.
+  // It has no parts, and claims no bytes.
+  originals: Map<FieldId, FieldId> = Map(),
 }
 
 pub data Field {
@@ -33,6 +39,9 @@ pub type Fault =
   | count_overflows(counted: FieldId)
   | count_missing(path: Text)
   | too_deep
+  | offset_outside(address: i128)
+  | target_past_end(target: FieldId)
+  | not_followed
 
 pub fn Document.top(self) -> FieldId { FieldId.at(@fields, 0) }
 
@@ -50,11 +59,14 @@ pub fn Document.integer(self, id: FieldId) -> i128? {
   }
 }
 
+pub fn Document.original(self, id: FieldId) -> FieldId { @originals.get(id) else id }
+
 // Returns none if the record has no such member, or if decoding hasn't reached it.
 pub fn Document.member(self, id: FieldId, name: Str) -> FieldId? {
   :record(record) = @type_of(id) else return none
-  var index = Int(id) + 1
+  owner = @original(id)
+  var index = Int(owner) + 1
   for _ in 0..try @layout.records[record].find(name) { index = (try @fields.get(index)).after }
-  if (try @fields.get(index)).parent != id { return none }
+  if (try @fields.get(index)).parent != owner { return none }
   FieldId.at(@fields, index)
 }

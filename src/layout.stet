@@ -51,6 +51,11 @@ pub fn Layout.top_type(self) -> TypeId { TypeId.at(@types, 0) }
 
 pub fn Record.find(self, name: Str) -> Int? { @members.find_where(member => member.name == name) }
 
+// The types that offsets lead to.
+pub fn Layout.target_types(self) -> Set<TypeId> {
+  Set.of(@types.filter_map(each => if each is :offset(offset) { offset.target } else { none }))
+}
+
 // A type as the viewer shows it, with each number's byte order spelled out.
 pub fn Layout.type_name(self, id: TypeId) -> Text {
   match @types[id] {
