@@ -1,5 +1,6 @@
 // Finds a layout's fields in a file. Damage never fails the decoding: it's flagged, and ends only
 // the records and lists that it's in, since nothing says where their later parts would start.
+import ./circles
 import ./counts { Amount }
 import ./document { Document, Fault, Field, FieldId, Problem }
 import ./layout { Count, Layout, Offset, RecordId, TypeId }
@@ -40,6 +41,7 @@ pub fn decode(take layout: Layout, take bytes: List<u8>) -> Document {
   var decoder = Decoder { file: Document { bytes, layout }, target_types }
   _ = decoder.read_tree(decoder.file.layout.top_type(), Slot { parent: none, scope: none })
   decoder.follow_links()
+  for offset in circles.find(decoder.file) { decoder.flag(offset, :circular) }
   decoder.file.problems.sort_by_int(problem => Int(problem.field))
   take decoder.file
 }

@@ -98,6 +98,7 @@ pub fn problem(file: Document, flagged: Problem) -> Text {
       "offset points past the end of the file, to byte {at} of {file.bytes.size}"
     :target_past_end(target) =>
       "its data at {address(file.fields[target].start)} runs past the end of the file"
+    :circular => "circular offset: following it leads back here"
     :not_followed => "not followed: offsets have already claimed the file several times over"
   }
 }

@@ -42,6 +42,7 @@ pub type Fault =
   | offset_outside(address: i128)
   | target_past_end(target: FieldId)
   | not_followed
+  | circular
 
 pub fn Document.top(self) -> FieldId { FieldId.at(@fields, 0) }
 

@@ -1,0 +1,51 @@
+// Finds circles of offsets, which would make the file's own application loop for ever.
+import ./document { Document, FieldId }
+
+type Mark = unseen | on_path | finished
+
+// A field on the search's path. `way_in` is the last offset that the path took to get there.
+type Visit { field: FieldId, way_in: FieldId?, next_part: Size, jump: FieldId? }
+
+// Returns offsets that close a circle, leaving out any circle that has an offset declared circular.
+// This is a depth-first search with a stack of its own, since a chain can be as long as the file.
+pub fn find(file: Document) -> Set<FieldId> {
+  var closers = Set<FieldId>(), marks = List.filled(file.fields.size, Mark.unseen)
+  var path: List<Visit> = [Visit.new(file, file.top(), none)]
+
+  // Each field is left once, and is the source of at most one jump and the part of at most one
+  // other.
+  for _ in 0..3 * file.fields.size {
+    edit visit = path.last() else break
+    next = visit.advance(file) else {
+      marks[Int(visit.field)] = :finished
+      _ = path.pop()
+      continue
+    }
+
+    way_in = if file.targets.has(visit.field) { visit.field } else { visit.way_in }
+    match marks[Int(next)] {
+      :unseen => {
+        marks[Int(next)] = :on_path
+        path.push(Visit.new(file, next, way_in))
+      }
+      :on_path => closers.add(way_in else panic("only an offset leads back"))
+      :finished => {}
+    }
+  }
+
+  closers
+}
+
+fn Visit.new(file: Document, field: FieldId, way_in: FieldId?) -> Visit {
+  is_meant = file.type_of(field) is :offset(offset) and offset.is_circular
+  jump = if is_meant { none } else { file.targets.get(field) else file.originals.get(field) }
+  Visit { field, way_in, next_part: Int(field) + 1, jump }
+}
+
+// Returns the next field that this one leads to or holds.
+fn Visit.advance(edit self, file: Document) -> FieldId? {
+  if @next_part >= file.fields[@field].after { return @jump.take() }
+  part = FieldId.at(file.fields, @next_part)
+  @next_part = file.fields[part].after
+  part
+}
