@@ -71,3 +71,9 @@ pub fn Document.member(self, id: FieldId, name: Str) -> FieldId? {
   if (try @fields.get(index)).parent != owner { return none }
   FieldId.at(@fields, index)
 }
+
+// The last place for a cursor. In an empty file that's 0.
+pub fn Document.last_byte(self) -> Size { max(@bytes.size - 1, 0) }
+
+// Where a field is shown. One that starts at the very end of the file is shown at its last byte.
+pub fn Document.first_byte(self, id: FieldId) -> Size { min(@fields[id].start, @last_byte()) }

@@ -1,0 +1,45 @@
+import ./describe
+import ./helpers { decoded }
+
+// One character for each byte: how many fields claim it.
+fn claims(source: Str, bytes: [u8]) -> Text {
+  Atlas.new(decoded(source, bytes)).coverage.statuses.map(status => "{Int(status)}").join("")
+}
+
+test "gaps are unexplained, and overlaps are doubly claimed" {
+  expect claims("a: offset u8 -> u16 b: offset u8 -> text[2]", [3, 4, 0, 0, 0, 0, 0]) == "1101210"
+}
+
+test "offsets to one record don't claim it twice" {
+  expect claims(`a: offset u8 -> R b: offset u8 -> R c: offset u8 -> R[2] record R { x: u8 }`, [
+    4, 4, 3, 0, 0,
+  ]) == "11111"
+}
+
+test "a list that runs into another of the same type does" {
+  source = `one: offset u8 -> R a: offset u8 -> R[2] b: offset u8 -> R[2] record R { x: u8 }`
+  expect claims(source, [4, 3, 4, 0, 0, 0]) == "111121"
+}
+
+test "a length that runs past the end explains nothing" {
+  expect claims("n: u8 t: text[n]", [9, 0, 0]) == "100"
+}
+
+test "the smallest claimant comes first" {
+  atlas = Atlas.new(decoded("at: offset u8 -> u8 all: bytes[*]", [2, 0, 0, 0]))
+  expect atlas.claimants(2).map(id => describe.path(atlas.file, id)) == ["at→", "all"]
+}
+
+test "the index finds the same claimants as a scan of every field" (steps: List<u8>) {
+  source = `n: u8 all: (offset u8 -> R)[n] record R { n: u8 t: text[n] s: offset u8 -> cstring }`
+  atlas = Atlas.new(decoded(source, steps.map(step => u8(Int(step) % (steps.size + 1)))))
+  for at in 0..steps.size {
+    scanned = atlas.file.fields.count(field => {
+      field.start <= at < field.end
+        and atlas.file.layout.types[field.type_id] is :int(_) | :text(_) | :offset(_) | :cstring
+    })
+
+    expect atlas.claimants(at).size == scanned
+      and Int(atlas.coverage.statuses[at]) == min(scanned, 2)
+  }
+}
