@@ -1,0 +1,127 @@
+// The cursor, the field that it's on, and the ways to move them. It knows nothing about the screen.
+import ./atlas { Atlas }
+import ./document { Document, FieldId }
+
+// `field` says which is meant where several claim the byte, or where one has no bytes at all.
+pub data Spot { at: Size, field: FieldId? }
+
+// The screen's state is copied at every key, so the atlas is shared.
+pub type Browser {
+  pub readonly atlas: Frozen<Atlas>,
+  pub readonly spot: Spot,
+  trail: List<Spot> = [],
+}
+  // The cursor never leaves the file.
+  claim @spot.at == 0 or @spot.at < @atlas.file.bytes.size
+
+// Why the cursor didn't move.
+pub table Refusal | message: Str {
+  not_an_offset   | "There's no offset here to follow."
+  null_offset     | "This offset is null."
+  broken_offset   | "This offset is flagged, and can't be followed."
+  no_trail        | "There's nowhere to go back to."
+  no_more_fields  | "There are no more fields that way."
+  outside_file    | "That address is outside the file."
+  all_explained   | "No bytes are unexplained."
+  no_doubles      | "No bytes are doubly claimed."
+  no_other_claim  | "No other field claims this byte."
+}
+
+// Starts at the first problem, since that's what the user came to see.
+pub fn Browser.new(take file: Document) -> Browser {
+  var browser = Browser { atlas: Frozen.of(Atlas.new(file)), spot: Spot { at: 0, field: none } }
+  browser.move_to(0)
+  if browser.atlas.file.problems.first() is some(problem) { browser.select(problem.field) }
+  browser
+}
+
+// Stops at either end of the file.
+pub fn Browser.move_to(edit self, wanted: Int) {
+  at = Size(wanted.clamp(0, @atlas.file.last_byte()))
+  @spot = Spot { at, field: @atlas.claimants(at).first() }
+}
+
+// Moves down a grid, or up if `rows` is negative, and stops at its first or last row.
+pub fn Browser.move_rows(edit self, rows: Int, row_size: Size) {
+  require row_size > 0
+
+  row = (@spot.at / row_size + rows).clamp(0, @atlas.file.last_byte() / row_size)
+  @move_to(row * row_size + @spot.at % row_size)
+}
+
+fn Browser.select(edit self, field: FieldId) {
+  @spot = Spot { at: @atlas.file.first_byte(field), field }
+}
+
+pub fn Browser.next_field(edit self) {
+  (start, index) = @rank()
+  @select(@atlas.leaf_after(start, index) else fail Refusal.no_more_fields)
+}
+
+pub fn Browser.previous_field(edit self) {
+  (start, index) = @rank()
+  @select(@atlas.leaf_before(start, index) else fail Refusal.no_more_fields)
+}
+
+// Where the cursor comes in the order of the atlas's leaves.
+fn Browser.rank(self) -> (Int, Int) {
+  if @spot.field is some(field) {
+    (@atlas.file.fields[field].start, Int(field))
+  } else {
+    (@spot.at, 0)
+  }
+}
+
+pub fn Browser.next_claimant(edit self) {
+  claimants = @atlas.claimants(@spot.at)
+  if claimants.size < 2 { fail Refusal.no_other_claim }
+  next = if claimants.find_where(id => @spot.field == id) is some(index) { index + 1 } else { 0 }
+  @spot.field = claimants[next % claimants.size]
+}
+
+// A jump, unlike a move, can be undone by `go_back`.
+pub fn Browser.jump_to(edit self, address: i128) {
+  if not 0 <= address < @atlas.file.bytes.size { fail Refusal.outside_file }
+  @trail.push(@spot)
+  @move_to(Int(address))
+}
+
+pub fn Browser.jump_to_field(edit self, field: FieldId) {
+  @trail.push(@spot)
+  @select(field)
+}
+
+pub fn Browser.jump_to_unexplained(edit self) {
+  @jump_to(@atlas.coverage.next_run(:unexplained, @spot.at) else fail Refusal.all_explained)
+}
+
+pub fn Browser.jump_to_doubled(edit self) {
+  @jump_to(@atlas.coverage.next_run(:doubled, @spot.at) else fail Refusal.no_doubles)
+}
+
+pub fn Browser.follow(edit self) {
+  field = @spot.field else fail Refusal.not_an_offset
+  @jump_to_field(first_leaf(@atlas.file, target_of(@atlas.file, field)))
+}
+
+pub fn Browser.go_back(edit self) {
+  earlier = @trail.pop() else fail Refusal.no_trail
+  @move_to(earlier.at)
+  @spot.field = earlier.field
+}
+
+fn target_of(file: Document, field: FieldId) -> FieldId {
+  :offset(offset) = file.type_of(field) else fail Refusal.not_an_offset
+  if offset.is_nullable and file.integer(field) == 0 { fail Refusal.null_offset }
+  file.targets.get(file.original(field)) else fail Refusal.broken_offset
+}
+
+// The innermost part that holds a field's first byte, or else the field itself.
+fn first_leaf(file: Document, field: FieldId) -> FieldId {
+  var found = file.original(field)
+  loop {
+    parts = file.fields[Int(found) + 1..file.fields[found].after]
+    skipped = parts.find_where(part => part.end > part.start) else return found
+    found = file.original(FieldId.at(file.fields, Int(found) + 1 + skipped))
+  }
+}
