@@ -27,11 +27,13 @@ pub table Refusal | message: Str {
   no_other_claim  | "No other field claims this byte."
 }
 
-// Starts at the first problem, since that's what the user came to see.
+// Starts at the first problem, since that's what the user came to see. An offset whose data is cut
+// off is passed over, because a problem inside that data says more.
 pub fn Browser.new(take file: Document) -> Browser {
   var browser = Browser { atlas: Frozen.of(Atlas.new(file)), spot: Spot { at: 0, field: none } }
   browser.move_to(0)
-  if browser.atlas.file.problems.first() is some(problem) { browser.select(problem.field) }
+  cause = browser.atlas.file.problems.first_where(each => each.fault is not :target_past_end(_))
+  if cause is some(problem) { browser.select(problem.field) }
   browser
 }
 

@@ -77,3 +77,8 @@ pub fn Document.last_byte(self) -> Size { max(@bytes.size - 1, 0) }
 
 // Where a field is shown. One that starts at the very end of the file is shown at its last byte.
 pub fn Document.first_byte(self, id: FieldId) -> Size { min(@fields[id].start, @last_byte()) }
+
+pub fn Document.problems_at(self, id: FieldId) -> [Problem] {
+  first = @problems.partition_point(problem => problem.field < id)
+  @problems[first..@problems.partition_point(problem => problem.field <= id)]
+}

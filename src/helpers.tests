@@ -22,3 +22,8 @@ pub fn values(file: Document) -> List<Text> {
 pub fn problems(file: Document) -> List<Text> {
   file.problems.map(each => "{describe.path(file, each.field)}: {describe.problem(file, each)}")
 }
+
+const save_layout_bytes: [u8] = embed "../examples/save.layout"
+pub const save_layout: Text = save_layout_bytes.utf8_lossy()
+pub const good_save: [u8] = embed "../examples/good.sav"
+pub const broken_save: [u8] = embed "../examples/broken.sav"
