@@ -5,6 +5,7 @@ import ./document { Document }
 pub data App {
   title: Text,
   browser: Browser,
+  shows_map: Bool = false,
   top_row: Int = 0,   // the first row of bytes that's in view
   notice: Text = "",  // shown until the next key
 }

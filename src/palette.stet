@@ -8,6 +8,7 @@ pub const strong = Style { bold: true }
 pub const unexplained = Style { dim: true }
 pub const doubled = Style { color: :numbered(16), background: :numbered(220), italic: true }
 pub const flagged = Style { color: :numbered(231), background: :numbered(160), bold: true }
+pub const map_cursor = Style { color: :numbered(51), background: :numbered(21), bold: true }
 pub const problem_text = Style { color: :red, bold: true }
 pub const warning_text = Style { color: :yellow }
 pub const good_text = Style { color: :green }

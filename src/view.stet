@@ -6,9 +6,11 @@ import ./browser { Browser }
 import ./describe
 import ./details
 import ./hex_pane { Grid }
+import ./map_pane { Scale }
 import ./palette
 
-const hints = "Tab next field  Enter follow  Bksp back  q quit"
+const hints = "Tab next field  Enter follow  Bksp back  m map  q quit"
+const map_hints = "Arrows move  Enter zoom in  u unexplained  d doubly claimed  q quit"
 
 // This runs several times for each key, so the state changes only inside a key's handler.
 pub fn show(edit app: App) {
@@ -18,7 +20,14 @@ pub fn show(edit app: App) {
   })
 
   title_line(app)
-  ui.with_size((columns, rows) => byte_pane(edit app, columns, rows))
+  ui.with_size((columns, rows) => {
+    if app.shows_map {
+      whole_file(edit app, columns, rows)
+    } else {
+      byte_pane(edit app, columns, rows)
+    }
+  })
+
   ui.separator()
   ui.column(height: :fixed(details.height), () => {
     for line in details.lines(app.browser) { ui.styled_text(line, wraps: false) }
@@ -26,6 +35,7 @@ pub fn show(edit app: App) {
 
   status_line(app)
   jump_keys(edit app.browser) catch refusal { app.notice = refusal.message }
+  if ui.is_pressed(:char('m')) { app.shows_map = not app.shows_map }
   if ui.is_pressed(:char('q')) { ui.quit() }
 }
 
@@ -40,8 +50,8 @@ fn title_line(app: App) {
 }
 
 fn status_line(app: App) {
-  if app.notice.is_empty() { return ui.label(hints, style: palette.muted) }
-  ui.label(app.notice, style: palette.warning_text)
+  if not app.notice.is_empty() { return ui.label(app.notice, style: palette.warning_text) }
+  ui.label(if app.shows_map { map_hints } else { hints }, style: palette.muted)
 }
 
 fn byte_pane(edit app: App, columns: Size, rows: Size) {
@@ -49,6 +59,17 @@ fn byte_pane(edit app: App, columns: Size, rows: Size) {
   arrow_keys(edit app.browser, 1, grid.row_size, rows)
   app.top_row = grid.scrolled(app.top_row, app.browser)
   ui.canvas((edit frame) => hex_pane.draw(edit frame, app.browser, grid, app.top_row))
+}
+
+fn whole_file(edit app: App, columns: Size, rows: Size) {
+  map_rows = max(rows - 2, 0)
+  scale = Scale.new(app.browser.atlas.file.bytes.size, columns, map_rows)
+  arrow_keys(edit app.browser, scale.cell_size, scale.row_size(), map_rows)
+  if ui.is_pressed(:enter) or ui.is_pressed(:escape) { app.shows_map = false }
+
+  ui.canvas((edit frame) => map_pane.draw(edit frame, app.browser, scale))
+  ui.styled_text(map_pane.totals(app.browser.atlas.coverage), wraps: false)
+  ui.styled_text(map_pane.legend(scale), wraps: false)
 }
 
 fn is_either_pressed(key: Key, letter: Char) -> Bool {

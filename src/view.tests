@@ -104,3 +104,17 @@ test "no damage, screen or keys cause a panic" (
     expect app.browser.spot.at < max(bytes.size, 1)
   }
 }
+
+test "the map shows explained, unexplained, doubly claimed and flagged bytes" {
+  screen = screen_after(broken_save, "m")
+  expect screen.contains("0000  {"█".repeat(14)}!{"█".repeat(7)}!{"█".repeat(40)}#")
+  expect screen.contains("0040  {"█".repeat(10)}·····{"█".repeat(36)}!███·········")
+  expect screen.contains("█ 113 explained   · 55 unexplained   # 1 doubly claimed")
+}
+
+test "a larger file fits on the map, and Enter zooms in on the cursor's cell" {
+  bytes = concat([good_save, List.filled(30_000, u8(0))])
+  expect screen_after(bytes, "m").contains("0000  ██▄····")
+  expect screen_after(bytes, "m").contains("64 bytes to a cell")
+  expect screen_after(bytes, "mjl\r").contains("1040  00 00")
+}
