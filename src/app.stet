@@ -1,13 +1,51 @@
 // Everything that the screen remembers between keys.
 import ./browser { Browser }
 import ./document { Document }
+import ./search { Direction }
+
+// What has the keyboard in place of the bytes or the map.
+pub type Popup = search
 
 pub data App {
   title: Text,
   browser: Browser,
   shows_map: Bool = false,
-  top_row: Int = 0,   // the first row of bytes that's in view
-  notice: Text = "",  // shown until the next key
+  popup: Popup? = none,
+  typed: Text = "",
+  searches: List<Text> = [],  // the oldest first
+  top_row: Int = 0,           // the first row of bytes that's in view
+  notice: Text = "",          // shown until the next key
 }
 
 pub fn App.new(title: Str, take file: Document) -> App { App { title, browser: Browser.new(file) } }
+
+pub fn App.open(edit self, popup: Popup) {
+  @popup = popup
+  @typed.clear()
+}
+
+pub fn App.search_for_typed(edit self) {
+  if not @typed.is_blank() { @searches.push(@typed) }
+  @search_again(:forward)
+}
+
+pub fn App.search_again(edit self, direction: Direction) {
+  text: Text = @searches.last() else ""
+  query = search.parse(text) catch e {
+    @notice = e.message
+    return
+  }
+
+  cursor = @browser.spot.at
+  found = search.find(@browser.atlas.value, query, cursor, direction) else {
+    @notice = "Not found: {text}"
+    return
+  }
+
+  @browser.jump_to_spot(found)
+  if found.at == cursor {
+    @notice = "This is the only match."
+  } else if (found.at < cursor) == (direction is :forward) {
+    @notice = "The search went round the end of the file."
+  }
+}

@@ -93,6 +93,13 @@ pub fn Browser.jump_to_field(edit self, field: FieldId) {
   @select(field)
 }
 
+// If the spot names no field, the cursor takes whichever claims that byte.
+pub fn Browser.jump_to_spot(edit self, spot: Spot) {
+  @trail.push(@spot)
+  @move_to(spot.at)
+  if spot.field is not none { @spot.field = spot.field }
+}
+
 pub fn Browser.jump_to_unexplained(edit self) {
   @jump_to(@atlas.coverage.next_run(:unexplained, @spot.at) else fail Refusal.all_explained)
 }

@@ -9,13 +9,9 @@ const path_names = 12
 
 // A field's own part of its path, such as "gold" or "[2]".
 pub fn name(file: Document, id: FieldId) -> Text {
-  field = file.fields[id]
-  parent = field.parent else return "file"
-  match file.type_of(parent) {
-    :record(record) => file.layout.records[record].members[field.position].name
-    :offset(_) => "→"
-    else => "[{field.position}]"
-  }
+  if file.member_of(id) is some(member) { return member.name }
+  parent = file.fields[id].parent else return "file"
+  if file.type_of(parent) is :offset(_) { "→" } else { "[{file.fields[id].position}]" }
 }
 
 // Such as "items[2].name", or "quests→next→title" through offsets.

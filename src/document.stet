@@ -1,5 +1,5 @@
 // A file, and the fields that its layout finds in it.
-import ./layout { Layout, Type, TypeId }
+import ./layout { Layout, Member, Type, TypeId }
 
 pub type FieldId = index of Document.fields
 
@@ -58,6 +58,12 @@ pub fn Document.integer(self, id: FieldId) -> i128? {
     :offset(offset) => offset.format.read(@bytes_of(id))
     else => none
   }
+}
+
+// The line of the layout that declares a field. An item or an offset's target has none.
+pub fn Document.member_of(self, id: FieldId) -> read Member? {
+  :record(record) = @type_of(try @fields[id].parent) else return none
+  @layout.records[record].members[@fields[id].position]
 }
 
 pub fn Document.original(self, id: FieldId) -> FieldId { @originals.get(id) else id }

@@ -81,12 +81,16 @@ pub fn FloatFormat.width(self) -> Width {
 
 pub fn FloatFormat.name(self) -> Text { "f{@width() * 8}{@order.suffix}" }
 
-// An f32 is printed as one, so that 0.1 doesn't turn into 0.10000000149011612.
-pub fn FloatFormat.show(self, bytes: [u8]) -> Text {
+pub fn FloatFormat.read(self, bytes: [u8]) -> F64 {
   require bytes.size == @width()
 
   bits = unsigned(bytes, @order)
-  if @is_double { "{F64.from_bits(bits)}" } else { "{F32.from_bits(u32(bits))}" }
+  if @is_double { F64.from_bits(bits) } else { F64(F32.from_bits(u32(bits))) }
+}
+
+// An f32 is printed as one, so that 0.1 doesn't turn into 0.10000000149011612.
+pub fn FloatFormat.show(self, bytes: [u8]) -> Text {
+  if @is_double { "{@read(bytes)}" } else { "{F32(@read(bytes))}" }
 }
 
 // Reads a number as a user types it, such as 12, -3 or 0xFF. Its digits have to fit in 64 bits.

@@ -8,8 +8,9 @@ import ./details
 import ./hex_pane { Grid }
 import ./map_pane { Scale }
 import ./palette
+import ./popups
 
-const hints = "Tab next field  Enter follow  Bksp back  m map  q quit"
+const hints = "Tab next field  Enter follow  Bksp back  / search  m map  q quit"
 const map_hints = "Arrows move  Enter zoom in  u unexplained  d doubly claimed  q quit"
 
 // This runs several times for each key, so the state changes only inside a key's handler.
@@ -34,7 +35,15 @@ pub fn show(edit app: App) {
   })
 
   status_line(app)
+  command_keys(edit app)
+  if app.popup is some(popup) { popups.show(edit app, popup) }
+}
+
+fn command_keys(edit app: App) {
   jump_keys(edit app.browser) catch refusal { app.notice = refusal.message }
+  if ui.is_pressed(:char('/')) { app.open(:search) }
+  if ui.is_pressed(:char('n')) { app.search_again(:forward) }
+  if ui.is_pressed(:char('N')) { app.search_again(:backward) }
   if ui.is_pressed(:char('m')) { app.shows_map = not app.shows_map }
   if ui.is_pressed(:char('q')) { ui.quit() }
 }

@@ -118,3 +118,17 @@ test "a larger file fits on the map, and Enter zooms in on the cursor's cell" {
   expect screen_after(bytes, "m").contains("64 bytes to a cell")
   expect screen_after(bytes, "mjl\r").contains("1040  00 00")
 }
+
+test "a search goes to its match, and n and N repeat it" {
+  expect screen_after(good_save, "/1250\r").contains("Field player→gold")
+  expect screen_after(good_save, "/the\rn").contains(`Value "Wake the miller"`)
+  expect screen_after(good_save, "/the\rnN").contains(`Value "Find the well"`)
+  expect screen_after(good_save, "/the\rnn").contains("went round the end")
+  expect screen_after(good_save, "/1250\rn").contains("the only match")
+}
+
+test "keys that are typed into a search aren't commands" {
+  expect screen_after(good_save, "/jump quick\r").contains("Not found: jump quick")
+  expect screen_after(good_save, "/jump\x1b") == screen_after(good_save, "")
+  expect screen_after(good_save, "n").contains("Press / and type")
+}

@@ -1,0 +1,127 @@
+// Finds values, text, bytes and fields' names.
+import codec
+import ./atlas { Atlas }
+import ./browser { Spot }
+import ./document { Document, FieldId }
+import ./numbers
+
+pub type Query = number(Number) | bytes(List<u8>) | field_named(Text)
+
+// What was typed, as each kind of field would hold it. 0.1 is a different number in an f32.
+pub data Number { integer: i128?, single: F32?, double: F64? }
+
+pub type Direction = forward | backward
+
+pub table BadQuery | message: Str {
+  empty            | "Press / and type something to search for."
+  bad_hex          | "After x: write pairs of hexadecimal digits."
+}
+
+pub fn parse(typed: Str) -> Query {
+  text = typed.trim()
+  if text is "" | `""` | "x:" { fail BadQuery.empty }
+  if text.strip_prefix(`"`) is some(rest) and rest.strip_suffix(`"`) is some(quoted) {
+    return :bytes(copy quoted.bytes)
+  }
+
+  if text.strip_prefix("x:") is some(digits) {
+    return :bytes(codec.from_hex(digits.replace(" ", "")) else fail BadQuery.bad_hex)
+  }
+
+  number = Number {
+    integer: numbers.parse_integer(text),
+    single: text.to_f32(),
+    double: text.to_float(),
+  }
+
+  if number.integer is not none or number.double is not none { return :number(number) }
+  if text.strip_prefix(".") is some(name) { :field_named(name) } else { :bytes(copy text.bytes) }
+}
+
+// Returns the nearest match beyond the cursor, going round at the end of the file.
+pub fn find(atlas: Atlas, query: Query, cursor: Size, direction: Direction) -> Spot? {
+  file = atlas.file
+  if file.bytes.is_empty() { return none }
+
+  var nearest = Nearest { cursor, direction, file_size: file.bytes.size }
+  match query {
+    :bytes(pattern) => nearest.offer_bytes(file.bytes, pattern, _ => true)
+    :field_named(name) => for id: FieldId, _ in file.fields {
+      if file.member_of(id)?.name == name { nearest.offer(file.first_byte(id), id) }
+    }
+    :number(number) => {
+      for id in atlas.leaves {
+        if holds(file, id, number) { nearest.offer(file.first_byte(id), id) }
+      }
+
+      // The value may also be in bytes that the layout doesn't describe yet.
+      for pattern in encodings(number) {
+        nearest.offer_bytes(file.bytes, pattern, at => {
+          atlas.coverage.statuses[at..at + pattern.size].all(status => status is :unexplained)
+        })
+      }
+    }
+  }
+
+  nearest.found
+}
+
+fn holds(file: Document, id: FieldId, number: Number) -> Bool {
+  if file.type_of(id) is :float(format) and file.fields[id].is_complete {
+    wanted = if format.is_double { number.double } else { number.single.map(single => F64(single)) }
+    return wanted == format.read(file.bytes_of(id))
+  }
+
+  number.integer is some(wanted) and file.integer(id) == wanted
+}
+
+// An integer's bytes in both orders, in the smallest usual size that holds it.
+fn encodings(number: Number) -> List<List<u8>> {
+  value = number.integer else return []
+  lowest_first = u64.wrap(value).le_bytes()
+  for width in [1, 2, 4, 8] {
+    format = numbers.IntFormat { width: numbers.Width(width), is_signed: value < 0, order: :little }
+    if format.read(lowest_first[..width]) == value {
+      return [copy lowest_first[..width], lowest_first[..width].reversed()]
+    }
+  }
+
+  []
+}
+
+type Nearest { cursor: Size, direction: Direction, file_size: Size, found: Spot? = none }
+
+// The cursor's own byte is the furthest, so that repeating a search moves on.
+fn Nearest.distance(self, at: Size) -> Int {
+  steps = if @direction is :forward { at - @cursor } else { @cursor - at }
+  (steps - 1).floor_mod(@file_size)
+}
+
+fn Nearest.offer(edit self, at: Size, field: FieldId?) {
+  if @found is some(best) and @distance(best.at) <= @distance(at) { return }
+  @found = Spot { at, field }
+}
+
+// Offers the first match on each side of the cursor.
+fn Nearest.offer_bytes(edit self, bytes: [u8], pattern: [u8], accepts: fn(Size) -> Bool) {
+  split = if @direction is :forward { @cursor + 1 } else { @cursor }
+  for side in [(0, split), (split, bytes.size)] {
+    var start = side.0, end = side.1
+    while start < end {
+      window = bytes[start..min(end - 1 + pattern.size, bytes.size)]
+      index = if @direction is :forward {
+        window.find_bytes(pattern)
+      } else {
+        window.find_last_bytes(pattern)
+      }
+
+      at = start + (index else break)
+      if accepts(at) {
+        @offer(at, none)
+        break
+      }
+
+      if @direction is :forward { start = at + 1 } else { end = at }
+    }
+  }
+}

@@ -1,0 +1,61 @@
+import ./helpers { decoded }
+
+// Lists where a search stops, from the start of the file until it comes round again.
+fn stops(source: Str, bytes: [u8], typed: Str) -> List<Int> {
+  atlas = Atlas.new(decoded(source, bytes))
+  var found = List<Int>(), cursor = atlas.file.last_byte()
+  while find(atlas, parse(typed), cursor, :forward) is some(spot) and not found.has(spot.at) {
+    found.push(spot.at)
+    cursor = spot.at
+  }
+
+  found
+}
+
+test "a number is found in fields of any size and byte order" {
+  expect stops("a: u16 b: u32be c: u16be", [2, 1, 0, 0, 1, 2, 2, 1], each("258", "0x102")) == [0, 2]
+  expect stops("a: u8 b: i8 c: i16", [255; 4], "-1") == [1, 2]
+}
+
+test "a large integer has to match in every digit" {
+  expect stops("a: u64", [255; 8], "18446744073709551615") == [0]
+  expect stops("a: u64", [255; 8], "18446744073709551614") == []
+}
+
+test "a float is matched in its own precision" {
+  expect stops("a: f32be b: f32be", [0x40, 0x40, 0, 0, 0x3d, 0xcc, 0xcc, 0xcd], "0.1") == [4]
+  expect stops("a: f32be b: u8", [0x40, 0x40, 0, 0, 3], "3") == [0, 4]
+}
+
+test "an integer is also found where nothing is explained" {
+  expect stops("a: u8[2]", [2, 1, 0, 2, 1, 0, 1, 2], "258") == [3, 6]
+  expect stops("", [0, 0x38, 0xff], "-200") == [1]
+}
+
+test "text, bytes and names are found" {
+  expect stops("a: text[2]", "ab12ab", each("ab", `"ab"`, "x:61 62")) == [0, 4]
+  expect stops("a: text[2]", "ab12ab", `"12"`) == [2]
+  expect stops(`rs: R[2] record R { x: u8 y: u8 }`, [0; 4], ".y") == [1, 3]
+}
+
+test "a query that can't be used is refused" {
+  expect parse(each("", " ", `""`, "x: ")) fails :empty
+  expect parse(each("x:1", "x:zz")) fails :bad_hex
+}
+
+test "a search agrees with trying one byte after another" (
+  bits: List<Bool>,
+  first: Bool,
+  more: List<Bool>,
+  place: u8,
+  direction: Direction,
+) {
+  bytes = ([first] + bits).map(bit => u8(Int(bit)))
+  pattern = ([first] + more.first_items(2)).map(bit => u8(Int(bit)))
+  cursor = Int(place) % bytes.size
+  step = if direction is :forward { 1 } else { -1 }
+  tried = List.filled_by(bytes.size, index => (cursor + step * (index + 1)).floor_mod(bytes.size))
+  found = find(Atlas.new(decoded("", bytes)), :bytes(pattern), cursor, direction)
+  expect found.map(spot => Int(spot.at))
+    == tried.first_where(at => bytes[at..].starts_with(pattern))
+}
