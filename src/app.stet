@@ -1,10 +1,11 @@
 // Everything that the screen remembers between keys.
 import ./browser { Browser }
 import ./document { Document }
+import ./numbers
 import ./search { Direction }
 
 // What has the keyboard in place of the bytes or the map.
-pub type Popup = search
+pub type Popup = search | go_to | problems | help
 
 pub data App {
   title: Text,
@@ -12,6 +13,7 @@ pub data App {
   shows_map: Bool = false,
   popup: Popup? = none,
   typed: Text = "",
+  chosen_problem: Size = 0,
   searches: List<Text> = [],  // the oldest first
   top_row: Int = 0,           // the first row of bytes that's in view
   notice: Text = "",          // shown until the next key
@@ -22,6 +24,16 @@ pub fn App.new(title: Str, take file: Document) -> App { App { title, browser: B
 pub fn App.open(edit self, popup: Popup) {
   @popup = popup
   @typed.clear()
+}
+
+// An address is hexadecimal, as it is on the screen.
+pub fn App.go_to_typed(edit self) {
+  address = numbers.parse_integer("0x{@typed.trim().lower_ascii().trim_prefix("0x")}") else {
+    @notice = "That isn't a hexadecimal address."
+    return
+  }
+
+  @browser.jump_to(address) catch refusal { @notice = refusal.message }
 }
 
 pub fn App.search_for_typed(edit self) {

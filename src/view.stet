@@ -10,8 +10,8 @@ import ./map_pane { Scale }
 import ./palette
 import ./popups
 
-const hints = "Tab next field  Enter follow  Bksp back  / search  m map  q quit"
-const map_hints = "Arrows move  Enter zoom in  u unexplained  d doubly claimed  q quit"
+const hints = "Tab field  Enter follow  b back  / search  p problems  m map  ? help  q quit"
+const map_hints = "Arrows move  Enter zoom in  u unexplained  d doubly claimed  ? help  q quit"
 
 // This runs several times for each key, so the state changes only inside a key's handler.
 pub fn show(edit app: App) {
@@ -42,6 +42,9 @@ pub fn show(edit app: App) {
 fn command_keys(edit app: App) {
   jump_keys(edit app.browser) catch refusal { app.notice = refusal.message }
   if ui.is_pressed(:char('/')) { app.open(:search) }
+  if ui.is_pressed(:char('g')) { app.open(:go_to) }
+  if ui.is_pressed(:char('p')) { app.open(:problems) }
+  if ui.is_pressed(:char('?')) { app.open(:help) }
   if ui.is_pressed(:char('n')) { app.search_again(:forward) }
   if ui.is_pressed(:char('N')) { app.search_again(:backward) }
   if ui.is_pressed(:char('m')) { app.shows_map = not app.shows_map }

@@ -132,3 +132,24 @@ test "keys that are typed into a search aren't commands" {
   expect screen_after(good_save, "/jump\x1b") == screen_after(good_save, "")
   expect screen_after(good_save, "n").contains("Press / and type")
 }
+
+test "g goes to an address" {
+  expect screen_after(good_save, each("g47\r", "g 0x47\r")).contains("Field player→gold")
+  expect screen_after(good_save, "ga9\r").contains("outside the file")
+  expect screen_after(good_save, each("g\r", "g-1\r", "gxyz\r"))
+    .contains("isn't a hexadecimal address")
+}
+
+test "p lists the problems, and Enter goes to one" {
+  expect screen_after(broken_save, "p").contains("circular offset")
+  screen = screen_after(broken_save, each("pjj\r", "p\x1b[B\x1b[B\r"))
+  expect screen.contains("Field player→name_size")
+  expect screen.contains("Flag  count runs past the end of the file: 105 of 250 bytes fit")
+  expect screen_after(good_save, "p").contains("Nothing is flagged.")
+  expect screen_after(good_save, "p\r") == screen_after(good_save, "")
+}
+
+test "? explains the keys" {
+  expect screen_after(good_save, "?").contains("follow an offset")
+  expect screen_after(good_save, each("??", "?q", "?\x1b")) == screen_after(good_save, "")
+}
