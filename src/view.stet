@@ -7,6 +7,7 @@ import ./describe
 import ./details
 import ./hex_pane { Grid }
 import ./map_pane { Scale }
+import ./outline
 import ./palette
 import ./popups
 
@@ -70,7 +71,17 @@ fn byte_pane(edit app: App, columns: Size, rows: Size) {
   grid = Grid.new(app.browser.atlas.file.bytes.size, columns, rows)
   arrow_keys(edit app.browser, 1, grid.row_size, rows)
   app.top_row = grid.scrolled(app.top_row, app.browser)
-  ui.canvas((edit frame) => hex_pane.draw(edit frame, app.browser, grid, app.top_row))
+  ui.row(gap: 3, () => {
+    ui.canvas(
+      width: :fixed(grid.width()),
+      (edit frame) => hex_pane.draw(edit frame, app.browser, grid, app.top_row),
+    )
+    if columns - grid.width() >= outline.min_width {
+      ui.column(width: :fill, () => {
+        for line in outline.lines(app.browser, rows) { ui.label(line.text, style: line.style) }
+      })
+    }
+  })
 }
 
 fn whole_file(edit app: App, columns: Size, rows: Size) {

@@ -153,3 +153,9 @@ test "? explains the keys" {
   expect screen_after(good_save, "?").contains("follow an offset")
   expect screen_after(good_save, each("??", "?q", "?\x1b")) == screen_after(good_save, "")
 }
+
+test "a wide screen also lists the fields around the cursor" {
+  frame = frame_after(good_save, "/1250\r", (120, 24))
+  expect frame.text().contains("player→: Player") and frame.text().contains("    x: -40")
+  expect ui.highlighted_text(frame).contains("gold: 1250")
+}
