@@ -4,8 +4,8 @@ import ./document { Document, FieldId, Problem }
 // How much of a long string or a run of bytes is shown as its value.
 const preview_bytes = 96
 
-// How many of the innermost names a path shows.
-const path_names = 12
+// A longer path loses its outer names, so that the screen's edge doesn't cut off the field's own.
+const path_columns = 44
 
 // A field's own part of its path, such as "gold" or "[2]".
 pub fn name(file: Document, id: FieldId) -> Text {
@@ -16,10 +16,13 @@ pub fn name(file: Document, id: FieldId) -> Text {
 
 // Such as "items[2].name", or "quests→next→title" through offsets.
 pub fn path(file: Document, id: FieldId) -> Text {
-  var names = List<Text>(), current = id
-  while names.size < path_names and file.fields[current].parent is some(parent) {
+  var names = List<Text>(), current = id, columns = 0
+  while file.fields[current].parent is some(parent) {
     dot = if file.type_of(parent) is :record(_) { "." } else { "" }
-    names.push("{dot}{name(file, current)}")
+    part = "{dot}{name(file, current)}"
+    columns += part.char_count()
+    if columns > path_columns and not names.is_empty() { break }
+    names.push(part)
     current = parent
   }
 

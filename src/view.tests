@@ -159,3 +159,10 @@ test "a wide screen also lists the fields around the cursor" {
   expect frame.text().contains("player→: Player") and frame.text().contains("    x: -40")
   expect ui.highlighted_text(frame).contains("gold: 1250")
 }
+
+test "a long path keeps the field's own name in view" {
+  outer = "very_long_name_".repeat(6)
+  var app = App.new("x", decoded("{outer}: R record R \{ gold: u8 }", [1]))
+  var session = ui.Session.new((80, 24))
+  expect render(edit session, edit app).text().contains("Field …gold  u8, 1 byte at 0x0")
+}
