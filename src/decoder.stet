@@ -74,6 +74,12 @@ fn Decoder.address(self, link: Link) -> i128? {
 
 // The very end of the file is allowed, since an empty list fits there.
 fn Decoder.check_address(edit self, offset: FieldId, address: i128) -> Size? {
+  claim if 0 <= address <= @file.bytes.size {
+    result is some(start) and start == address and @file.problems == old @file.problems
+  } else {
+    result is none and @is_flagged(offset)
+  }
+
   if 0 <= address <= @file.bytes.size { return Size(address) }
   @flag(offset, :offset_outside(address))
   none
@@ -101,6 +107,10 @@ fn Decoder.follow(edit self, link: Link) -> Size {
 fn Decoder.connect(edit self, offset: FieldId, target: FieldId, stop: Stop?) {
   @file.targets[offset] = target
   if stop == :past_end { @flag(offset, :target_past_end(target)) }
+}
+
+spec fn Decoder.is_flagged(self, field: FieldId) -> Bool {
+  any problem in @file.problems { problem.field == field }
 }
 
 fn Decoder.flag(edit self, field: FieldId, take fault: Fault) {
@@ -216,6 +226,14 @@ fn Decoder.read_fixed(edit self, id: FieldId, size: i128) {
 }
 
 fn Decoder.read_string(edit self, id: FieldId, amount: Amount?) {
+  claim if amount is some(count) {
+    if old @at + count.value > @file.bytes.size {
+      fails and every source in count.sources { @is_flagged(source) }
+    } else {
+      succeeds and @at == old @at + count.value and @file.problems == old @file.problems
+    }
+  }
+
   Amount { value, sources } = amount else return @read_fixed(id, @bytes_left())
 
   // This claims no bytes, or one wild length would seem to explain all the rest of the file.

@@ -1,0 +1,53 @@
+// Views large and hostile files in the built program.
+import random
+import ./driver
+
+fn circle_of_a_million_nodes() {
+  var bytes = List<u8>()
+  bytes.put_le32(4)
+  for id in 0..1_000_000 {
+    bytes.put_le32(u32(100_000_000 + id))
+    bytes.put_le32(u32(4 + 8 * ((id + 1) % 1_000_000)))
+  }
+
+  driver.view(
+    bytes,
+    `first: offset u32 -> Node  record Node { id: u32, next: offset u32 -> Node }`,
+    [
+      ("", "circular offset"),
+      ("\r", "Value 100000000"),
+      ("/100777777\r", "Value 100777777"),
+      ("m", "8,000,004 explained"),
+    ],
+  )
+}
+
+fn largest_count_in_a_large_file() {
+  var bytes = List.filled(8, u8(255))
+  bytes.grow_by(64 << 20, 0)
+  bytes.extend("needle")
+  driver.view(bytes, "count: u64  pages: bytes[64][count]", [
+    ("", "1048576 of 18446744073709551615 items fit"),
+    ("/needle\r", "cut off by the end of the file"),
+    ("u", "No bytes are unexplained."),
+    ("m", "67,108,878 explained"),
+  ])
+}
+
+// Each node is a long list of offsets to others, which all overlap.
+fn wild_offsets() {
+  var rng = random.new(1), bytes = List<u8>()
+  for _ in 0..250_000 { bytes.put_le32(u32(4 * rng.below(250_000))) }
+  driver.view(bytes, `root: Node  record Node { n: u32, next: (offset u32 -> Node)[n] }`, [
+    ("d", "(o switches)"),
+    ("m", "to a cell"),
+    ("p\x1b[F", "not followed"),
+    ("\r", "Flag  not followed"),
+  ])
+}
+
+fn main() {
+  circle_of_a_million_nodes()
+  largest_count_in_a_large_file()
+  wild_offsets()
+}
