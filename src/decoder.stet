@@ -253,6 +253,10 @@ fn Decoder.read_record(edit self, id: FieldId, record: RecordId) {
 }
 
 fn Decoder.read_list(edit self, id: FieldId, item: TypeId, amount: Amount?, scope: FieldId) {
+  claim if fails Stop and amount is some(count) {
+    every source in count.sources { @is_flagged(source) }
+  }
+
   // Each item that's followed by another takes a byte, so the file bounds even a wild count.
   for position in 0..=@bytes_left() {
     is_done = if amount is some(count) { position == count.value } else { @bytes_left() == 0 }
@@ -260,8 +264,15 @@ fn Decoder.read_list(edit self, id: FieldId, item: TypeId, amount: Amount?, scop
 
     start = @at
     @read_field(item, Slot { parent: id, position, scope }) catch Stop(stop) {
-      if stop is :past_end and amount is some(count) {
-        @flag_all(count.sources, :count_past_end(id, count.value))
+      // A wild count makes items out of other data, which may go wrong before the end of the file.
+      if amount is some(count) {
+        fault: Fault = if stop is :past_end {
+          :count_past_end(id, count.value)
+        } else {
+          :count_unmet(id, count.value)
+        }
+
+        @flag_all(count.sources, fault)
       }
 
       fail stop

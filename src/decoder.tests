@@ -174,3 +174,9 @@ test "offsets that claim the file over and over are given up, and flagged" {
   expect file.problems.all(each => each.fault is :not_followed)
   expect file.problems.size > 800 and file.problems.size + file.targets.size == 1000
 }
+
+test "a wild count is flagged even if an item goes wrong before the end of the file" {
+  file = decoded(`n: u8 rs: R[n] record R { size: i8 t: text[size] }`, [200, 1, 'a', 255, 0])
+  expect problems(file)
+    == ["n: only 1 of 200 items could be decoded", "rs[1].size: negative count: t would have -1"]
+}

@@ -88,6 +88,8 @@ pub fn problem(file: Document, flagged: Problem) -> Text {
     :cut_off => "cut off by the end of the file"
     :count_past_end(counted, count) =>
       "count runs past the end of the file: {shortfall(file, counted, count)}"
+    :count_unmet(counted, count) =>
+      "only {file.fields[counted].part_count - 1} of {count} items could be decoded"
     :count_negative(counted, count) => "negative count: {name(file, counted)} would have {count}"
     :count_overflows(counted) => "the count of {name(file, counted)} is too large to work out"
     :count_missing(count) => "its count, {count}, hasn't been decoded"

@@ -35,6 +35,7 @@ pub data Problem { field: FieldId, fault: Fault }
 pub type Fault =
   | cut_off
   | count_past_end(counted: FieldId, count: i128)
+  | count_unmet(counted: FieldId, count: i128)
   | count_negative(counted: FieldId, count: i128)
   | count_overflows(counted: FieldId)
   | count_missing(path: Text)
