@@ -43,3 +43,8 @@ test "the index finds the same claimants as a scan of every field" (steps: List<
       and Int(atlas.coverage.statuses[at]) == min(scanned, 2)
   }
 }
+
+test "an index into a list that's cut off doesn't claim its last item twice" {
+  expect claims(`one: offset u8 -> R all: offset u8 -> R[2] record R { x: u16 }`, [4, 2, 0, 0, 0])
+    == "11111"
+}

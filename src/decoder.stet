@@ -4,7 +4,7 @@ import ./circles
 import ./counts { Amount }
 import ./document { Document, Fault, Field, FieldId, Problem }
 import ./layout { Count, Layout, Offset, RecordId, TypeId }
-import ./sharing { Key }
+import ./sharing { Identity, Key }
 
 // Wild offsets can lay a different long list over each byte, which would take time in proportion
 // to the square of the file's size. So they're followed only until this much has been read.
@@ -144,7 +144,7 @@ fn Decoder.read_field(edit self, type_id: TypeId, slot: Slot) {
     none
   }
 
-  if identity is some(same) and @adopt(id, same.key) { return }
+  if identity is some(same) and @adopt(id, same) { return }
 
   var stop: Stop? = none
   @read_contents(id, scope) catch e {
@@ -165,16 +165,21 @@ fn Decoder.read_field(edit self, type_id: TypeId, slot: Slot) {
 }
 
 // Makes a new field stand for a loose one that has the same key, if there is one.
-fn Decoder.adopt(edit self, id: FieldId, key: Key) -> Bool {
-  edit known = @known.get(key) else return false
-  if not known.is_loose or known.stop is not none { return false }
+fn Decoder.adopt(edit self, id: FieldId, identity: Identity) -> Bool {
+  edit known = @known.get(identity.key) else return false
+  if not known.is_loose { return false }
   known.is_loose = false
 
-  original = known.field
+  (original, stop) = (known.field, known.stop)
   @file.originals[id] = original
   @file.fields[id].part_count = @file.fields[original].part_count
   @at = @file.fields[original].end
-  @close(id, is_complete: true)
+  @close(id, is_complete: stop is none)
+  if stop == :past_end {
+    @flag_all(identity.count_sources, :target_past_end(original))
+  }
+
+  if stop is some(reason) { fail reason }
   true
 }
 

@@ -1,5 +1,6 @@
 // A Session runs the view with no terminal.
 import extra/tui { Frame, Style }
+import ./document { FieldId }
 import ./helpers { broken_save, decoded, good_save, save_layout }
 
 const end_key = "\x1b[F"
@@ -165,4 +166,22 @@ test "a long path keeps the field's own name in view" {
   var app = App.new("x", decoded("{outer}: R record R \{ gold: u8 }", [1]))
   var session = ui.Session.new((80, 24))
   expect render(edit session, edit app).text().contains("Field …gold  u8, 1 byte at 0x0")
+}
+
+test "every field of a tangled file can be shown and followed" (steps: List<u8>) {
+  source = `
+    n: u8 a: (offset u8 -> A)[n] b: offset u8 -> B[n] s: offset u8 -> text[n]
+    record A { n: i8 t: text[n] up: offset u8 nullable -> B far: offset u8 -> offset u8 from record -> A }
+    record B { a: A n: u8 inner: B[n - a.n] s: cstring near: offset i8 from here -> cstring }
+    `
+  bytes = steps.first_items(40).map(step => if step < 128 { step % 3 } else { step % 40 })
+  var browser = Browser.new(decoded(source, bytes))
+  file = browser.atlas.file
+  for id: FieldId, _ in file.fields {
+    browser.jump_to_field(id)
+    expect details.lines(browser).size <= details.height and outline.lines(browser, 3).size <= 3
+    target = file.targets.get(id) else continue
+    browser.follow()
+    expect browser.spot.at == file.first_byte(target)
+  }
 }
