@@ -17,3 +17,28 @@
    doubly claimed if more do. Zooming out never hides a bad byte.
 6. No file and no key crashes the viewer, or moves the cursor off the file.
 7. My files are never changed.
+
+## Other rules
+- Damage ends the records and lists that it's in. Offsets that were read before it are still
+  followed, and damage behind an offset doesn't stop the record that holds the offset.
+- The viewer can't know which number is the wrong one, so it flags each that's involved: a string's
+  length, the count of every list around it, every field in a count's arithmetic, and the offset
+  whose target runs past the end.
+- A field that's cut off claims the bytes that it has, but shows no value. A string whose length
+  field runs past the end claims none.
+- An offset may point at the very end of the file if its target is empty.
+- A list whose items take no bytes has only its first item decoded, and is shown as empty.
+- Offsets are followed until their targets add up to four times the file's size, plus 1 MiB. The
+  rest are flagged as not followed. Only heavy overlaps reach that, and they could otherwise take
+  hours.
+- Records and lists that nest more than 1,000 deep are flagged there. Offsets don't count toward
+  that, so a chain may be of any length.
+- A record that several offsets share has the path and the enclosing records by which it was first
+  reached.
+- The viewer opens at the first problem, passing over an offset that's flagged only because its
+  target is cut off.
+- Searches, `u` and `d` go round the end of the file. Text is matched with its case. In unexplained
+  bytes an integer is sought in both byte orders, in the smallest of 1, 2, 4 and 8 bytes that holds
+  it.
+- A mistake in the layout is reported with its line and column, and the program exits with 1, as it
+  does if a file can't be read.
