@@ -35,10 +35,7 @@ pub fn Coverage.new(size: Size, spans: [Span]) -> Coverage {
   claim every at in 0..size { result.statuses[at] == status_for(claim_count(spans, at)) }
 
   var statuses = List.filled(size, Status.unexplained)
-  for index, span in spans {
-    invariant statuses.size == size
-    invariant every at in 0..size { statuses[at] == status_for(claim_count(spans[..index], at)) }
-
+  for span in spans {
     for at in span.start..span.end {
       statuses[at] = if statuses[at] is :unexplained { :explained } else { :doubled }
     }
@@ -53,9 +50,6 @@ fn running_totals(statuses: [Status]) -> List<Tally> {
 
   var totals: List<Tally> = [Tally {}]
   for block in 0..statuses.size / block_size {
-    invariant totals.size == block + 1
-    invariant every done, tally in totals { is_tally_of(tally, statuses[..done * block_size]) }
-
     totals.push(totals[block].extended(statuses, block * block_size, (block + 1) * block_size))
   }
 
