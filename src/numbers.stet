@@ -90,6 +90,8 @@ pub fn FloatFormat.read(self, bytes: [u8]) -> F64 {
 
 // An f32 is printed as one, so that 0.1 doesn't turn into 0.10000000149011612.
 pub fn FloatFormat.show(self, bytes: [u8]) -> Text {
+  require bytes.size == @width()
+
   if @is_double { "{@read(bytes)}" } else { "{F32(@read(bytes))}" }
 }
 
