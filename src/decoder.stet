@@ -2,7 +2,7 @@
 // the records and lists that it's in, since nothing says where their later parts would start.
 import ./circles
 import ./counts { Amount }
-import ./document { Document, Fault, Field, FieldId, Problem }
+import ./document { Document, Fault, Field, FieldId, Problem, State, Stop }
 import ./layout { Count, Layout, Offset, RecordId, TypeId }
 import ./sharing { Identity, Key }
 
@@ -19,15 +19,12 @@ type Decoder {
   links: List<Link> = [],
 }
 
-// Why a field couldn't be finished. It has been flagged already.
-type Stop = past_end | bad_count | too_deep
-
 // Where a new field goes. `scope` is the innermost record, whose members its counts name.
 type Slot { parent: FieldId?, position: Size = 0, scope: FieldId?, is_target: Bool = false }
 
 // A field is loose if only offsets have reached it. One record or list may still take it as a part.
 // If a second does, the two overlap.
-type Known { field: FieldId, stop: Stop?, is_loose: Bool }
+type Known { field: FieldId, is_loose: Bool }
 
 // An offset that has been read. These wait in a queue, so that a chain of any length needs no
 // stack.
@@ -39,7 +36,7 @@ pub fn decode(take layout: Layout, take bytes: List<u8>) -> Document {
 
   target_types = layout.target_types()
   var decoder = Decoder { file: Document { bytes, layout }, target_types }
-  _ = decoder.read_tree(decoder.file.layout.top_type(), Slot { parent: none, scope: none })
+  decoder.read_tree(decoder.file.layout.top_type(), Slot { parent: none, scope: none })
   decoder.follow_links()
   for offset in circles.find(decoder.file) { decoder.flag(offset, :circular) }
   decoder.file.problems.sort_by_int(problem => Int(problem.field))
@@ -91,22 +88,24 @@ fn Decoder.follow(edit self, link: Link) -> Size {
   start = @check_address(link.field, address) else return 0
   identity = sharing.identify(@file, link.offset.target, start, link.scope)
   if identity is some(same) and @known.get(same.key) is some(known) {
-    @connect(link.field, known.field, known.stop)
-    if known.stop == :past_end { @flag_all(same.count_sources, :target_past_end(known.field)) }
+    @connect(link.field, known.field)
+    if @file.fields[known.field].stop() == :past_end {
+      @flag_all(same.count_sources, :target_past_end(known.field))
+    }
+
     return 0
   }
 
   @at = start
   index = @file.fields.size
-  stop =
-    @read_tree(link.offset.target, Slot { parent: link.field, scope: link.scope, is_target: true })
-  @connect(link.field, FieldId.at(@file.fields, index), stop)
+  @read_tree(link.offset.target, Slot { parent: link.field, scope: link.scope, is_target: true })
+  @connect(link.field, FieldId.at(@file.fields, index))
   Size(@at - start)
 }
 
-fn Decoder.connect(edit self, offset: FieldId, target: FieldId, stop: Stop?) {
+fn Decoder.connect(edit self, offset: FieldId, target: FieldId) {
   @file.targets[offset] = target
-  if stop == :past_end { @flag(offset, :target_past_end(target)) }
+  if @file.fields[target].stop() == :past_end { @flag(offset, :target_past_end(target)) }
 }
 
 spec fn Decoder.is_flagged(self, field: FieldId) -> Bool {
@@ -121,16 +120,13 @@ fn Decoder.flag_all(edit self, fields: [FieldId], fault: Fault) {
   for field in fields { @flag(field, fault) }
 }
 
-// Reads as much of a field as there is, and returns what stopped it, if anything did.
-fn Decoder.read_tree(edit self, type_id: TypeId, slot: Slot) -> Stop? {
+// Reads as much of a field as there is.
+fn Decoder.read_tree(edit self, type_id: TypeId, slot: Slot) {
   @read_field(type_id, slot) catch e {
-    match e {
-      Stop(stop) => return stop
-      TooDeep(_) => panic("the field that holds one that's too deep turns that into a Stop")
+    if e is TooDeep(_) {
+      panic("the field that holds one that's too deep turns that into a Stop")
     }
   }
-
-  none
 }
 
 fn Decoder.read_field(edit self, type_id: TypeId, slot: Slot) {
@@ -156,9 +152,9 @@ fn Decoder.read_field(edit self, type_id: TypeId, slot: Slot) {
     if e is TooDeep(_) { @flag(id, :too_deep) }
   }
 
-  @close(id, is_complete: stop is none)
+  @close(id, stop)
   if identity is some(same) and not @known.has(same.key) {
-    @known[same.key] = Known { field: id, stop, is_loose: slot.is_target }
+    @known[same.key] = Known { field: id, is_loose: slot.is_target }
   }
 
   if stop is some(reason) { fail reason }
@@ -170,11 +166,11 @@ fn Decoder.adopt(edit self, id: FieldId, identity: Identity) -> Bool {
   if not known.is_loose { return false }
   known.is_loose = false
 
-  (original, stop) = (known.field, known.stop)
+  (original, stop) = (known.field, @file.fields[known.field].stop())
   @file.originals[id] = original
   @file.fields[id].part_count = @file.fields[original].part_count
   @at = @file.fields[original].end
-  @close(id, is_complete: stop is none)
+  @close(id, stop)
   if stop == :past_end {
     @flag_all(identity.count_sources, :target_past_end(original))
   }
@@ -198,8 +194,9 @@ fn Decoder.open(edit self, type_id: TypeId, slot: Slot) -> FieldId {
   FieldId.at(@file.fields, index)
 }
 
-fn Decoder.close(edit self, id: FieldId, is_complete: Bool) {
-  @file.fields[id] = Field { ..@file.fields[id], end: @at, after: @file.fields.size, is_complete }
+fn Decoder.close(edit self, id: FieldId, stop: Stop?) {
+  state: State = if stop is some(reason) { :stopped(reason) } else { :complete }
+  @file.fields[id] = Field { ..@file.fields[id], end: @at, after: @file.fields.size, state }
 }
 
 fn Decoder.bytes_left(self) -> Int { @file.bytes.size - @at }

@@ -79,7 +79,7 @@ test "cutting a file keeps every field before the cut, and flags it" (bytes: Lis
   size = Int(cut) % (bytes.size + 1)
   (whole, short) = (decoded(names, bytes), decoded(names, bytes[..size]))
   for index, field in whole.fields {
-    if field.is_complete and field.end <= size { expect short.fields[index] == field }
+    if field.is_complete() and field.end <= size { expect short.fields[index] == field }
     if field.end > size { expect not short.problems.is_empty() }
   }
 }

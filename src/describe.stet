@@ -36,11 +36,11 @@ pub fn value(file: Document, id: FieldId) -> Text {
   bytes = file.bytes_of(id)
   match file.type_of(id) {
     :record(record) => file.layout.records[record].name
-    :list(_, _) if not field.is_complete =>
+    :list(_, _) if not field.is_complete() =>
       "{max(field.part_count - 1, 0).with_noun("whole item", "whole items")}"
     :list(_, _) if bytes.is_empty() => "empty"
     :list(_, _) => field.part_count.with_noun("item", "items")
-    _ if not field.is_complete => "(unreadable)"
+    _ if not field.is_complete() => "(unreadable)"
     :int(format) => "{format.read(bytes)}"
     :offset(offset) => "{offset.format.read(bytes)}"
     :float(format) => format.show(bytes)

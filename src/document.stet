@@ -26,7 +26,19 @@ pub data Field {
   end: Size,
   after: Size,  // the index of the first later field that isn't inside this one
   part_count: Size = 0,
-  is_complete: Bool = false,
+  state: State = :open,
+}
+
+// A field is open only while the decoder is reading it.
+pub type State = open | complete | stopped(Stop)
+
+// Why a field couldn't be finished. It has been flagged already.
+pub type Stop = past_end | bad_count | too_deep
+
+pub fn Field.is_complete(self) -> Bool { @state is :complete }
+
+pub fn Field.stop(self) -> Stop? {
+  if @state is :stopped(stop) { stop } else { none }
 }
 
 pub data Problem { field: FieldId, fault: Fault }
@@ -53,7 +65,7 @@ pub fn Document.bytes_of(self, id: FieldId) -> [u8] { @bytes[@fields[id].start..
 
 // The value of an integer or an offset. One that's cut off has none.
 pub fn Document.integer(self, id: FieldId) -> i128? {
-  if not @fields[id].is_complete { return none }
+  if not @fields[id].is_complete() { return none }
   match @type_of(id) {
     :int(format) => format.read(@bytes_of(id))
     :offset(offset) => offset.format.read(@bytes_of(id))

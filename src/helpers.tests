@@ -11,7 +11,7 @@ pub fn decoded(source: Str, bytes: [u8]) -> Document {
 pub fn values(file: Document) -> List<Text> {
   var found = List<Text>()
   for id: FieldId, field in file.fields {
-    if field.is_complete and file.type_of(id) is not :record(_) | :list(_, _) {
+    if field.is_complete() and file.type_of(id) is not :record(_) | :list(_, _) {
       found.push("{describe.path(file, id)}={describe.value(file, id)}")
     }
   }

@@ -282,7 +282,7 @@ fn real_fields(file: Document) -> Set<Text> {
   for id: FieldId, field in file.fields {
     is_part = field.parent is some(parent) and file.type_of(parent) is not :offset(_)
     value = match file.type_of(id) {
-      _ if not field.is_complete => "damaged"
+      _ if not field.is_complete() => "damaged"
       :int(_) | :offset(_) => describe.value(file, id)
       else => "whole"
     }

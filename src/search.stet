@@ -67,7 +67,7 @@ pub fn find(atlas: Atlas, query: Query, cursor: Size, direction: Direction) -> S
 }
 
 fn holds(file: Document, id: FieldId, number: Number) -> Bool {
-  if file.type_of(id) is :float(format) and file.fields[id].is_complete {
+  if file.type_of(id) is :float(format) and file.fields[id].is_complete() {
     wanted = if format.is_double { number.double } else { number.single.map(single => F64(single)) }
     return wanted == format.read(file.bytes_of(id))
   }
