@@ -4,7 +4,7 @@ import ./circles
 import ./counts { Amount }
 import ./document { Document, Fault, Field, FieldId, Problem, State, Stop }
 import ./layout { Count, Layout, Offset, RecordId, TypeId }
-import ./sharing { Identity, Key }
+import ./sharing { Key, Sharer }
 
 // Wild offsets can lay a different long list over each byte, which would take time in proportion
 // to the square of the file's size. So they're followed only until this much has been read.
@@ -17,6 +17,7 @@ type Decoder {
   target_types: Set<TypeId>,
   known: Map<Key, Known> = Map(),  // the fields of those types that have been read
   links: List<Link> = [],
+  sharers: List<Sharer> = [],
 }
 
 // Where a new field goes. `scope` is the innermost record, whose members its counts name.
@@ -38,6 +39,7 @@ pub fn decode(take layout: Layout, take bytes: List<u8>) -> Document {
   var decoder = Decoder { file: Document { bytes, layout }, target_types }
   decoder.read_tree(decoder.file.layout.top_type(), Slot { parent: none, scope: none })
   decoder.follow_links()
+  decoder.file.problems.append(sharing.missed_problems(decoder.file, decoder.sharers))
   for offset in circles.find(decoder.file) { decoder.flag(offset, :circular) }
   decoder.file.problems.sort_by_int(problem => Int(problem.field))
   take decoder.file
@@ -86,13 +88,11 @@ fn Decoder.check_address(edit self, offset: FieldId, address: i128) -> Size? {
 fn Decoder.follow(edit self, link: Link) -> Size {
   address = @address(link) else return 0
   start = @check_address(link.field, address) else return 0
-  identity = sharing.identify(@file, link.offset.target, start, link.scope)
-  if identity is some(same) and @known.get(same.key) is some(known) {
-    @connect(link.field, known.field)
-    if @file.fields[known.field].stop() == :past_end {
-      @flag_all(same.count_sources, :target_past_end(known.field))
-    }
-
+  if sharing.identify(@file, link.offset.target, start, link.scope) is some(key)
+      and @known.get(key) is some(known) {
+    target = known.field
+    @connect(link.field, target)
+    @share(key, target, link.scope)
     return 0
   }
 
@@ -101,6 +101,11 @@ fn Decoder.follow(edit self, link: Link) -> Size {
   @read_tree(link.offset.target, Slot { parent: link.field, scope: link.scope, is_target: true })
   @connect(link.field, FieldId.at(@file.fields, index))
   Size(@at - start)
+}
+
+// Only a field with a context has counts that may need flags of their own.
+fn Decoder.share(edit self, key: Key, field: FieldId, scope: FieldId) {
+  if not key.context.is_empty() { @sharers.push(Sharer { field, scope }) }
 }
 
 fn Decoder.connect(edit self, offset: FieldId, target: FieldId) {
@@ -140,7 +145,7 @@ fn Decoder.read_field(edit self, type_id: TypeId, slot: Slot) {
     none
   }
 
-  if identity is some(same) and @adopt(id, same) { return }
+  if identity is some(key) and @adopt(id, key, scope) { return }
 
   var stop: Stop? = none
   @read_contents(id, scope) catch e {
@@ -153,16 +158,16 @@ fn Decoder.read_field(edit self, type_id: TypeId, slot: Slot) {
   }
 
   @close(id, stop)
-  if identity is some(same) and not @known.has(same.key) {
-    @known[same.key] = Known { field: id, is_loose: slot.is_target }
+  if identity is some(key) and not @known.has(key) {
+    @known[key] = Known { field: id, is_loose: slot.is_target }
   }
 
   if stop is some(reason) { fail reason }
 }
 
 // Makes a new field stand for a loose one that has the same key, if there is one.
-fn Decoder.adopt(edit self, id: FieldId, identity: Identity) -> Bool {
-  edit known = @known.get(identity.key) else return false
+fn Decoder.adopt(edit self, id: FieldId, key: Key, scope: FieldId) -> Bool {
+  edit known = @known.get(key) else return false
   if not known.is_loose { return false }
   known.is_loose = false
 
@@ -171,10 +176,7 @@ fn Decoder.adopt(edit self, id: FieldId, identity: Identity) -> Bool {
   @file.fields[id].part_count = @file.fields[original].part_count
   @at = @file.fields[original].end
   @close(id, stop)
-  if stop == :past_end {
-    @flag_all(identity.count_sources, :target_past_end(original))
-  }
-
+  @share(key, original, scope)
   if stop is some(reason) { fail reason }
   true
 }
@@ -267,16 +269,7 @@ fn Decoder.read_list(edit self, id: FieldId, item: TypeId, amount: Amount?, scop
     start = @at
     @read_field(item, Slot { parent: id, position, scope }) catch Stop(stop) {
       // A wild count makes items out of other data, which may go wrong before the end of the file.
-      if amount is some(count) {
-        fault: Fault = if stop is :past_end {
-          :count_past_end(id, count.value)
-        } else {
-          :count_unmet(id, count.value)
-        }
-
-        @flag_all(count.sources, fault)
-      }
-
+      if amount is some(count) { @flag_all(count.sources, stop.count_fault(id, count.value)) }
       fail stop
     }
 

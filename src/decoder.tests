@@ -166,6 +166,32 @@ test "each count and offset of a shared target that's cut off is flagged" {
     == ["rs[0].n", "rs[0].at", "rs[1].n", "rs[1].at"]
 }
 
+test "each count of a shared list is flagged if an item goes wrong" {
+  source = `rs: R[2] record R { n: u8 at: offset u8 -> S[n] } record S { size: i8 t: text[size] }`
+  expect problems(decoded(source, [2, 4, 2, 4, 0, 255])) == [
+    "rs[0].n: only 1 of 2 items could be decoded",
+    "rs[1].n: only 1 of 2 items could be decoded",
+    "rs[0].at→[1].size: negative count: t would have -1",
+  ]
+}
+
+test "a count behind a shared offset is flagged for each record, and only if it's at fault" {
+  source = `rs: R[2] record R { n: u8 at: offset u8 -> (offset u8 -> text[n])[2] }`
+  expect problems(decoded(source, [9, 4, 9, 4, 0, 0])).filter(line => line.contains("count")) == [
+    "rs[0].n: count runs past the end of the file: 6 of 9 bytes fit",
+    "rs[1].n: count runs past the end of the file: 6 of 9 bytes fit",
+  ]
+
+  // Here the list of offsets is cut off, and the string that it leads to fits.
+  expect problems(decoded(source, [1, 4, 1, 4, 0])).map(line => "{line.cut(':').0}")
+    == ["rs[0].at", "rs[1].at", "rs[0].at→[1]"]
+}
+
+test "a count that two offsets use for one target is flagged once" {
+  file = decoded(`n: u8 a: offset u8 -> text[n] b: offset u8 -> text[n]`, [9, 0, 0])
+  expect problems(file).map(line => "{line.cut(':').0}") == ["n", "a", "b"]
+}
+
 test "offsets that claim the file over and over are given up, and flagged" {
   var bytes = List<u8>()
   for index in 0..1000 { bytes.put_le16(u16(2000 + index)) }

@@ -57,6 +57,11 @@ pub type Fault =
   | not_followed
   | circular
 
+// What's wrong with the count of a list or a string that stopped for this reason.
+pub fn Stop.count_fault(self, counted: FieldId, count: i128) -> Fault {
+  if self is :past_end { :count_past_end(counted, count) } else { :count_unmet(counted, count) }
+}
+
 pub fn Document.top(self) -> FieldId { FieldId.at(@fields, 0) }
 
 pub fn Document.type_of(self, id: FieldId) -> read Type { @layout.types[@fields[id].type_id] }

@@ -4,7 +4,8 @@ import ./numbers { FloatFormat, IntFormat }
 pub type TypeId = index of Layout.types
 pub type RecordId = index of Layout.records
 
-// Types that are written the same way have the same id.
+// Types that are written the same way have the same id. A list or an offset comes after the type
+// that it holds or leads to.
 pub data Layout { types: List<Type>, records: List<Record> }
 
 pub data Record { name: Text, members: List<Member> = [] }
@@ -50,6 +51,10 @@ pub fn Layout.top_record(self) -> RecordId { RecordId.at(@records, 0) }
 pub fn Layout.top_type(self) -> TypeId { TypeId.at(@types, 0) }
 
 pub fn Record.find(self, name: Str) -> Int? { @members.find_where(member => member.name == name) }
+
+pub fn Type.count(self) -> read Count? {
+  if self is :text(count) | :bytes(count) | :list(_, count) { count } else { none }
+}
 
 // The types that offsets lead to.
 pub fn Layout.target_types(self) -> Set<TypeId> {

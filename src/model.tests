@@ -336,3 +336,28 @@ test "each byte is claimed by as many fields as in the model" (seed: u64) {
     expect differences(sketch, real, plain) == ""
   }
 }
+
+fn real_flags(file: Document) -> Set<Text> {
+  Set.of(file.problems.filter_map(problem => {
+    fault = match problem.fault {
+      :cut_off => "cut off"
+      :count_past_end(_, _) | :target_past_end(_) => "past the end"
+      :count_unmet(_, _) => "unmet"
+      :count_negative(_, _) => "negative"
+      :count_overflows(_) => "overflows"
+      :count_missing(_) => "missing"
+      :offset_outside(_) => "outside"
+      :too_deep | :not_followed => "beyond a limit"
+      :circular => return none
+    }
+
+    "{range_of(file, problem.field).text()} {fault}"
+  }))
+}
+
+test "the flags are the model's" (seed: u64) {
+  for sketch in sketches(seed, sketches_per_seed) {
+    file = decoded(sketch.source(), sketch.bytes)
+    expect differences(sketch, real_flags(file), Model.new(sketch).flags) == ""
+  }
+}

@@ -1,44 +1,106 @@
 // Says when two fields are really one: the same type, at the same place, with the same counts.
 // Decoding each such field once is what brings a circle of offsets to an end.
 import ./counts
-import ./document { Document, FieldId }
-import ./layout { Count, TypeId }
+import ./document { Document, Field, FieldId, Problem }
+import ./layout { TypeId }
 
 // `context` is every number from outside the field that decides how it's read.
 pub data Key { type_id: TypeId, start: Size, context: List<i128> = [] }
 
-pub data Identity { key: Key, count_sources: List<FieldId> = [] }
+// The record `scope` uses a field that was read already, perhaps by another record's counts.
+pub data Sharer { field: FieldId, scope: FieldId }
 
 // Returns none if a count can't be used, so that the field is read by itself, and flagged.
-pub fn identify(file: Document, type_id: TypeId, start: Size, scope: FieldId) -> Identity? {
-  var identity = Identity { key: Key { type_id, start } }, current = type_id
+pub fn identify(file: Document, type_id: TypeId, start: Size, scope: FieldId) -> Key? {
+  var key = Key { type_id, start }, current = type_id
 
   // A type can hold itself only through a record, so this meets no type twice.
   for _ in file.layout.types {
+    if file.layout.types[current].count() is some(:sum(terms)) {
+      amount = counts.evaluate(file, terms, scope) catch _ { return none }
+      if amount.value < 0 { return none }
+      key.context.push(amount.value)
+    }
+
     match file.layout.types[current] {
-      :text(count) | :bytes(count) => {
-        if not identity.add_count(file, count, scope) { return none }
-        break
-      }
-      :list(item, count) => {
-        if not identity.add_count(file, count, scope) { return none }
-        current = item
-      }
+      :list(item, _) => current = item
       :offset(offset) => {
-        if offset.base is :record { identity.key.context.push(file.fields[scope].start) }
+        if offset.base is :record { key.context.push(file.fields[scope].start) }
         current = offset.target
       }
-      :int(_) | :float(_) | :cstring | :record(_) => break
+      :int(_) | :float(_) | :text(_) | :bytes(_) | :cstring | :record(_) => return key
     }
   }
 
-  identity
+  panic("a type holds itself")
 }
 
-fn Identity.add_count(edit self, file: Document, count: Count, scope: FieldId) -> Bool {
-  :sum(terms) = count else return true
-  amount = counts.evaluate(file, terms, scope) catch _ { return false }
-  @key.context.push(amount.value)
-  for source in amount.sources { @count_sources.push_unique(source) }
-  amount.value >= 0
+// The flags that the sharers' counts would have had if each had read its field itself, and that
+// they don't have yet. A count may be behind an offset, so this waits until all are followed.
+pub fn missed_problems(file: Document, sharers: [Sharer]) -> List<Problem> {
+  if sharers.is_empty() or file.problems.is_empty() { return [] }
+
+  damage = damaged_counts(file)
+  var flagged = Set.of(file.problems), missed = List<Problem>()
+  for sharer in sharers {
+    for counted in damage.get(sharer.field) else continue {
+      some(:sum(terms)) = file.type_of(counted).count() else continue
+      amount = counts.evaluate(file, terms, sharer.scope) catch _ {
+        panic("a field is shared only if its counts can be used")
+      }
+
+      stop = file.fields[counted].stop() else panic("a damaged field has stopped")
+      for source in amount.sources {
+        problem = Problem { field: source, fault: stop.count_fault(counted, amount.value) }
+        if flagged.add(problem) { missed.push(problem) }
+      }
+    }
+  }
+
+  missed
+}
+
+// For each field, the strings and lists in it or behind it that fell short of their counts, with
+// one to stand for all that are alike. It looks into no record, since a record has its own counts.
+fn damaged_counts(file: Document) -> Map<FieldId, List<FieldId>> {
+  var damage = Map<FieldId, List<FieldId>>()
+
+  // In this order a field comes after its items, its target and its original.
+  var ids = List.filled_by(file.fields.size, index => FieldId.at(file.fields, index))
+  ids.sort_by_int(id => Int(file.fields[id].type_id))
+  for id in ids {
+    if (file.targets.get(id) else file.originals.get(id)) is some(other) {
+      pass_on(file, edit damage, other, id)
+    } else if falls_short(file, id) {
+      damage.get_or_insert(id, []).push(id)
+    }
+
+    if file.fields[id].parent is some(parent) and file.type_of(parent) is :list(_, _) {
+      pass_on(file, edit damage, id, parent)
+    }
+  }
+
+  damage
+}
+
+// A list that stopped before its first item is too deep, which is no fault of its count.
+fn falls_short(file: Document, id: FieldId) -> Bool {
+  match file.type_of(id) {
+    :text(_) | :bytes(_) => not file.fields[id].is_complete()
+    :list(_, _) => not file.fields[id].is_complete() and file.fields[id].part_count > 0
+    else => false
+  }
+}
+
+fn pass_on(file: Document, edit damage: Map<FieldId, List<FieldId>>, from: FieldId, to: FieldId) {
+  for counted in copy (damage.get(from) else return) {
+    edit listed = damage.get_or_insert(to, [])
+    if not listed.any(each => are_alike(file.fields[each], file.fields[counted])) {
+      listed.push(counted)
+    }
+  }
+}
+
+fn are_alike(one: Field, other: Field) -> Bool {
+  one.type_id == other.type_id and one.state == other.state
 }
