@@ -8,18 +8,19 @@ pub data Amount { value: i128, sources: List<FieldId> }
 pub type CountError = missing(path: Text) | overflows(sources: List<FieldId>)
 
 pub fn evaluate(file: Document, terms: [Term], scope: FieldId) -> Amount {
-  var total: i128 = 0, sources = List<FieldId>()
+  // This goes on past an overflow, since the fields after it are involved too.
+  var total: i128? = 0, sources = List<FieldId>()
   for term in terms {
-    var product: i128 = if term.is_subtracted { -1 } else { 1 }
+    var product: i128? = if term.is_subtracted { -1 } else { 1 }
     for factor in term.factors {
       value = factor_value(file, factor, scope, edit sources)
-      product = product.checked_mul(value) else fail CountError.overflows(sources)
+      product = product?.checked_mul(value)
     }
 
-    total = total.checked_add(product) else fail CountError.overflows(sources)
+    total = if product is some(value) { total?.checked_add(value) } else { none }
   }
 
-  Amount { value: total, sources }
+  Amount { value: total else fail CountError.overflows(sources), sources }
 }
 
 fn factor_value(

@@ -59,6 +59,13 @@ test "a count that can't be used is flagged" {
     == ["r.xs: its count, n, hasn't been decoded"]
 }
 
+test "every field in a count that overflows is flagged" {
+  expect problems(decoded("n: u64 k: u8 xs: u8[n * n + k]", [255; 9])) == [
+    "n: the count of xs is too large to work out",
+    "k: the count of xs is too large to work out",
+  ]
+}
+
 test "a string with no terminator is cut off" {
   expect problems(decoded("s: cstring", "abc")) == ["s: cut off by the end of the file"]
 }
