@@ -27,12 +27,16 @@
 - A field that's cut off claims the bytes that it has, but shows no value. A string whose length
   field runs past the end claims none.
 - An offset may point at the very end of the file if its target is empty.
-- A list whose items take no bytes has only its first item decoded, and is shown as empty.
+- A list ends at the first item that takes no bytes, since the rest would be the same. If that's its
+  first, it's shown as empty.
+- Two strings or lists at one place are one field only if their counts come to the same. A count
+  that's negative, too large or not yet read is the same as no other.
 - Offsets are followed until their targets add up to four times the file's size, plus 1 MiB. The
   rest are flagged as not followed. Only heavy overlaps reach that, and they could otherwise take
   hours.
 - Records and lists that nest more than 1,000 deep are flagged there. Offsets don't count toward
   that, so a chain may be of any length.
+- Circles that run through the same fields may share one flag.
 - A record that several offsets share has the path and the enclosing records by which it was first
   reached.
 - The viewer opens at the first problem, passing over an offset that's flagged only because its

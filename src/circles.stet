@@ -7,15 +7,23 @@ type Mark = unseen | on_path | finished
 type Visit { field: FieldId, way_in: FieldId?, next_part: Size, jump: FieldId? }
 
 // Returns offsets that close a circle, leaving out any circle that has an offset declared circular.
-// This is a depth-first search with a stack of its own, since a chain can be as long as the file.
 pub fn find(file: Document) -> Set<FieldId> {
   var closers = Set<FieldId>(), marks = List.filled(file.fields.size, Mark.unseen)
-  var path: List<Visit> = [Visit.new(file, file.top(), none)]
 
-  // Each field is left once, and is the source of at most one jump and the part of at most one
-  // other.
-  for _ in 0..3 * file.fields.size {
-    edit visit = path.last() else break
+  // A search doesn't take an offset that's declared circular, so what's behind one needs its own.
+  for id: FieldId, _ in file.fields {
+    if marks[Int(id)] is :unseen { search(file, id, edit marks, edit closers) }
+  }
+
+  closers
+}
+
+// This is a depth-first search with a stack of its own, since a chain can be as long as the file.
+fn search(file: Document, root: FieldId, edit marks: [Mark], edit closers: Set<FieldId>) {
+  marks[Int(root)] = :on_path
+  var path: List<Visit> = [Visit.new(file, root, none)]
+  loop {
+    edit visit = path.last() else return
     next = visit.advance(file) else {
       marks[Int(visit.field)] = :finished
       _ = path.pop()
@@ -32,8 +40,6 @@ pub fn find(file: Document) -> Set<FieldId> {
       :finished => {}
     }
   }
-
-  closers
 }
 
 fn Visit.new(file: Document, field: FieldId, way_in: FieldId?) -> Visit {

@@ -20,6 +20,11 @@ test "an offset that's declared circular isn't" {
   expect flagged(source, [1, 3, 0, 1, 1]) == ["first→next→next"]
 }
 
+test "a circle that's only reached through such an offset is" {
+  source = `first: offset u8 circular -> N record N { next: offset u8 -> N }`
+  expect flagged(source, [1, 2, 1]) == ["first→next→next"]
+}
+
 test "a circle may pass through a record's part" {
   source = `a: offset u8 -> Inner record Inner { up: offset u8 -> Outer } record Outer { x: u8 inner: Inner }`
   expect flagged(source, [2, 0, 1]) == ["a→up"]

@@ -361,3 +361,39 @@ test "the flags are the model's" (seed: u64) {
     expect differences(sketch, real_flags(file), Model.new(sketch).flags) == ""
   }
 }
+
+// The offsets that can be reached by way of this one, without taking any that's declared circular.
+fn Model.reached_from(self, first: Jump) -> List<Jump> {
+  var reached = List<Jump>(), waiting: List<Jump> = [first]
+  while waiting.pop() is some(jump) {
+    if jump.is_circular { continue }
+    for next in @tree(jump.to).jumps {
+      if reached.has(next) or next.is_circular { continue }
+      reached.push(next)
+      waiting.push(next)
+    }
+  }
+
+  reached
+}
+
+// Which of a circle's offsets is flagged is the program's choice, so this asks only what must hold.
+test "every circle leads to a flag and back, and only offsets on a circle are flagged" (seed: u64) {
+  for sketch in sketches(seed, sketches_per_seed) {
+    (file, model) = (decoded(sketch.source(), sketch.bytes), Model.new(sketch))
+    closers = file.problems.filter(problem => problem.fault is :circular)
+    flagged = closers.map(problem => range_of(file, problem.field))
+    circling = model.jumps().filter(jump => model.reached_from(jump).has(jump))
+    wrong = flagged.filter(range => not circling.any(jump => jump.from == range))
+    missed = circling.filter(jump => {
+      not model.reached_from(jump)
+        .any(other => flagged.has(other.from) and model.reached_from(other).has(jump))
+    })
+
+    expect differences(
+      sketch,
+      Set.of(wrong.map(range => range.text())),
+      Set.of(missed.map(jump => "a flag for {jump.from.text()}")),
+    ) == ""
+  }
+}
