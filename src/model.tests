@@ -7,7 +7,7 @@ import ./document { Document, FieldId }
 import ./helpers { decoded }
 import ./sketch { Count, Integer, Shape, Sketch, sketches }
 
-data Range { start: Int, end: Int }
+pub data Range { start: Int, end: Int }
 
 // A record in the file, by its number in the sketch and where it starts.
 data Scope { record: Int, start: Int }
@@ -30,18 +30,20 @@ data Tree {
   jumps: List<Jump> = [],
 }
 
-type Model {
+pub type Model {
   sketch: Sketch,
   values: Map<(Scope, Text), Value> = Map(),
   trees: List<(Route, Tree)> = [],
   fields: Set<Text> = Set(),
   flags: Set<Text> = Set(),
+  pub flagged: Set<Range> = Set(),
+  pub integers: Set<(Range, i128)> = Set(),
 }
 
 const top = Scope { record: 0, start: 0 }
 const all_members = 99
 
-fn Model.new(sketch: Sketch) -> Model {
+pub fn Model.new(sketch: Sketch) -> Model {
   var model = Model { sketch }
   var waiting: List<Route> = [Route { shape: :record(0), start: 0, scope: top }]
   while waiting.pop() is some(route) {
@@ -70,7 +72,8 @@ fn Model.tree(self, route: Route) -> Tree {
 }
 
 fn Model.flag(edit self, ranges: [Range], fault: Str) {
-  for range in ranges { @flags.add("{range.text()} {fault}") }
+  @flags.extend(ranges.map(range => "{range.text()} {fault}"))
+  @flagged.extend(ranges)
 }
 
 // Reads one field, when `members_read` of its record's members are known. Returns where it ends.
@@ -148,9 +151,13 @@ fn Model.read(
   range = Range { start, end }
   value = match here.shape {
     _ if ending is not :whole => "damaged"
-    :int(format) => "{@integer(format, start)}"
+    :int(format) => {
+      @integers.add((range, @integer(format, start)))
+      "{@integer(format, start)}"
+    }
     :offset(pointer, target) => {
       number = @integer(pointer.format, start)
+      @integers.add((range, number))
       address = match pointer.base {
         :file => number
         :record => number + here.scope.start
@@ -251,13 +258,19 @@ fn Model.key(self, route: Route, members_read: Int) -> Text? {
   }
 }
 
-// How many fields claim each byte. A target counts once, and not at all if it's part of another.
-fn Model.claims(self) -> List<Int> {
+// The fields that claim bytes. A target counts once, and not at all if it's part of another.
+pub fn Model.leaves(self) -> List<Range> {
   var counted = Set.of(@trees.flat_map(((_, tree)) => tree.part_keys)), leaves = List<Range>()
   for (_, tree) in @trees {
     if tree.key is some(key) and counted.add(key) { leaves.append(@leaves_of(tree)) }
   }
 
+  leaves.filter(leaf => leaf.start < leaf.end)
+}
+
+// How many fields claim each byte.
+pub fn Model.claims(self) -> List<Int> {
+  leaves = @leaves()
   List.filled_by(@sketch.bytes.size, at => leaves.count(leaf => leaf.start <= at < leaf.end))
 }
 

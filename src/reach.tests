@@ -1,0 +1,145 @@
+// What a user can reach with the keys and read on the screen, for drawn layouts and damaged files.
+import extra/term_ui as ui
+import extra/tui { Frame }
+import ./app { App }
+import ./details
+import ./document { FieldId }
+import ./helpers { decoded }
+import ./model { Model, Range }
+import ./outline
+import ./sketch { sketches }
+import ./view
+
+type Viewer { app: App, session: ui.Session }
+
+fn Viewer.new(source: Str, bytes: [u8], size: (Int, Int) = (160, 14)) -> Viewer {
+  var viewer = Viewer { app: App.new("x", decoded(source, bytes)), session: ui.Session.new(size) }
+  _ = viewer.render()
+  viewer
+}
+
+fn Viewer.render(edit self) -> Frame {
+  @session.render((edit provider) => with ui.View = edit provider { view.show(edit @app) })
+}
+
+fn Viewer.press(edit self, keys: Str) -> Text {
+  @session.send_keys(keys, uses_alt: false)
+  @render().text()
+}
+
+// What the screen says of the field under the cursor.
+data Shown { range: Range, field: Text, value: Text, is_flagged: Bool }
+
+fn shown_on(screen: Str) -> Shown? {
+  lines = screen.lines()
+  field = (try lines.first_where(line => line.starts_with("Field "))).trim()
+  value = (try lines.first_where(line => line.starts_with("Value "))).trim()
+  [size, _, "at", address] = (try field.cut_last(',').1).words().list() else return none
+  start = try address.trim_prefix("0x").parse_digits(16)
+  range = Range { start, end: start + try size.to_int() }
+  Shown { range, field, value, is_flagged: lines.any(line => line.starts_with("Flag ")) }
+}
+
+// Goes back to the first field, and then presses Tab as far as the last.
+fn tour(source: Str, bytes: [u8]) -> List<Shown> {
+  var viewer = Viewer.new(source, bytes), seen = List<Shown>()
+  var screen = viewer.press("\x1b[H")
+  while not screen.contains("no more fields") { screen = viewer.press("\x1b[Z") }
+  loop {
+    if shown_on(screen) is some(shown) { seen.push(shown) }
+    screen = viewer.press("\t")
+    if screen.contains("no more fields") { return seen }
+  }
+}
+
+const sketches_per_seed = 5
+
+test "Tab reaches every field that the model reads, and shows its exact value" (seed: u64) {
+  for sketch in sketches(seed, sketches_per_seed) {
+    (model, seen) = (Model.new(sketch), tour(sketch.source(), sketch.bytes))
+    expect seen.map(shown => (shown.range.start, shown.range.end)).sorted()
+      == model.leaves().map(leaf => (leaf.start, leaf.end)).sorted()
+    for (range, value) in model.integers {
+      expect seen.any(shown => shown.range == range and shown.value.words().get(1) == "{value}")
+    }
+  }
+}
+
+// A string that runs to the end of the file rightly changes with it, so these layouts have none.
+test "damage leaves the top level's fields before it as they were shown" (
+  seed: u64,
+  place: u8,
+  tail: List<u8>,
+) {
+  for sketch in sketches(seed, sketches_per_seed) {
+    source = sketch.source().replace("[*]", "[2]")
+    kept = sketch.bytes[..Int(place) % (sketch.bytes.size + 1)]
+    after = tour(source, concat([kept, tail.first_items(8)]))
+    for shown in tour(source, sketch.bytes) {
+      is_target =
+        shown.field.words().get(1) is some(path) and (path.contains("→") or path.contains("…"))
+      if is_target or shown.range.end > kept.size or shown.value.contains("unreadable") { continue }
+
+      // Where an offset leads comes after its value, and may be in the damage.
+      expect after.any(
+        each => each.field == shown.field
+          and each.value.cut_text("  →").0 == shown.value.cut_text("  →").0
+      )
+    }
+  }
+}
+
+test "the map shows the model's claims at any scale" (seed: u64, width: u8, height: u8) {
+  for sketch in sketches(seed, sketches_per_seed) {
+    (model, rows) = (Model.new(sketch), 1 + Int(height) % 3)
+    var viewer = Viewer.new(sketch.source(), sketch.bytes, (7 + Int(width) % 20, rows + 11))
+    cells = viewer.press("m")
+      .lines()[1..1 + rows]
+      .flat_map(line => line.trim().cut_last(' ').1?.char_list() else [])
+    claims = model.claims()
+    var cell_size = 1
+    while cells.size * cell_size < claims.size and not cells.is_empty() { cell_size *= 2 }
+    expect cells.size == claims.size.ceil_div(cell_size)
+    for index, cell in cells {
+      (start, end) = (index * cell_size, min((index + 1) * cell_size, claims.size))
+      symbols = if claims[start..end].any(count => count > 1) {
+        "#"
+      } else if claims[start..end].all(count => count == 0) {
+        "·"
+      } else if claims[start..end].has(0) {
+        "▄"
+      } else if model.flagged.any(range => start <= range.start < end) {
+        "!"
+      } else if viewer.app.browser.atlas.file.problems.is_empty() {
+        "█"
+      } else {
+        "█!"  // The model leaves out circles, and flags that are past the last byte.
+      }
+
+      expect symbols.contains("{cell}")
+    }
+  }
+}
+
+test "every field can be shown and followed, and no key causes a panic" (
+  seed: u64,
+  choices: List<u8>,
+) {
+  sketch = sketches(seed, 1)[0]
+  var viewer = Viewer.new(sketch.source(), sketch.bytes)
+  file = viewer.app.browser.atlas.file
+  for id: FieldId, _ in file.fields {
+    viewer.app.browser.jump_to_field(id)
+    expect details.lines(viewer.app.browser).size <= details.height
+    expect outline.lines(viewer.app.browser, 3).size <= 3
+    target = file.targets.get(file.original(id)) else continue
+    viewer.app.browser.follow()
+    expect viewer.app.browser.spot.at == file.first_byte(target)
+  }
+
+  for choice in choices {
+    events = viewer.session.active_events()
+    viewer.session.send_event(events[choice % events.size])
+    _ = viewer.render()
+  }
+}
