@@ -41,7 +41,8 @@ pub fn decode(take layout: Layout, take bytes: List<u8>) -> Document {
   decoder.follow_links()
   decoder.file.problems.append(sharing.missed_problems(decoder.file, decoder.sharers))
   for offset in circles.find(decoder.file) { decoder.flag(offset, :circular) }
-  decoder.file.problems.sort_by_int(problem => Int(problem.field))
+  originals = decoder.file.originals
+  decoder.file.problems.sort_by_int(problem => Int(originals.get(problem.field) else problem.field))
   take decoder.file
 }
 

@@ -30,8 +30,10 @@ pub fn lines(browser: Browser) -> List<List<Run>> {
     [heading("In"), Run { text: enclosing(file, id) }],
   ]
 
-  others = browser.atlas.claimants(browser.spot.at).filter(other => other != id)
-  if field.end > field.start and others.first() is some(other) {
+  // One claimant alone is no conflict. It may be a part of the record or the list that's selected.
+  claimants = browser.atlas.claimants(browser.spot.at)
+  others = claimants.filter(other => other != file.original(id))
+  if field.end > field.start and claimants.size > 1 and others.first() is some(other) {
     more = if others.size > 1 { " and {others.size - 1} more" } else { "" }
     text = "claimed by {describe.path(file, other)}{more} (o switches)"
     shown.push([heading("Also"), Run { text, style: palette.warning_text }])
@@ -64,7 +66,7 @@ fn aside(file: Document, id: FieldId) -> Text {
     :int(format) =>
       "  (0x{numbers.unsigned(file.bytes_of(id), format.order).hex(2 * format.width)})"
     :offset(offset) if offset.is_nullable and value == 0 => "  (null)"
-    _ if file.targets.get(id) is some(target) =>
+    _ if file.targets.get(file.original(id)) is some(target) =>
       "  → {describe.address(file.fields[target].start)} (Enter follows)"
     else => ""
   }

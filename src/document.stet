@@ -4,7 +4,7 @@ import ./layout { Layout, Member, Type, TypeId }
 pub type FieldId = index of Document.fields
 
 // The first field is the top level. A record or a list comes just before its parts, and the
-// problems are in the order of their fields.
+// problems are in the order of their fields' originals.
 pub data Document {
   bytes: List<u8>,
   layout: Layout,
@@ -102,7 +102,9 @@ pub fn Document.last_byte(self) -> Size { max(@bytes.size - 1, 0) }
 // Where a field is shown. One that starts at the very end of the file is shown at its last byte.
 pub fn Document.first_byte(self, id: FieldId) -> Size { min(@fields[id].start, @last_byte()) }
 
+// A field and the one that stands for it are the same to the user, so each has the other's
+// problems.
 pub fn Document.problems_at(self, id: FieldId) -> [Problem] {
-  first = @problems.partition_point(problem => problem.field < id)
-  @problems[first..@problems.partition_point(problem => problem.field <= id)]
+  first = @problems.partition_point(problem => @original(problem.field) < @original(id))
+  @problems[first..@problems.partition_point(problem => @original(problem.field) <= @original(id))]
 }

@@ -143,3 +143,53 @@ test "every field can be shown and followed, and no key causes a panic" (
     _ = viewer.render()
   }
 }
+
+test "a flagged field shows its flag when Tab reaches it" (seed: u64) {
+  // Few files share a field with a record, and those are where a flag could go astray.
+  for index, sketch in sketches(seed, 100) {
+    if index >= sketches_per_seed and decoded(sketch.source(), sketch.bytes).originals.is_empty() {
+      continue
+    }
+
+    seen = tour(sketch.source(), sketch.bytes)
+    for range in Model.new(sketch).flagged {
+      expect range.start == range.end
+        or seen.any(shown => shown.range == range and shown.is_flagged)
+    }
+  }
+}
+
+// `a` reaches the first member of R before `b` reaches R.
+const shared_count = `a: offset u8 -> u8 b: offset u8 -> R record R { n: u8 t: text[n] }`
+
+const shared_offset =
+  `a: offset u8 -> offset u8 -> u8 b: offset u8 -> R record R { at: offset u8 -> u8 }`
+
+test "a field that an offset reached first is the same by either name" {
+  var count = Viewer.new(shared_count, [2, 2, 9])
+  expect count.press(each("g2\r", "/.n\r")).contains("Flag  count runs past the end")
+
+  var broken = Viewer.new(shared_offset, [2, 2, 9]), whole = Viewer.new(shared_offset, [2, 2, 3, 7])
+  keys = each("g2\r", "/.at\r")
+  expect broken.press(keys).contains("Flag  offset points past the end")
+  expect whole.press(keys).contains("→ 0x3 (Enter follows)")
+}
+
+test "a byte is said to be also claimed only if two fields claim it" (seed: u64) {
+  for sketch in sketches(seed, sketches_per_seed) {
+    var browser = Viewer.new(sketch.source(), sketch.bytes).app.browser
+    claims = Model.new(sketch).claims()
+    file = browser.atlas.file
+    for id: FieldId, field in file.fields {
+      browser.jump_to_field(id)
+      expect details.lines(browser).any(line => line[0].text.starts_with("Also"))
+        == (field.start < field.end and claims[field.start] > 1)
+    }
+  }
+}
+
+test "a list isn't in conflict with its own item" {
+  var viewer = Viewer.new("a: u8 xs: u8[2]", [1, 2, 3])
+  screen = viewer.press("/.xs\r")
+  expect screen.contains("Field xs") and not screen.contains("Also")
+}
