@@ -109,6 +109,8 @@ pub fn Browser.jump_to_doubled(edit self) {
 }
 
 pub fn Browser.follow(edit self) {
+  claim terminates
+
   field = @spot.field else fail Refusal.not_an_offset
   @jump_to_field(first_leaf(@atlas.file, target_of(@atlas.file, field)))
 }
@@ -129,8 +131,19 @@ fn target_of(file: Document, field: FieldId) -> FieldId {
 fn first_leaf(file: Document, field: FieldId) -> FieldId {
   var found = file.original(field)
   loop {
-    parts = file.fields[Int(found) + 1..file.fields[found].after]
-    skipped = parts.find_where(part => part.end > part.start) else return found
-    found = file.original(FieldId.at(file.fields, Int(found) + 1 + skipped))
+    decreases file.fields[found].after
+
+    innermost = first_innermost(file, found) else return found
+    found = file.originals.get(innermost) else return innermost
   }
+}
+
+// The first field inside this one that has bytes, and no parts of its own.
+fn first_innermost(file: Document, field: FieldId) -> FieldId? {
+  for index in Int(field) + 1..file.fields[field].after {
+    part = file.fields[index]
+    if part.end > part.start and part.after == index + 1 { return FieldId.at(file.fields, index) }
+  }
+
+  none
 }

@@ -23,6 +23,12 @@ fn search(file: Document, root: FieldId, edit marks: [Mark], edit closers: Set<F
   marks[Int(root)] = :on_path
   var path: List<Visit> = [Visit.new(file, root, none)]
   loop {
+    decreases (
+      marks.count(mark => mark is :unseen),
+      path.size,
+      path.last()?.steps_left(file) else 0,
+    )
+
     edit visit = path.last() else return
     next = visit.advance(file) else {
       marks[Int(visit.field)] = :finished
@@ -46,6 +52,11 @@ fn Visit.new(file: Document, field: FieldId, way_in: FieldId?) -> Visit {
   is_meant = file.type_of(field) is :offset(offset) and offset.is_circular
   jump = if is_meant { none } else { file.targets.get(field) else file.originals.get(field) }
   Visit { field, way_in, next_part: Int(field) + 1, jump }
+}
+
+spec fn Visit.steps_left(self, file: Document) -> Int {
+  max((file.fields.get(Int(@field))?.after else 0) - @next_part, 0)
+    + if @jump is none { 0 } else { 1 }
 }
 
 // Returns the next field that this one leads to or holds.

@@ -2,7 +2,7 @@
 // the records and lists that it's in, since nothing says where their later parts would start.
 import ./circles
 import ./counts { Amount }
-import ./document { Document, Fault, Field, FieldId, Problem, State, Stop }
+import ./document { Document, Fault, Field, FieldId, Stop }
 import ./layout { Count, Layout, Offset, RecordId, TypeId }
 import ./sharing { Key, Sharer }
 
@@ -19,6 +19,13 @@ type Decoder {
   links: List<Link> = [],
   sharers: List<Sharer> = [],
 }
+  claim @at <= @file.bytes.size
+  claim every key, known in @known {
+    @file.is_closed(known.field)
+      and @file.fields[known.field].start == key.start
+      and @file.fields[known.field].type_id == key.type_id
+  }
+  claim every link in @links { Int(link.field) < @file.fields.size }
 
 // Where a new field goes. `scope` is the innermost record, whose members its counts name.
 type Slot { parent: FieldId?, position: Size = 0, scope: FieldId?, is_target: Bool = false }
@@ -31,18 +38,37 @@ type Known { field: FieldId, is_loose: Bool }
 // stack.
 type Link { field: FieldId, offset: Offset, scope: FieldId }
 
+// What reading the field `id` or its parts does to the rest: it only adds fields and problems.
+spec fn Decoder.goes_on_from(self, earlier: Decoder, id: FieldId?) -> Bool {
+  identical(@file.bytes, earlier.file.bytes)
+    and identical(@file.layout, earlier.file.layout)
+    and earlier.at <= @at
+    and earlier.file.problems.is_prefix_of(@file.problems)
+    and earlier.links.is_prefix_of(@links)
+    and earlier.file.fields.size <= @file.fields.size
+    and every index, field in earlier.file.fields {
+      if id is some(holder) and Int(holder) == index and field.state is :open {
+        @file.fields[index] == Field { ..field, part_count: @file.fields[index].part_count }
+      } else {
+        @file.fields[index] == field
+      }
+    }
+}
+
 pub fn decode(take layout: Layout, take bytes: List<u8>) -> Document {
   // No file hangs the decoder, wherever its offsets point.
   claim terminates
 
   target_types = layout.target_types()
-  var decoder = Decoder { file: Document { bytes, layout }, target_types }
+  var decoder = Decoder { file: Document.new(layout, bytes), target_types }
   decoder.read_tree(decoder.file.layout.top_type(), Slot { parent: none, scope: none })
   decoder.follow_links()
-  decoder.file.problems.append(sharing.missed_problems(decoder.file, decoder.sharers))
-  for offset in circles.find(decoder.file) { decoder.flag(offset, :circular) }
-  originals = decoder.file.originals
-  decoder.file.problems.sort_by_int(problem => Int(originals.get(problem.field) else problem.field))
+  for problem in sharing.missed_problems(decoder.file, decoder.sharers) {
+    decoder.file.flag(problem.field, problem.fault)
+  }
+
+  for offset in circles.find(decoder.file) { decoder.file.flag(offset, :circular) }
+  decoder.file.sort_problems()
   take decoder.file
 }
 
@@ -56,7 +82,7 @@ fn Decoder.follow_links(edit self) {
   for index in next..@links.size {
     if @address(@links[index]) is some(address)
         and @check_address(@links[index].field, address) is not none {
-      @flag(@links[index].field, :not_followed)
+      @file.flag(@links[index].field, :not_followed)
     }
   }
 }
@@ -77,16 +103,18 @@ fn Decoder.check_address(edit self, offset: FieldId, address: i128) -> Size? {
   claim if 0 <= address <= @file.bytes.size {
     result is some(start) and start == address and @file.problems == old @file.problems
   } else {
-    result is none and @is_flagged(offset)
+    result is none and @file.is_flagged(offset)
   }
 
   if 0 <= address <= @file.bytes.size { return Size(address) }
-  @flag(offset, :offset_outside(address))
+  @file.flag(offset, :offset_outside(address))
   none
 }
 
 // Returns how many bytes it read.
 fn Decoder.follow(edit self, link: Link) -> Size {
+  proved require Int(link.field) < @file.fields.size
+
   address = @address(link) else return 0
   start = @check_address(link.field, address) else return 0
   if sharing.identify(@file, link.offset.target, start, link.scope) is some(key)
@@ -110,24 +138,18 @@ fn Decoder.share(edit self, key: Key, field: FieldId, scope: FieldId) {
 }
 
 fn Decoder.connect(edit self, offset: FieldId, target: FieldId) {
-  @file.targets[offset] = target
-  if @file.fields[target].stop() == :past_end { @flag(offset, :target_past_end(target)) }
-}
-
-spec fn Decoder.is_flagged(self, field: FieldId) -> Bool {
-  any problem in @file.problems { problem.field == field }
-}
-
-fn Decoder.flag(edit self, field: FieldId, take fault: Fault) {
-  @file.problems.push(Problem { field, fault })
+  @file.set_target(offset, target)
+  if @file.fields[target].stop() == :past_end { @file.flag(offset, :target_past_end(target)) }
 }
 
 fn Decoder.flag_all(edit self, fields: [FieldId], fault: Fault) {
-  for field in fields { @flag(field, fault) }
+  for field in fields { @file.flag(field, fault) }
 }
 
 // Reads as much of a field as there is.
 fn Decoder.read_tree(edit self, type_id: TypeId, slot: Slot) {
+  proved require if slot.parent is some(parent) { Int(parent) < @file.fields.size }
+
   @read_field(type_id, slot) catch e {
     if e is TooDeep(_) {
       panic("the field that holds one that's too deep turns that into a Stop")
@@ -137,8 +159,10 @@ fn Decoder.read_tree(edit self, type_id: TypeId, slot: Slot) {
 
 fn Decoder.read_field(edit self, type_id: TypeId, slot: Slot) {
   max_depth 1000  // A record may hold a list of its own kind, so the file sets the depth.
+  proved require if slot.parent is some(parent) { Int(parent) < @file.fields.size }
+  claim @goes_on_from(old self, slot.parent)
 
-  id = @open(type_id, slot)
+  id = @file.open(type_id, slot.parent, slot.position, @at)
   scope = slot.scope else id
   identity = if @target_types.has(type_id) {
     sharing.identify(@file, type_id, @at, scope)
@@ -155,10 +179,10 @@ fn Decoder.read_field(edit self, type_id: TypeId, slot: Slot) {
       TooDeep(_) => :too_deep
     }
 
-    if e is TooDeep(_) { @flag(id, :too_deep) }
+    if e is TooDeep(_) { @file.flag(id, :too_deep) }
   }
 
-  @close(id, stop)
+  @file.close(id, @at, stop)
   if identity is some(key) and not @known.has(key) {
     @known[key] = Known { field: id, is_loose: slot.is_target }
   }
@@ -168,43 +192,27 @@ fn Decoder.read_field(edit self, type_id: TypeId, slot: Slot) {
 
 // Makes a new field stand for a loose one that has the same key, if there is one.
 fn Decoder.adopt(edit self, id: FieldId, key: Key, scope: FieldId) -> Bool {
+  proved require @file.is_open(id) and @file.fields[id].start == key.start
+  proved require every _, known in @known { @file.fields[known.field].after <= Int(id) }
+
   edit known = @known.get(key) else return false
   if not known.is_loose { return false }
   known.is_loose = false
 
-  (original, stop) = (known.field, @file.fields[known.field].stop())
-  @file.originals[id] = original
-  @file.fields[id].part_count = @file.fields[original].part_count
-  @at = @file.fields[original].end
-  @close(id, stop)
+  original = known.field
+  @file.close_as(id, original)
+  @at = @file.fields[id].end
   @share(key, original, scope)
-  if stop is some(reason) { fail reason }
+  if @file.fields[id].stop() is some(reason) { fail reason }
   true
-}
-
-fn Decoder.open(edit self, type_id: TypeId, slot: Slot) -> FieldId {
-  index = @file.fields.size
-  @file.fields.push(Field {
-    type_id,
-    parent: slot.parent,
-    position: slot.position,
-    start: @at,
-    end: @at,
-    after: index + 1,
-  })
-
-  if slot.parent is some(parent) { @file.fields[parent].part_count += 1 }
-  FieldId.at(@file.fields, index)
-}
-
-fn Decoder.close(edit self, id: FieldId, stop: Stop?) {
-  state: State = if stop is some(reason) { :stopped(reason) } else { :complete }
-  @file.fields[id] = Field { ..@file.fields[id], end: @at, after: @file.fields.size, state }
 }
 
 fn Decoder.bytes_left(self) -> Int { @file.bytes.size - @at }
 
 fn Decoder.read_contents(edit self, id: FieldId, scope: FieldId) {
+  proved require @file.is_open(id)
+  claim @goes_on_from(old self, id)
+
   match @file.type_of(id) {
     :int(format) => @read_fixed(id, format.width)
     :float(format) => @read_fixed(id, format.width())
@@ -221,9 +229,11 @@ fn Decoder.read_contents(edit self, id: FieldId, scope: FieldId) {
 
 // A field that's cut off still claims the bytes that it has.
 fn Decoder.read_fixed(edit self, id: FieldId, size: i128) {
+  proved require size >= 0
+
   if size > @bytes_left() {
     @at = @file.bytes.size
-    @flag(id, :cut_off)
+    @file.flag(id, :cut_off)
     fail Stop.past_end
   }
 
@@ -231,9 +241,10 @@ fn Decoder.read_fixed(edit self, id: FieldId, size: i128) {
 }
 
 fn Decoder.read_string(edit self, id: FieldId, amount: Amount?) {
+  proved require if amount is some(count) { count.value >= 0 }
   claim if amount is some(count) {
     if old @at + count.value > @file.bytes.size {
-      fails and every source in count.sources { @is_flagged(source) }
+      fails and every source in count.sources { @file.is_flagged(source) }
     } else {
       succeeds and @at == old @at + count.value and @file.problems == old @file.problems
     }
@@ -251,19 +262,28 @@ fn Decoder.read_string(edit self, id: FieldId, amount: Amount?) {
 }
 
 fn Decoder.read_record(edit self, id: FieldId, record: RecordId) {
+  proved require @file.is_open(id)
+  claim @goes_on_from(old self, id)
+
   for position in 0..@file.layout.records[record].members.size {
+    invariant @goes_on_from(old self, id)
+
     type_id = @file.layout.records[record].members[position].type_id
     @read_field(type_id, Slot { parent: id, position, scope: id })
   }
 }
 
 fn Decoder.read_list(edit self, id: FieldId, item: TypeId, amount: Amount?, scope: FieldId) {
+  proved require @file.is_open(id)
+  claim @goes_on_from(old self, id)
   claim if fails Stop and amount is some(count) {
-    every source in count.sources { @is_flagged(source) }
+    every source in count.sources { @file.is_flagged(source) }
   }
 
   // Each item that's followed by another takes a byte, so the file bounds even a wild count.
   for position in 0..=@bytes_left() {
+    invariant @goes_on_from(old self, id)
+
     is_done = if amount is some(count) { position == count.value } else { @bytes_left() == 0 }
     if is_done { return }
 
@@ -284,7 +304,7 @@ fn Decoder.amount(edit self, id: FieldId, count: Count, scope: FieldId) -> Amoun
   :sum(terms) = count else return none
   amount = counts.evaluate(@file, terms, scope) catch e {
     match e {
-      :missing(path) => @flag(id, :count_missing(path))
+      :missing(path) => @file.flag(id, :count_missing(path))
       :overflows(sources) => @flag_count(id, sources, :count_overflows(id))
     }
 
@@ -301,5 +321,5 @@ fn Decoder.amount(edit self, id: FieldId, count: Count, scope: FieldId) -> Amoun
 
 // A count that names no field is flagged at what it counts.
 fn Decoder.flag_count(edit self, counted: FieldId, sources: [FieldId], fault: Fault) {
-  if sources.is_empty() { @flag(counted, fault) } else { @flag_all(sources, fault) }
+  if sources.is_empty() { @file.flag(counted, fault) } else { @flag_all(sources, fault) }
 }

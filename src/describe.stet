@@ -16,6 +16,8 @@ pub fn name(file: Document, id: FieldId) -> Text {
 
 // Such as "items[2].name", or "quests→next→title" through offsets.
 pub fn path(file: Document, id: FieldId) -> Text {
+  claim terminates
+
   var names = List<Text>(), current = id, columns = 0
   while file.fields[current].parent is some(parent) {
     dot = if file.type_of(parent) is :record(_) { "." } else { "" }

@@ -74,6 +74,8 @@ fn aside(file: Document, id: FieldId) -> Text {
 
 // The records around a field, from the inside out, going back through the offsets that led to it.
 fn enclosing(file: Document, id: FieldId) -> Text {
+  claim terminates
+
   var names = List<Text>(), current = id
   while file.fields[current].parent is some(parent) and parent != file.top() {
     if names.size == max_records { return "{names.join(" ‹ ")} ‹ …" }

@@ -5,18 +5,36 @@ pub type FieldId = index of Document.fields
 
 // The first field is the top level. A record or a list comes just before its parts, and the
 // problems are in the order of their fields' originals.
-pub data Document {
-  bytes: List<u8>,
-  layout: Layout,
-  fields: List<Field> = [],
-  problems: List<Problem> = [],
+pub type Document {
+  pub readonly bytes: List<u8>,
+  pub readonly layout: Layout,
+  pub readonly fields: List<Field> = [],
+  pub readonly problems: List<Problem> = [],
   // Where each offset leads. A target's parent is the first offset that reached it, unless it's
   // also part of a record or a list that was decoded earlier.
-  targets: Map<FieldId, FieldId> = Map(),
+  pub readonly targets: Map<FieldId, FieldId> = Map(),
   // A part of a record or a list that an offset had reached already only stands for that original.
   // It has no parts, and claims no bytes.
-  originals: Map<FieldId, FieldId> = Map(),
+  pub readonly originals: Map<FieldId, FieldId> = Map(),
 }
+  // Every field is inside the file.
+  claim every field in @fields { field.start <= field.end <= @bytes.size }
+  // Only `targets` can go round in a circle. Parents and originals lead back, and `after` leads on.
+  claim every index, field in @fields {
+    index < field.after <= @fields.size and if field.parent is some(parent) { Int(parent) < index }
+  }
+  claim every id, original in @originals {
+    @fields.get(Int(original)) is some(field)
+      and field.state is not :open
+      and field.after <= Int(id)
+  }
+  // Nothing that comes later, damage included, changes a field that has been read or drops a flag.
+  claim every method {
+    @bytes == old @bytes
+      and @fields.size >= old @fields.size
+      and (every index, field in old @fields { field.state is :open or @fields[index] == field })
+      and every problem in old @problems { @problems.has(problem) }
+  }
 
 pub data Field {
   type_id: TypeId,
@@ -60,6 +78,70 @@ pub type Fault =
 // What's wrong with the count of a list or a string that stopped for this reason.
 pub fn Stop.count_fault(self, counted: FieldId, count: i128) -> Fault {
   if self is :past_end { :count_past_end(counted, count) } else { :count_unmet(counted, count) }
+}
+
+pub spec fn Document.is_open(self, id: FieldId) -> Bool {
+  Int(id) < @fields.size and @fields[id].state is :open
+}
+
+pub spec fn Document.is_closed(self, id: FieldId) -> Bool {
+  Int(id) < @fields.size and @fields[id].state is not :open
+}
+
+pub spec fn Document.is_flagged(self, id: FieldId) -> Bool {
+  any problem in @problems { problem.field == id }
+}
+
+pub fn Document.new(take layout: Layout, take bytes: List<u8>) -> Document {
+  Document { bytes, layout }
+}
+
+// Begins a field. Its parent is the record or the list that's being read, or else an offset.
+pub fn Document.open(
+  edit self,
+  type_id: TypeId,
+  parent: FieldId?,
+  position: Size,
+  start: Size,
+) -> FieldId {
+  proved require start <= @bytes.size
+  proved require if parent is some(id) { Int(id) < @fields.size }
+
+  index = @fields.size
+  @fields.push(Field { type_id, parent, position, start, end: start, after: index + 1 })
+  if parent is some(id) and @fields[id].state is :open { @fields[id].part_count += 1 }
+  FieldId.at(@fields, index)
+}
+
+// Ends a field, whose parts are all that has been opened since.
+pub fn Document.close(edit self, id: FieldId, end: Size, stop: Stop?) {
+  proved require @is_open(id) and @fields[id].start <= end <= @bytes.size
+
+  state: State = if stop is some(reason) { :stopped(reason) } else { :complete }
+  @fields[id] = Field { ..@fields[id], end, after: @fields.size, state }
+}
+
+// Ends the newest field by making it stand for an earlier one.
+pub fn Document.close_as(edit self, id: FieldId, original: FieldId) {
+  proved require @is_open(id) and @is_closed(original) and @fields[original].after <= Int(id)
+  proved require @fields[original].start == @fields[id].start
+
+  Field { end, part_count, state, .. } = @fields[original]
+  @fields[id] = Field { ..@fields[id], end, part_count, state }
+  @originals[id] = original
+}
+
+pub fn Document.set_target(edit self, offset: FieldId, target: FieldId) {
+  @targets[offset] = target
+}
+
+pub fn Document.flag(edit self, field: FieldId, take fault: Fault) {
+  @problems.push(Problem { field, fault })
+}
+
+// `problems_at` needs this, after the last flag.
+pub fn Document.sort_problems(edit self) {
+  @problems.sort_by_int(problem => Int(@originals.get(problem.field) else problem.field))
 }
 
 pub fn Document.top(self) -> FieldId { FieldId.at(@fields, 0) }

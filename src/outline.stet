@@ -8,6 +8,8 @@ import ./palette
 pub const min_width = 32
 
 pub fn lines(browser: Browser, rows: Size) -> List<Run> {
+  claim terminates
+
   file = browser.atlas.file
   middle = browser.spot.field else browser.atlas.leaf_before(browser.spot.at, 0) else file.top()
 
