@@ -4,6 +4,7 @@ import ./circles
 import ./counts { Amount }
 import ./document { Document, Fault, Field, FieldId, Stop }
 import ./layout { Count, Layout, Offset, RecordId, TypeId }
+import ./placement
 import ./sharing { Key, Sharer }
 
 // Wild offsets can lay a different long list over each byte, which would take time in proportion
@@ -25,7 +26,7 @@ type Decoder {
       and @file.fields[known.field].start == key.start
       and @file.fields[known.field].type_id == key.type_id
   }
-  claim every link in @links { Int(link.field) < @file.fields.size }
+  claim every link in @links { @file.is_offset(link.field, link.offset) }
 
 // Where a new field goes. `scope` is the innermost record, whose members its counts name.
 type Slot { parent: FieldId?, position: Size = 0, scope: FieldId?, is_target: Bool = false }
@@ -53,6 +54,22 @@ spec fn Decoder.goes_on_from(self, earlier: Decoder, id: FieldId?) -> Bool {
         @file.fields[index] == field
       }
     }
+}
+
+spec fn Decoder.is_ready_for(self, type_id: TypeId, slot: Slot) -> Bool {
+  placement.belongs(
+    @file.layout, @file.fields, @file.fields.size, type_id, slot.parent, slot.position, @at,
+  )
+}
+
+// Whether a field has been opened, and nothing has been read since.
+spec fn Decoder.has_just_opened(self, id: FieldId) -> Bool {
+  @file.is_open(id) and @file.fields[id].part_count == 0 and @is_after_parts_of(id)
+}
+
+spec fn Decoder.is_after_parts_of(self, id: FieldId) -> Bool {
+  @file.fields.get(Int(id)) is some(field)
+    and placement.parts_reach(@file.fields, Int(id), field.part_count, @file.fields.size, @at)
 }
 
 pub fn decode(take layout: Layout, take bytes: List<u8>) -> Document {
@@ -113,7 +130,7 @@ fn Decoder.check_address(edit self, offset: FieldId, address: i128) -> Size? {
 
 // Returns how many bytes it read.
 fn Decoder.follow(edit self, link: Link) -> Size {
-  proved require Int(link.field) < @file.fields.size
+  proved require @file.is_offset(link.field, link.offset)
 
   address = @address(link) else return 0
   start = @check_address(link.field, address) else return 0
@@ -148,7 +165,7 @@ fn Decoder.flag_all(edit self, fields: [FieldId], fault: Fault) {
 
 // Reads as much of a field as there is.
 fn Decoder.read_tree(edit self, type_id: TypeId, slot: Slot) {
-  proved require if slot.parent is some(parent) { Int(parent) < @file.fields.size }
+  proved require @is_ready_for(type_id, slot)
 
   @read_field(type_id, slot) catch e {
     if e is TooDeep(_) {
@@ -159,8 +176,20 @@ fn Decoder.read_tree(edit self, type_id: TypeId, slot: Slot) {
 
 fn Decoder.read_field(edit self, type_id: TypeId, slot: Slot) {
   max_depth 1000  // A record may hold a list of its own kind, so the file sets the depth.
-  proved require if slot.parent is some(parent) { Int(parent) < @file.fields.size }
+  proved require @is_ready_for(type_id, slot)
   claim @goes_on_from(old self, slot.parent)
+  claim if fails TooDeep(_) {
+    identical(self, old self)
+  } else {
+    @file.fields.get(old @file.fields.size) is some(field)
+      and (field.type_id, field.parent, field.position) == (type_id, slot.parent, slot.position)
+      and (field.start, field.end, field.after) == (old @at, @at, @file.fields.size)
+      and field.state is not :open
+      and field.is_complete() == succeeds
+      and if slot.parent is some(parent) and (old @file).is_open(parent) {
+        @file.fields[parent].part_count == (old @file).fields[parent].part_count + 1
+      }
+  }
 
   id = @file.open(type_id, slot.parent, slot.position, @at)
   scope = slot.scope else id
@@ -193,6 +222,7 @@ fn Decoder.read_field(edit self, type_id: TypeId, slot: Slot) {
 // Makes a new field stand for a loose one that has the same key, if there is one.
 fn Decoder.adopt(edit self, id: FieldId, key: Key, scope: FieldId) -> Bool {
   proved require @file.is_open(id) and @file.fields[id].start == key.start
+  proved require @file.fields[id].type_id == key.type_id
   proved require every _, known in @known { @file.fields[known.field].after <= Int(id) }
 
   edit known = @known.get(key) else return false
@@ -210,8 +240,10 @@ fn Decoder.adopt(edit self, id: FieldId, key: Key, scope: FieldId) -> Bool {
 fn Decoder.bytes_left(self) -> Int { @file.bytes.size - @at }
 
 fn Decoder.read_contents(edit self, id: FieldId, scope: FieldId) {
-  proved require @file.is_open(id)
+  proved require @has_just_opened(id)
   claim @goes_on_from(old self, id)
+  claim placement.has_width(@file.layout, @file.bytes.size, @file.fields[id], @at, succeeds)
+  claim placement.holds_parts(@file.layout, @file.fields, Int(id), @file.fields.size, @at, succeeds)
 
   match @file.type_of(id) {
     :int(format) => @read_fixed(id, format.width)
@@ -262,11 +294,15 @@ fn Decoder.read_string(edit self, id: FieldId, amount: Amount?) {
 }
 
 fn Decoder.read_record(edit self, id: FieldId, record: RecordId) {
-  proved require @file.is_open(id)
-  claim @goes_on_from(old self, id)
+  proved require @has_just_opened(id) and @file.declared_type(id) == :record(record)
+  claim @goes_on_from(old self, id) and @is_after_parts_of(id)
+  claim if succeeds {
+    @file.layout.records.get(Int(record))?.members.size == @file.fields[id].part_count
+  }
 
   for position in 0..@file.layout.records[record].members.size {
-    invariant @goes_on_from(old self, id)
+    invariant @goes_on_from(old self, id) and @is_after_parts_of(id)
+    invariant @file.fields[id].part_count == position
 
     type_id = @file.layout.records[record].members[position].type_id
     @read_field(type_id, Slot { parent: id, position, scope: id })
@@ -274,15 +310,18 @@ fn Decoder.read_record(edit self, id: FieldId, record: RecordId) {
 }
 
 fn Decoder.read_list(edit self, id: FieldId, item: TypeId, amount: Amount?, scope: FieldId) {
-  proved require @file.is_open(id)
-  claim @goes_on_from(old self, id)
+  proved require @has_just_opened(id)
+    and @file.declared_type(id) is some(:list(declared, _))
+    and declared == item
+  claim @goes_on_from(old self, id) and @is_after_parts_of(id)
   claim if fails Stop and amount is some(count) {
     every source in count.sources { @file.is_flagged(source) }
   }
 
   // Each item that's followed by another takes a byte, so the file bounds even a wild count.
   for position in 0..=@bytes_left() {
-    invariant @goes_on_from(old self, id)
+    invariant @goes_on_from(old self, id) and @is_after_parts_of(id)
+    invariant @file.fields[id].part_count == position
 
     is_done = if amount is some(count) { position == count.value } else { @bytes_left() == 0 }
     if is_done { return }

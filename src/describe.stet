@@ -34,6 +34,10 @@ pub fn path(file: Document, id: FieldId) -> Text {
 }
 
 pub fn value(file: Document, id: FieldId) -> Text {
+  claim if file.is_closed(id) and file.stored_integer(id) is some(stored) {
+    result == signed_decimal(stored)
+  }
+
   field = file.fields[id]
   bytes = file.bytes_of(id)
   match file.type_of(id) {

@@ -12,6 +12,13 @@ pub const height = 6
 const max_records = 16
 
 pub fn lines(browser: Browser) -> List<List<Run>> {
+  // The second line has an integer's exact value, after its heading.
+  claim if browser.spot.field is some(id)
+      and browser.atlas.file.is_closed(id)
+      and browser.atlas.file.stored_integer(id) is some(stored) {
+    result.size > 1 and result[1].size > 1 and result[1][1].text == signed_decimal(stored)
+  }
+
   file = browser.atlas.file
   id = browser.spot.field else return unexplained_lines(file, browser.spot.at)
   field = file.fields[id]

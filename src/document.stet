@@ -1,5 +1,6 @@
 // A file, and the fields that its layout finds in it.
-import ./layout { Layout, Member, Type, TypeId }
+import ./layout { Layout, Member, Offset, Type, TypeId }
+import ./placement
 
 pub type FieldId = index of Document.fields
 
@@ -27,6 +28,28 @@ pub type Document {
     @fields.get(Int(original)) is some(field)
       and field.state is not :open
       and field.after <= Int(id)
+  }
+  // Each field has the type, the place and the size that the layout gives it.
+  claim every index, field in @fields {
+    placement.belongs(
+      @layout, @fields, index, field.type_id, field.parent, field.position, field.start,
+    )
+  }
+  claim every field in @fields {
+    field.state is :open
+      or placement.has_width(@layout, @bytes.size, field, field.end, field.is_complete())
+  }
+  claim every id: FieldId, field in @fields {
+    field.state is :open
+      or @originals.has(id)
+      or placement.holds_parts(
+        @layout,
+        @fields,
+        Int(id),
+        field.after,
+        field.end,
+        field.is_complete(),
+      )
   }
   // Nothing that comes later, damage included, changes a field that has been read or drops a flag.
   claim every method {
@@ -88,8 +111,25 @@ pub spec fn Document.is_closed(self, id: FieldId) -> Bool {
   Int(id) < @fields.size and @fields[id].state is not :open
 }
 
+pub spec fn Document.declared_type(self, id: FieldId) -> Type? {
+  placement.type_at(@layout, (try @fields.get(Int(id))).type_id)
+}
+
+pub spec fn Document.is_offset(self, id: FieldId, offset: Offset) -> Bool {
+  @declared_type(id) == :offset(offset)
+}
+
 pub spec fn Document.is_flagged(self, id: FieldId) -> Bool {
   any problem in @problems { problem.field == id }
+}
+
+// The integer that the file has where a field starts, in the format that the layout declares. It's
+// none if the field isn't an integer or an offset, or if the file ends too soon.
+pub spec fn Document.stored_integer(self, id: FieldId) -> Int? {
+  field = try @fields.get(Int(id))
+  format = try placement.integer_format(@layout, field.type_id)
+  if field.start + format.width > @bytes.size { return none }
+  format.value_of(@bytes[field.start..field.start + format.width])
 }
 
 pub fn Document.new(take layout: Layout, take bytes: List<u8>) -> Document {
@@ -105,7 +145,7 @@ pub fn Document.open(
   start: Size,
 ) -> FieldId {
   proved require start <= @bytes.size
-  proved require if parent is some(id) { Int(id) < @fields.size }
+  proved require placement.belongs(@layout, @fields, @fields.size, type_id, parent, position, start)
 
   index = @fields.size
   @fields.push(Field { type_id, parent, position, start, end: start, after: index + 1 })
@@ -116,6 +156,8 @@ pub fn Document.open(
 // Ends a field, whose parts are all that has been opened since.
 pub fn Document.close(edit self, id: FieldId, end: Size, stop: Stop?) {
   proved require @is_open(id) and @fields[id].start <= end <= @bytes.size
+  proved require placement.has_width(@layout, @bytes.size, @fields[id], end, stop is none)
+  proved require placement.holds_parts(@layout, @fields, Int(id), @fields.size, end, stop is none)
 
   state: State = if stop is some(reason) { :stopped(reason) } else { :complete }
   @fields[id] = Field { ..@fields[id], end, after: @fields.size, state }
@@ -125,6 +167,7 @@ pub fn Document.close(edit self, id: FieldId, end: Size, stop: Stop?) {
 pub fn Document.close_as(edit self, id: FieldId, original: FieldId) {
   proved require @is_open(id) and @is_closed(original) and @fields[original].after <= Int(id)
   proved require @fields[original].start == @fields[id].start
+  proved require @fields[original].type_id == @fields[id].type_id
 
   Field { end, part_count, state, .. } = @fields[original]
   @fields[id] = Field { ..@fields[id], end, part_count, state }
@@ -152,6 +195,14 @@ pub fn Document.bytes_of(self, id: FieldId) -> [u8] { @bytes[@fields[id].start..
 
 // The value of an integer or an offset. One that's cut off has none.
 pub fn Document.integer(self, id: FieldId) -> i128? {
+  claim if @is_closed(id) {
+    if @stored_integer(id) is some(stored) {
+      result is some(value) and value == stored
+    } else {
+      result is none
+    }
+  }
+
   if not @fields[id].is_complete() { return none }
   match @type_of(id) {
     :int(format) => format.read(@bytes_of(id))

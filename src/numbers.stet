@@ -53,9 +53,16 @@ pub fn unsigned(bytes: [u8], order: Order) -> u64 {
   unsigned(higher, order) * 256 + u64(lowest)
 }
 
+// In two's complement, the upper half of the values stand for the negative numbers.
+pub spec fn IntFormat.value_of(self, bytes: [u8]) -> Int {
+  bits = base_256(bytes, @order)
+  if @is_signed and 2 * bits >= value_count(@width) { bits - value_count(@width) } else { bits }
+}
+
 // The result is an i128 so that it holds both the largest u64 and the smallest i64.
 pub fn IntFormat.read(self, bytes: [u8]) -> i128 {
   require bytes.size == @width
+  claim result == @value_of(bytes)
   claim if not @is_signed { result == base_256(bytes, @order) }
 
   // Two's complement: it's the one number in the signed range that has these bits.
