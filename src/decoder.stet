@@ -56,6 +56,13 @@ spec fn Decoder.goes_on_from(self, earlier: Decoder, id: FieldId?) -> Bool {
     }
 }
 
+// Whether every field after this one is somewhere inside it.
+spec fn Decoder.ends_inside(self, holder: Int) -> Bool {
+  every index, field in @file.fields {
+    index <= holder or (field.parent is some(parent) and Int(parent) >= holder)
+  }
+}
+
 spec fn Decoder.is_ready_for(self, type_id: TypeId, slot: Slot) -> Bool {
   placement.belongs(
     @file.layout, @file.fields, @file.fields.size, type_id, slot.parent, slot.position, @at,
@@ -178,6 +185,8 @@ fn Decoder.read_field(edit self, type_id: TypeId, slot: Slot) {
   max_depth 1000  // A record may hold a list of its own kind, so the file sets the depth.
   proved require @is_ready_for(type_id, slot)
   claim @goes_on_from(old self, slot.parent)
+  claim if succeeds { @file.problems == old @file.problems }
+  claim @ends_inside(old @file.fields.size)
   claim if fails TooDeep(_) {
     identical(self, old self)
   } else {
@@ -242,6 +251,8 @@ fn Decoder.bytes_left(self) -> Int { @file.bytes.size - @at }
 fn Decoder.read_contents(edit self, id: FieldId, scope: FieldId) {
   proved require @has_just_opened(id)
   claim @goes_on_from(old self, id)
+  claim if succeeds { @file.problems == old @file.problems }
+  claim @ends_inside(Int(id))
   claim placement.has_width(@file.layout, @file.bytes.size, @file.fields[id], @at, succeeds)
   claim placement.holds_parts(@file.layout, @file.fields, Int(id), @file.fields.size, @at, succeeds)
 
@@ -296,16 +307,33 @@ fn Decoder.read_string(edit self, id: FieldId, amount: Amount?) {
 fn Decoder.read_record(edit self, id: FieldId, record: RecordId) {
   proved require @has_just_opened(id) and @file.declared_type(id) == :record(record)
   claim @goes_on_from(old self, id) and @is_after_parts_of(id)
+  claim @ends_inside(Int(id))
+  claim if succeeds { @file.problems == old @file.problems }
   claim if succeeds {
     @file.layout.records.get(Int(record))?.members.size == @file.fields[id].part_count
   }
 
   for position in 0..@file.layout.records[record].members.size {
     invariant @goes_on_from(old self, id) and @is_after_parts_of(id)
-    invariant @file.fields[id].part_count == position
+    invariant @ends_inside(Int(id))
+    invariant @file.fields[id].part_count == position and @file.problems == old @file.problems
 
     type_id = @file.layout.records[record].members[position].type_id
     @read_field(type_id, Slot { parent: id, position, scope: id })
+  }
+}
+
+spec fn Decoder.is_list_done(self, amount: Amount?, items_read: Int) -> Bool {
+  if amount is some(count) { items_read == count.value } else { @at == @file.bytes.size }
+}
+
+spec fn Decoder.has_whole_items(self, list: FieldId) -> Bool {
+  every field in @file.fields { field.parent != list or field.is_complete() }
+}
+
+spec fn Decoder.last_item_is_empty(self, list: FieldId) -> Bool {
+  any item in @file.fields {
+    item.parent == list and item.after == @file.fields.size and item.start == item.end
   }
 }
 
@@ -313,15 +341,43 @@ fn Decoder.read_list(edit self, id: FieldId, item: TypeId, amount: Amount?, scop
   proved require @has_just_opened(id)
     and @file.declared_type(id) is some(:list(declared, _))
     and declared == item
+  proved require if amount is some(count) { count.value >= 0 }
   claim @goes_on_from(old self, id) and @is_after_parts_of(id)
+  claim @ends_inside(Int(id))
+
+  // A list that isn't stopped adds no flag, and has every item. It skips only items with no bytes.
+  claim if succeeds {
+    @file.problems == old @file.problems
+      and @has_whole_items(id)
+      and (@is_list_done(amount, @file.fields[id].part_count) or @last_item_is_empty(id))
+  }
+
+  // It never reads more items than its count. One that's stopped flags its count, and that happens
+  // only if one of those items is damaged.
+  claim if amount is some(count) { @file.fields[id].part_count <= count.value }
+  claim if fails Stop(_) { not @has_whole_items(id) }
   claim if fails Stop and amount is some(count) {
     every source in count.sources { @file.is_flagged(source) }
+  }
+
+  // So a count of numbers or offsets is flagged exactly if they'd run past the end of the file.
+  claim if amount is some(count)
+      and placement.fixed_width(@file.layout, item) is some(width)
+      and not fails TooDeep(_) {
+    succeeds == (old @at + count.value * width <= @file.bytes.size)
+      and if succeeds { @file.fields[id].part_count == count.value }
   }
 
   // Each item that's followed by another takes a byte, so the file bounds even a wild count.
   for position in 0..=@bytes_left() {
     invariant @goes_on_from(old self, id) and @is_after_parts_of(id)
-    invariant @file.fields[id].part_count == position
+    invariant @ends_inside(Int(id))
+    invariant @file.fields[id].part_count == position and old @at + position <= @at
+    invariant @file.problems == old @file.problems and @has_whole_items(id)
+    invariant if amount is some(count) { position <= count.value }
+    invariant if placement.fixed_width(@file.layout, item) is some(width) {
+      @at == old @at + position * width
+    }
 
     is_done = if amount is some(count) { position == count.value } else { @bytes_left() == 0 }
     if is_done { return }
