@@ -1,8 +1,10 @@
 // Finds a layout's fields in a file. Damage never fails the decoding: it's flagged, and ends only
 // the records and lists that it's in, since nothing says where their later parts would start.
+part decoder_terms
+
 import ./circles
 import ./counts { Amount }
-import ./document { Document, Fault, Field, FieldId, Stop }
+import ./document { Document, Fault, Field, FieldId, Problem, Stop }
 import ./layout { Count, Layout, Offset, RecordId, TypeId }
 import ./placement
 import ./sharing { Key, Sharer }
@@ -27,6 +29,14 @@ type Decoder {
       and @file.fields[known.field].type_id == key.type_id
   }
   claim every link in @links { @file.is_offset(link.field, link.offset) }
+  claim every id: FieldId, _ in @file.fields {
+    if @file.is_whole_offset(id) {
+      any link in @links { link.field == id }
+    }
+  }
+  claim if @file.problems.is_empty() {
+    every field in @file.fields { field.state is not :stopped(_) }
+  }
 
 // Where a new field goes. `scope` is the innermost record, whose members its counts name.
 type Slot { parent: FieldId?, position: Size = 0, scope: FieldId?, is_target: Bool = false }
@@ -39,71 +49,52 @@ type Known { field: FieldId, is_loose: Bool }
 // stack.
 type Link { field: FieldId, offset: Offset, scope: FieldId }
 
-// What reading the field `id` or its parts does to the rest: it only adds fields and problems.
-spec fn Decoder.goes_on_from(self, earlier: Decoder, id: FieldId?) -> Bool {
-  identical(@file.bytes, earlier.file.bytes)
-    and identical(@file.layout, earlier.file.layout)
-    and earlier.at <= @at
-    and earlier.file.problems.is_prefix_of(@file.problems)
-    and earlier.links.is_prefix_of(@links)
-    and earlier.file.fields.size <= @file.fields.size
-    and every index, field in earlier.file.fields {
-      if id is some(holder) and Int(holder) == index and field.state is :open {
-        @file.fields[index] == Field { ..field, part_count: @file.fields[index].part_count }
-      } else {
-        @file.fields[index] == field
-      }
-    }
-}
-
-// Whether every field after this one is somewhere inside it.
-spec fn Decoder.ends_inside(self, holder: Int) -> Bool {
-  every index, field in @file.fields {
-    index <= holder or (field.parent is some(parent) and Int(parent) >= holder)
-  }
-}
-
-spec fn Decoder.is_ready_for(self, type_id: TypeId, slot: Slot) -> Bool {
-  placement.belongs(
-    @file.layout, @file.fields, @file.fields.size, type_id, slot.parent, slot.position, @at,
-  )
-}
-
-// Whether a field has been opened, and nothing has been read since.
-spec fn Decoder.has_just_opened(self, id: FieldId) -> Bool {
-  @file.is_open(id) and @file.fields[id].part_count == 0 and @is_after_parts_of(id)
-}
-
-spec fn Decoder.is_after_parts_of(self, id: FieldId) -> Bool {
-  @file.fields.get(Int(id)) is some(field)
-    and placement.parts_reach(@file.fields, Int(id), field.part_count, @file.fields.size, @at)
-}
-
 pub fn decode(take layout: Layout, take bytes: List<u8>) -> Document {
   // No file hangs the decoder, wherever its offsets point.
   claim terminates
+  claim result.bytes == old bytes and identical(result.layout, old layout)
+  claim result.fields.size > 0 and every field in result.fields { field.state is not :open }
+
+  // A file is never said to have no problems if something in it couldn't be read.
+  claim if result.problems.is_empty() {
+    every field in result.fields { field.is_complete() }
+  }
+
+  // No offset is passed over in silence.
+  claim every id: FieldId, _ in result.fields {
+    if result.is_whole_offset(id) { result.is_settled(id) }
+  }
 
   target_types = layout.target_types()
   var decoder = Decoder { file: Document.new(layout, bytes), target_types }
   decoder.read_tree(decoder.file.layout.top_type(), Slot { parent: none, scope: none })
   decoder.follow_links()
-  for problem in sharing.missed_problems(decoder.file, decoder.sharers) {
-    decoder.file.flag(problem.field, problem.fault)
+  var problems = sharing.missed_problems(decoder.file, decoder.sharers)
+  for offset in circles.find(decoder.file) {
+    problems.push(Problem { field: offset, fault: :circular })
   }
 
-  for offset in circles.find(decoder.file) { decoder.file.flag(offset, :circular) }
-  decoder.file.sort_problems()
+  decoder.file.finish(problems)
   take decoder.file
 }
 
 fn Decoder.follow_links(edit self) {
+  proved require @is_idle()
+  claim @is_idle() and @keeps(old self) and every link in @links { @file.is_settled(link.field) }
+
   var reads_left = max_reads_per_byte * @file.bytes.size + spare_reads, next = 0
   while next < @links.size and reads_left > 0 {
+    invariant @is_idle() and @keeps(old self) and next <= @links.size
+    invariant every index in 0..next { @file.is_settled(@links[index].field) }
+
     reads_left -= 1 + @follow(@links[next])
     next += 1
   }
 
   for index in next..@links.size {
+    invariant @is_idle() and @keeps(old self)
+    invariant every done in 0..index { @file.is_settled(@links[done].field) }
+
     if @address(@links[index]) is some(address)
         and @check_address(@links[index].field, address) is not none {
       @file.flag(@links[index].field, :not_followed)
@@ -137,7 +128,11 @@ fn Decoder.check_address(edit self, offset: FieldId, address: i128) -> Size? {
 
 // Returns how many bytes it read.
 fn Decoder.follow(edit self, link: Link) -> Size {
-  proved require @file.is_offset(link.field, link.offset)
+  proved require @file.is_offset(link.field, link.offset) and @is_idle()
+  claim @is_idle() and @keeps(old self) and @file.is_settled(link.field)
+  claim every id: FieldId, _ in old @file.fields {
+    if (old @file).is_settled(id) { @file.is_settled(id) }
+  }
 
   address = @address(link) else return 0
   start = @check_address(link.field, address) else return 0
@@ -253,6 +248,11 @@ fn Decoder.read_contents(edit self, id: FieldId, scope: FieldId) {
   claim @goes_on_from(old self, id)
   claim if succeeds { @file.problems == old @file.problems }
   claim @ends_inside(Int(id))
+  claim if succeeds and @file.declared_type(id) is some(:offset(_)) {
+    any link in @links { link.field == id }
+  }
+
+  claim if fails Stop(_) { not @file.problems.is_empty() }
   claim placement.has_width(@file.layout, @file.bytes.size, @file.fields[id], @at, succeeds)
   claim placement.holds_parts(@file.layout, @file.fields, Int(id), @file.fields.size, @at, succeeds)
 
@@ -309,6 +309,7 @@ fn Decoder.read_record(edit self, id: FieldId, record: RecordId) {
   claim @goes_on_from(old self, id) and @is_after_parts_of(id)
   claim @ends_inside(Int(id))
   claim if succeeds { @file.problems == old @file.problems }
+  claim if fails Stop(_) { not @file.problems.is_empty() }
   claim if succeeds {
     @file.layout.records.get(Int(record))?.members.size == @file.fields[id].part_count
   }
@@ -320,20 +321,6 @@ fn Decoder.read_record(edit self, id: FieldId, record: RecordId) {
 
     type_id = @file.layout.records[record].members[position].type_id
     @read_field(type_id, Slot { parent: id, position, scope: id })
-  }
-}
-
-spec fn Decoder.is_list_done(self, amount: Amount?, items_read: Int) -> Bool {
-  if amount is some(count) { items_read == count.value } else { @at == @file.bytes.size }
-}
-
-spec fn Decoder.has_whole_items(self, list: FieldId) -> Bool {
-  every field in @file.fields { field.parent != list or field.is_complete() }
-}
-
-spec fn Decoder.last_item_is_empty(self, list: FieldId) -> Bool {
-  any item in @file.fields {
-    item.parent == list and item.after == @file.fields.size and item.start == item.end
   }
 }
 

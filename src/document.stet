@@ -119,6 +119,31 @@ pub spec fn Document.is_offset(self, id: FieldId, offset: Offset) -> Bool {
   @declared_type(id) == :offset(offset)
 }
 
+// An offset that was read in full, and that isn't just standing for another.
+pub spec fn Document.is_whole_offset(self, id: FieldId) -> Bool {
+  @declared_type(id) is some(:offset(_)) and @fields[id].is_complete() and not @originals.has(id)
+}
+
+// An offset is settled if it's flagged, or null, or leads to a field of its declared type that's
+// where it points, and that the end of the file didn't cut off.
+pub spec fn Document.is_settled(self, id: FieldId) -> Bool {
+  some(:offset(offset)) = @declared_type(id) else return false
+  value = @stored_integer(id) else return false
+  if @is_flagged(id) or (offset.is_nullable and value == 0) { return true }
+
+  target_id = @targets.get(id) else return false
+  target = @fields.get(Int(target_id)) else return false
+  is_in_place = match offset.base {
+    :file => target.start == value
+    :here => target.start == @fields[id].start + value
+    :record => true  // Where its record starts is only tested.
+  }
+
+  is_in_place
+    and target.type_id == offset.target
+    and target.state is not :open | :stopped(:past_end)
+}
+
 pub spec fn Document.is_flagged(self, id: FieldId) -> Bool {
   any problem in @problems { problem.field == id }
 }
@@ -182,8 +207,9 @@ pub fn Document.flag(edit self, field: FieldId, take fault: Fault) {
   @problems.push(Problem { field, fault })
 }
 
-// `problems_at` needs this, after the last flag.
-pub fn Document.sort_problems(edit self) {
+// Adds the last problems, and puts them all in the order that `problems_at` needs.
+pub fn Document.finish(edit self, take last: List<Problem>) {
+  @problems.append(last)
   @problems.sort_by_int(problem => Int(@originals.get(problem.field) else problem.field))
 }
 

@@ -12,6 +12,8 @@ pub data Sharer { field: FieldId, scope: FieldId }
 
 // Returns none if a count can't be used, so that the field is read by itself, and flagged.
 pub fn identify(file: Document, type_id: TypeId, start: Size, scope: FieldId) -> Key? {
+  claim if result is some(key) { key.type_id == type_id and key.start == start }
+
   var key = Key { type_id, start }, current = type_id
 
   // A type can hold itself only through a record, so this meets no type twice.
