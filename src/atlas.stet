@@ -1,6 +1,6 @@
 // A decoded file, indexed by position. Only *leaves* claim bytes: numbers, offsets and strings, and
 // not the records and lists around them.
-import ./coverage { Coverage, Span }
+import ./coverage { Coverage, Span, status_for }
 import ./document { Document, FieldId }
 
 pub type Atlas {
@@ -10,12 +10,45 @@ pub type Atlas {
   reach: List<Size>,                   // the furthest end of each leaf and those before it
   flagged_starts: List<Size>,          // sorted
 }
+  // The map tells the truth about every byte.
+  claim @coverage.statuses.size == @file.bytes.size
+  claim every at, status in @coverage.statuses {
+    status == status_for(claimant_count(@file, @file.fields.size, at))
+  }
+
+// Whether a field is a number, an offset or a string that takes this byte, and isn't just standing
+// for another.
+pub spec fn claims_byte(file: Document, index: Int, at: Int) -> Bool {
+  is_leaf(file, index) and file.fields[index].start <= at < file.fields[index].end
+}
+
+pub spec fn is_leaf(file: Document, index: Int) -> Bool {
+  field = file.fields.get(index) else return false
+  field.start < field.end
+    and file.layout.types.get(Int(field.type_id))
+      is some(:int(_) | :float(_) | :offset(_) | :text(_) | :bytes(_) | :cstring)
+    and every id, _ in file.originals { Int(id) != index }
+}
+
+// How many of the first `fields` fields claim a byte.
+spec fn claimant_count(file: Document, fields: Int, at: Int) -> Int {
+  range_list(0, fields).count(index => claims_byte(file, index, at))
+}
 
 pub fn Atlas.new(take file: Document) -> Atlas {
+  claim identical(result.file, old file)
+
   var leaves = List<FieldId>()
   for id: FieldId, field in file.fields {
-    is_leaf = file.type_of(id) is not :record(_) | :list(_, _)
-    if is_leaf and field.end > field.start and not file.originals.has(id) { leaves.push(id) }
+    invariant every leaf in leaves { is_leaf(file, Int(leaf)) }
+    invariant every at in 0..file.bytes.size {
+      leaves.count(leaf => claims_byte(file, Int(leaf), at)) == claimant_count(file, Int(id), at)
+    }
+
+    holds_parts = file.type_of(id) is :record(_) | :list(_, _)
+    if not holds_parts and field.end > field.start and not file.originals.has(id) {
+      leaves.push(id)
+    }
   }
 
   leaves.sort_by_int(id => file.fields[id].start)

@@ -21,11 +21,11 @@ spec fn is_tally_of(tally: Tally, statuses: [Status]) -> Bool {
     and tally.doubled == statuses.count(each => each == :doubled)
 }
 
-spec fn claim_count(spans: [Span], at: Int) -> Int {
+pub spec fn claim_count(spans: [Span], at: Int) -> Int {
   spans.count(span => span.start <= at < span.end)
 }
 
-spec fn status_for(claims: Int) -> Status {
+pub spec fn status_for(claims: Int) -> Status {
   if claims == 0 { :unexplained } else if claims == 1 { :explained } else { :doubled }
 }
 
