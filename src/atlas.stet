@@ -15,6 +15,34 @@ pub type Atlas {
   claim every at, status in @coverage.statuses {
     status == status_for(claimant_count(@file, @file.fields.size, at))
   }
+  // The index has every leaf, whatever else in the file is damaged, and has them in order.
+  claim every leaf in @leaves { is_leaf(@file, Int(leaf)) }
+  claim every id: FieldId, _ in @file.fields {
+    if is_leaf(@file, Int(id)) { @leaves.has(id) }
+  }
+  claim every later, leaf in @leaves {
+    every earlier in 0..later {
+      comes_after(@file, leaf, start_of(@file, @leaves[earlier]), Int(@leaves[earlier]))
+    }
+  }
+  claim @reach.size == @leaves.size
+  claim every later, furthest in @reach {
+    every earlier in 0..=later {
+      @reach[earlier] <= furthest and end_of(@file, @leaves[earlier]) <= furthest
+    }
+  }
+
+pub spec fn start_of(file: Document, id: FieldId) -> Int { file.fields.get(Int(id))?.start else 0 }
+spec fn end_of(file: Document, id: FieldId) -> Int { file.fields.get(Int(id))?.end else 0 }
+
+// Whether a field is later than the one that starts at `start` and is numbered `index`.
+pub spec fn comes_after(file: Document, id: FieldId, start: Int, index: Int) -> Bool {
+  start_of(file, id) > start or (start_of(file, id) == start and Int(id) > index)
+}
+
+pub spec fn comes_before(file: Document, id: FieldId, start: Int, index: Int) -> Bool {
+  start_of(file, id) < start or (start_of(file, id) == start and Int(id) < index)
+}
 
 // Whether a field is a number, an offset or a string that takes this byte, and isn't just standing
 // for another.
@@ -40,7 +68,15 @@ pub fn Atlas.new(take file: Document) -> Atlas {
 
   var leaves = List<FieldId>()
   for id: FieldId, field in file.fields {
-    invariant every leaf in leaves { is_leaf(file, Int(leaf)) }
+    invariant every leaf in leaves { is_leaf(file, Int(leaf)) and Int(leaf) < id }
+    invariant every other: FieldId, _ in file.fields {
+      if Int(other) < id and is_leaf(file, Int(other)) { leaves.has(other) }
+    }
+
+    invariant every later, leaf in leaves {
+      every earlier in 0..later { leaves[earlier] < leaf }
+    }
+
     invariant every at in 0..file.bytes.size {
       leaves.count(leaf => claims_byte(file, Int(leaf), at)) == claimant_count(file, Int(id), at)
     }
@@ -54,7 +90,16 @@ pub fn Atlas.new(take file: Document) -> Atlas {
   leaves.sort_by_int(id => file.fields[id].start)
   spans = leaves.map(id => Span { start: file.fields[id].start, end: file.fields[id].end })
   var reach = List<Size>()
-  for span in spans { reach.push(max(span.end, reach.last() else 0)) }
+  for rank, span in spans {
+    invariant reach.size == rank
+    invariant every later, furthest in reach {
+      every earlier in 0..=later {
+        reach[earlier] <= furthest and spans[earlier].end <= furthest
+      }
+    }
+
+    reach.push(max(span.end, reach.last() else 0))
+  }
 
   coverage = Coverage.new(file.bytes.size, spans)
   flagged_starts = file.problems.map(problem => file.first_byte(problem.field)).sorted()
@@ -63,6 +108,11 @@ pub fn Atlas.new(take file: Document) -> Atlas {
 
 // Returns the positions in `leaves` of those that claim any byte from `start` up to `end`.
 pub fn Atlas.leaves_within(self, start: Int, end: Int) -> List<Size> {
+  claim every rank in result { rank < @leaves.size }
+  claim every rank, leaf in @leaves {
+    result.has(rank) == (start_of(@file, leaf) < end and end_of(@file, leaf) > start)
+  }
+
   first = @reach.partition_point(furthest => furthest <= start)
   last = @leaves.partition_point(id => @file.fields[id].start < end)
   var found = List<Size>()
@@ -75,17 +125,43 @@ pub fn Atlas.leaves_within(self, start: Int, end: Int) -> List<Size> {
 
 // The fields that claim a byte, with the smallest first.
 pub fn Atlas.claimants(self, at: Size) -> List<FieldId> {
+  claim every id in result { claims_byte(@file, Int(id), at) }
+  claim every id: FieldId, _ in @file.fields {
+    if claims_byte(@file, Int(id), at) { result.has(id) }
+  }
+
   @leaves_within(at, at + 1).map(rank => @leaves[rank]).sorted_by(id => @file.bytes_of(id).size)
 }
 
 // The first leaf after the one that starts at `start` and is numbered `index` in the document.
 pub fn Atlas.leaf_after(self, start: Int, index: Int) -> FieldId? {
+  claim if result is some(next) {
+    is_leaf(@file, Int(next)) and comes_after(@file, next, start, index)
+  }
+
+  // It skips none.
+  claim every id: FieldId, field in @file.fields {
+    if is_leaf(@file, Int(id)) and comes_after(@file, id, start, index) {
+      result is some(next) and not comes_after(@file, next, field.start, Int(id))
+    }
+  }
+
   @leaves.get(
     @leaves.partition_point(id => (Int(@file.fields[id].start), Int(id)) <= (start, index))
   )
 }
 
 pub fn Atlas.leaf_before(self, start: Int, index: Int) -> FieldId? {
+  claim if result is some(previous) {
+    is_leaf(@file, Int(previous)) and comes_before(@file, previous, start, index)
+  }
+
+  claim every id: FieldId, field in @file.fields {
+    if is_leaf(@file, Int(id)) and comes_before(@file, id, start, index) {
+      result is some(previous) and not comes_before(@file, previous, field.start, Int(id))
+    }
+  }
+
   @leaves.get(
     @leaves.partition_point(id => (Int(@file.fields[id].start), Int(id)) < (start, index)) - 1
   )

@@ -1,5 +1,5 @@
 // The cursor, the field that it's on, and the ways to move them. It knows nothing about the screen.
-import ./atlas { Atlas }
+import ./atlas { Atlas, claims_byte, comes_after, comes_before, is_leaf, start_of }
 import ./document { Document, FieldId }
 
 // `field` says which is meant where several claim the byte, or where one has no bytes at all.
@@ -39,6 +39,15 @@ pub fn Browser.new(take file: Document) -> Browser {
 
 // Stops at either end of the file.
 pub fn Browser.move_to(edit self, wanted: Int) {
+  claim if 0 <= wanted < @atlas.file.bytes.size { @spot.at == wanted }
+
+  // A byte is said to be unexplained only if no field claims it.
+  claim if @spot.field is some(field) {
+    claims_byte(@atlas.file, Int(field), @spot.at)
+  } else {
+    every id: FieldId, _ in @atlas.file.fields { not claims_byte(@atlas.file, Int(id), @spot.at) }
+  }
+
   at = Size(wanted.clamp(0, @atlas.file.last_byte()))
   @spot = Spot { at, field: @atlas.claimants(at).first() }
 }
@@ -56,13 +65,61 @@ fn Browser.select(edit self, field: FieldId) {
 }
 
 pub fn Browser.next_field(edit self) {
+  // It always moves on, and never past a field, so pressing it again and again reaches them all.
+  claim if succeeds {
+    @spot.field is some(next)
+      and @spot.at == start_of(@atlas.file, next)
+      and (old self).is_ahead(next)
+  }
+
+  claim every id: FieldId, field in @atlas.file.fields {
+    if (old self).is_ahead(id) {
+      succeeds
+        and @spot.field is some(next)
+        and not comes_after(@atlas.file, next, field.start, Int(id))
+    }
+  }
+
   (start, index) = @rank()
   @select(@atlas.leaf_after(start, index) else fail Refusal.no_more_fields)
 }
 
 pub fn Browser.previous_field(edit self) {
+  claim if succeeds {
+    @spot.field is some(previous)
+      and @spot.at == start_of(@atlas.file, previous)
+      and (old self).is_behind(previous)
+  }
+
+  claim every id: FieldId, field in @atlas.file.fields {
+    if (old self).is_behind(id) {
+      succeeds
+        and @spot.field is some(previous)
+        and not comes_before(@atlas.file, previous, field.start, Int(id))
+    }
+  }
+
   (start, index) = @rank()
   @select(@atlas.leaf_before(start, index) else fail Refusal.no_more_fields)
+}
+
+// Whether a field has bytes, and is later in the file than the cursor's.
+spec fn Browser.is_ahead(self, id: FieldId) -> Bool {
+  is_leaf(@atlas.file, Int(id))
+    and if @spot.field is some(field) {
+      comes_after(@atlas.file, id, start_of(@atlas.file, field), Int(field))
+    } else {
+      comes_after(@atlas.file, id, @spot.at, 0)
+    }
+}
+
+spec fn Browser.is_behind(self, id: FieldId) -> Bool {
+  is_leaf(@atlas.file, Int(id))
+    and if @spot.field is some(field) {
+      comes_before(@atlas.file, id, start_of(@atlas.file, field), Int(field))
+    } else {
+      start_of(@atlas.file, id) < @spot.at
+    }
 }
 
 // Where the cursor comes in the order of the atlas's leaves.
