@@ -31,6 +31,19 @@ pub type Atlas {
       @reach[earlier] <= furthest and end_of(@file, @leaves[earlier]) <= furthest
     }
   }
+  // It has the place of every flag.
+  claim @flagged_starts.is_sorted()
+  claim every problem in @file.problems {
+    any at in @flagged_starts { at == place_of(@file, problem.field) }
+  }
+  claim every at in @flagged_starts {
+    any problem in @file.problems { at == place_of(@file, problem.field) }
+  }
+
+// A field that starts at the very end of the file is shown at its last byte.
+spec fn place_of(file: Document, id: FieldId) -> Int {
+  min(start_of(file, id), max(file.bytes.size - 1, 0))
+}
 
 pub spec fn start_of(file: Document, id: FieldId) -> Int { file.fields.get(Int(id))?.start else 0 }
 spec fn end_of(file: Document, id: FieldId) -> Int { file.fields.get(Int(id))?.end else 0 }
@@ -169,6 +182,8 @@ pub fn Atlas.leaf_before(self, start: Int, index: Int) -> FieldId? {
 
 // Whether a flagged field starts in this range.
 pub fn Atlas.has_flag_within(self, start: Size, end: Size) -> Bool {
+  claim result == any problem in @file.problems { start <= place_of(@file, problem.field) < end }
+
   @flagged_starts.get(@flagged_starts.partition_point(at => at < start)) is some(first)
     and first < end
 }

@@ -54,6 +54,7 @@ pub fn decode(take layout: Layout, take bytes: List<u8>) -> Document {
   claim terminates
   claim result.bytes == old bytes and identical(result.layout, old layout)
   claim result.fields.size > 0 and every field in result.fields { field.state is not :open }
+  claim result.has_sorted_problems()
 
   // A file is never said to have no problems if something in it couldn't be read.
   claim if result.problems.is_empty() {

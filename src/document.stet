@@ -119,6 +119,14 @@ pub spec fn Document.is_offset(self, id: FieldId, offset: Offset) -> Bool {
   @declared_type(id) == :offset(offset)
 }
 
+pub spec fn Document.has_sorted_problems(self) -> Bool {
+  every later, problem in @problems {
+    every earlier in 0..later {
+      @original(@problems[earlier].field) <= @original(problem.field)
+    }
+  }
+}
+
 // An offset that was read in full, and that isn't just standing for another.
 pub spec fn Document.is_whole_offset(self, id: FieldId) -> Bool {
   @declared_type(id) is some(:offset(_)) and @fields[id].is_complete() and not @originals.has(id)
@@ -209,6 +217,8 @@ pub fn Document.flag(edit self, field: FieldId, take fault: Fault) {
 
 // Adds the last problems, and puts them all in the order that `problems_at` needs.
 pub fn Document.finish(edit self, take last: List<Problem>) {
+  claim @has_sorted_problems() and every problem in old last { @problems.has(problem) }
+
   @problems.append(last)
   @problems.sort_by_int(problem => Int(@originals.get(problem.field) else problem.field))
 }
@@ -264,6 +274,12 @@ pub fn Document.first_byte(self, id: FieldId) -> Size { min(@fields[id].start, @
 // A field and the one that stands for it are the same to the user, so each has the other's
 // problems.
 pub fn Document.problems_at(self, id: FieldId) -> [Problem] {
+  claim if @has_sorted_problems() {
+    every problem in @problems {
+      result.has(problem) == (@original(problem.field) == @original(id))
+    }
+  }
+
   first = @problems.partition_point(problem => @original(problem.field) < @original(id))
   @problems[first..@problems.partition_point(problem => @original(problem.field) <= @original(id))]
 }
