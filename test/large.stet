@@ -46,8 +46,27 @@ fn wild_offsets() {
   ])
 }
 
+// Every record shares one long table, whose strings are all too long for the file. Each record's
+// count has to be flagged without walking the table again.
+fn one_table_shared_by_many() {
+  count = 200_000
+  var bytes = List<u8>()
+  for _ in 0..count {
+    bytes.put_le32(u32(count))
+    bytes.put_le32(u32(8 * count))
+  }
+
+  for _ in 0..count { bytes.put_le32(u32(12 * count - 2)) }
+  layout = `rs: R[200000]  record R { n: u32, at: offset u32 -> (offset u32 -> text[n])[n] }`
+  driver.view(bytes, layout, [
+    ("g1869f8\r", "Field rs[199999].n"),
+    ("", "Flag  count runs past the end of the file: 2 of 200000 bytes fit"),
+  ])
+}
+
 fn main() {
   circle_of_a_million_nodes()
   largest_count_in_a_large_file()
   wild_offsets()
+  one_table_shared_by_many()
 }
