@@ -21,7 +21,6 @@ pub fn find(file: Document) -> Set<FieldId> {
   for id: FieldId, _ in file.fields {
     invariant marks.size == file.fields.size and not marks.has(:on_path)
     invariant every index in 0..id { marks[index] is :finished }
-    invariant if closers.is_empty() { has_cleared(file, marks) }
 
     if marks[Int(id)] is :unseen { search(file, id, edit marks, edit closers) }
   }
@@ -42,12 +41,10 @@ fn search(file: Document, root: FieldId, edit marks: [Mark], edit closers: Set<F
   var path: List<Visit> = [Visit.new(file, root, none)]
   loop {
     invariant marks[Int(root)] is not :unseen
-    invariant every index, mark in old marks { mark is not :finished or marks[index] is :finished }
     invariant every index, mark in marks {
       mark is not :on_path or any visit in path { Int(visit.field) == index }
     }
 
-    invariant every visit in path { Int(visit.field) < marks.size }
     invariant if closers.is_empty() { has_cleared(file, marks) }
     invariant if closers.is_empty() {
       every depth, visit in path { visit.has_passed(file, marks, path.get(depth + 1)?.field) }

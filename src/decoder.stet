@@ -85,6 +85,7 @@ fn Decoder.follow_links(edit self) {
 
   var reads_left = max_reads_per_byte * @file.bytes.size + spare_reads, next = 0
   while next < @links.size and reads_left > 0 {
+    // The offsets that have left the queue stay settled, while later ones join it.
     invariant @is_idle() and @keeps(old self) and next <= @links.size
     invariant every index in 0..next { @file.is_settled(@links[index].field) }
 
@@ -218,6 +219,8 @@ fn Decoder.read_field(edit self, type_id: TypeId, slot: Slot) {
 
   @file.close(id, @at, stop)
   if identity is some(key) and not @known.has(key) {
+    // Reading the field's parts didn't move it, so its key still describes it.
+    prove @file.fields[id].start == key.start and @file.fields[id].type_id == key.type_id
     @known[key] = Known { field: id, is_loose: slot.is_target }
   }
 
@@ -362,7 +365,6 @@ fn Decoder.read_list(edit self, id: FieldId, item: TypeId, amount: Amount?, scop
     invariant @ends_inside(Int(id))
     invariant @file.fields[id].part_count == position and old @at + position <= @at
     invariant @file.problems == old @file.problems and @has_whole_items(id)
-    invariant if amount is some(count) { position <= count.value }
     invariant if placement.fixed_width(@file.layout, item) is some(width) {
       @at == old @at + position * width
     }
