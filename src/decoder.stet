@@ -12,7 +12,7 @@ import ./sharing { Key, Sharer }
 // Wild offsets can lay a different long list over each byte, which would take time in proportion
 // to the square of the file's size. So they're followed only until this much has been read.
 const max_reads_per_byte = 4
-const spare_reads = 1 << 20
+const usual_spare_reads = 1 << 20
 
 type Decoder {
   file: Document,
@@ -49,7 +49,11 @@ type Known { field: FieldId, is_loose: Bool }
 // stack.
 type Link { field: FieldId, offset: Offset, scope: FieldId }
 
-pub fn decode(take layout: Layout, take bytes: List<u8>) -> Document {
+pub fn decode(
+  take layout: Layout,
+  take bytes: List<u8>,
+  spare_reads: Size = usual_spare_reads,
+) -> Document {
   // No file hangs the decoder, wherever its offsets point.
   claim terminates
   claim result.bytes == old bytes and identical(result.layout, old layout)
@@ -69,7 +73,7 @@ pub fn decode(take layout: Layout, take bytes: List<u8>) -> Document {
   target_types = layout.target_types()
   var decoder = Decoder { file: Document.new(layout, bytes), target_types }
   decoder.read_tree(decoder.file.layout.top_type(), Slot { parent: none, scope: none })
-  decoder.follow_links()
+  decoder.follow_links(spare_reads)
   var problems = sharing.missed_problems(decoder.file, decoder.sharers)
   for offset in circles.find(decoder.file) {
     problems.push(Problem { field: offset, fault: :circular })
@@ -79,7 +83,7 @@ pub fn decode(take layout: Layout, take bytes: List<u8>) -> Document {
   take decoder.file
 }
 
-fn Decoder.follow_links(edit self) {
+fn Decoder.follow_links(edit self, spare_reads: Size) {
   proved require @is_idle()
   claim @is_idle() and @keeps(old self) and every link in @links { @file.is_settled(link.field) }
 

@@ -1,0 +1,84 @@
+// What the budget for following offsets may cost the user. These tests allow no spare reads, so
+// that a small file reaches it.
+import random { Rng }
+import ./decoder
+import ./document { Document }
+import ./parser
+
+fn decoded_on_a_budget(source: Str, bytes: [u8]) -> Document {
+  decoder.decode(parser.parse(source), copy bytes, spare_reads: 0)
+}
+
+// Each count is the last thing that its record needs, so raising one moves no other field.
+const album = `
+  width: u16  title: offset u16 -> cstring  count: u16  pages: (offset u16 -> Page)[count]
+  record Page {
+    title: offset u16 -> cstring  picture: offset u16 -> bytes[2][width]
+    count: u16  pages: (offset u16 -> Page)[count]
+  }
+  `
+
+// A sound file, and where its counts of pages are.
+type Album { rng: Rng, bytes: List<u8> = [], count_places: List<Size> = [] }
+
+fn Album.new(seed: u64) -> Album {
+  var drawn = Album { rng: random.new(seed) }
+  drawn.bytes.put_le16(1)
+  drawn.add_page(depth: 0)
+
+  // Nothing explains these. A wild count reads them as offsets, which lead to more wild counts.
+  for _ in 0..200 { drawn.bytes.put_le16(u16(drawn.rng.below(drawn.bytes.size))) }
+  drawn
+}
+
+// The top level is a page with no picture.
+fn Album.add_page(edit self, depth: Int) {
+  (start, has_picture) = (@bytes.size, depth > 0)
+  count = if depth == 4 { 0 } else { @rng.between(1, 3) }
+  @bytes.grow_by(if has_picture { 4 } else { 2 }, 0)
+  @count_places.push(@bytes.size)
+  @bytes.put_le16(u16(count))
+  pages = @bytes.size
+  @bytes.grow_by(2 * count, 0)
+  @point_here(start)
+  @bytes.extend("a\0")
+  if has_picture {
+    @point_here(start + 2)
+    @bytes.extend("pp")
+  }
+
+  for index in 0..count {
+    @point_here(pages + 2 * index)
+    @add_page(depth + 1)
+  }
+}
+
+fn Album.point_here(edit self, offset: Int) {
+  (@bytes[offset], @bytes[offset + 1]) = (u8(@bytes.size % 256), u8(@bytes.size / 256))
+}
+
+// The numbers, offsets and strings that were read in full.
+fn whole_leaves(file: Document) -> Set<Text> {
+  Set.of(file.fields.filter_map(field => {
+    if not field.is_complete() or file.layout.types[field.type_id] is :record(_) | :list(_, _) {
+      return none
+    }
+
+    "{file.layout.type_name(field.type_id)} at {field.start}"
+  }))
+}
+
+test "a count that's raised past the end hides nothing that the sound file showed" (seed: u64) {
+  var drawn = Album.new(seed)
+  sound = decoded_on_a_budget(album, drawn.bytes)
+  expect sound.problems.is_empty()
+
+  is_width = drawn.rng.chance(0.3)
+  place = if is_width { 0 } else { drawn.count_places[drawn.rng.below(drawn.count_places.size)] }
+  drawn.bytes[place + 1] = 0xff
+  shown = whole_leaves(decoded_on_a_budget(album, drawn.bytes))
+
+  // With a wild width, the pictures are the damage.
+  lost = whole_leaves(sound).filter(leaf => not shown.has(leaf))
+  expect lost.filter(leaf => not (is_width and leaf.starts_with("bytes"))).is_empty()
+}
