@@ -34,6 +34,9 @@
 - Offsets are followed until their targets add up to four times the file's size, plus 1 MiB. The
   rest are flagged as not followed. Only heavy overlaps reach that, and they could otherwise take
   hours.
+- Damage makes such overlaps, so the offsets that it touches are followed last: first those of a
+  type that has led to damage, and then those in a damaged record or list, in their order and each
+  with all that's behind it.
 - Records and lists that nest more than 1,000 deep are flagged there. Offsets don't count toward
   that, so a chain may be of any length.
 - Circles that run through the same fields may share one flag.

@@ -2,6 +2,7 @@
 // the records and lists that it's in, since nothing says where their later parts would start.
 part decoder_terms
 
+import ./backlog { Backlog }
 import ./circles
 import ./counts { Amount }
 import ./document { Document, Fault, Field, FieldId, Problem, Stop }
@@ -87,24 +88,49 @@ fn Decoder.follow_links(edit self, spare_reads: Size) {
   proved require @is_idle()
   claim @is_idle() and @keeps(old self) and every link in @links { @file.is_settled(link.field) }
 
-  var reads_left = max_reads_per_byte * @file.bytes.size + spare_reads, next = 0
-  while next < @links.size and reads_left > 0 {
-    // The offsets that have left the queue stay settled, while later ones join it.
-    invariant @is_idle() and @keeps(old self) and next <= @links.size
-    invariant every index in 0..next { @file.is_settled(@links[index].field) }
+  var reads_left = max_reads_per_byte * @file.bytes.size + spare_reads, backlog = Backlog.new()
+  @enqueue(edit backlog, 0, @file.top())
+  loop {
+    // The offsets that have left the backlog stay settled, while later ones join it.
+    invariant @is_idle() and @keeps(old self)
+    invariant every index, link in @links { backlog.has(index) or @file.is_settled(link.field) }
+    decreases (max(reads_left, 0), backlog.size())
 
-    reads_left -= 1 + @follow(@links[next])
-    next += 1
+    link = @links[backlog.next() else return]
+    if reads_left <= 0 {
+      @give_up(link)
+      continue
+    }
+
+    first_new = @links.size
+    reads_left -= 1 + @follow(link)
+    target = @file.targets.get(link.field) else continue
+    if not @file.fields[target].is_complete() { backlog.doubt(@file.fields[link.field].type_id) }
+    @enqueue(edit backlog, first_new, target)
+  }
+}
+
+// Queues the links from `first` on, which were read as parts of `holder`.
+fn Decoder.enqueue(self, edit backlog: Backlog, first: Size, holder: FieldId) {
+  claim every index: Int {
+    backlog.has(index) == ((old backlog).has(index) or first <= index < @links.size)
   }
 
-  for index in next..@links.size {
-    invariant @is_idle() and @keeps(old self)
-    invariant every done in 0..index { @file.is_settled(@links[done].field) }
+  is_in_damage = not @file.fields[holder].is_complete()
+  for index in first..@links.size {
+    backlog.add(index, @file.fields[@links[index].field].type_id, is_in_damage)
+  }
+}
 
-    if @address(@links[index]) is some(address)
-        and @check_address(@links[index].field, address) is not none {
-      @file.flag(@links[index].field, :not_followed)
-    }
+fn Decoder.give_up(edit self, link: Link) {
+  proved require @file.is_offset(link.field, link.offset) and @is_idle()
+  claim @is_idle() and @keeps(old self) and @links == old @links and @file.is_settled(link.field)
+  claim every id: FieldId, _ in old @file.fields {
+    if (old @file).is_settled(id) { @file.is_settled(id) }
+  }
+
+  if @address(link) is some(address) and @check_address(link.field, address) is not none {
+    @file.flag(link.field, :not_followed)
   }
 }
 

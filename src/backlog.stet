@@ -1,0 +1,51 @@
+// The order in which offsets are followed. Damage makes wild offsets and huge targets, which could
+// use up the decoder's budget. So the offsets that it has touched wait for those that it hasn't.
+import ./layout { TypeId }
+
+// `link` is an offset's number in the decoder's list.
+data Entry { link: Size, type_id: TypeId }
+
+// Each queue waits until those above it are empty.
+pub type Backlog {
+  sound: Deque<Entry> = Deque(),
+  // Offsets of a type that has led to damage. They may all use one wrong count.
+  doubtful: Deque<Entry> = Deque(),
+  // Offsets in a damaged record or list. The real ones come first, and then any misread data.
+  in_damage: Deque<Entry> = Deque(),
+  doubtful_types: Set<TypeId> = Set(),
+}
+
+pub fn Backlog.new() -> Backlog { Backlog {} }
+
+pub spec fn Backlog.size(self) -> Int { @sound.size + @doubtful.size + @in_damage.size }
+
+pub spec fn Backlog.has(self, link: Int) -> Bool {
+  (any entry in @sound { entry.link == link })
+    or (any entry in @doubtful { entry.link == link })
+    or (any entry in @in_damage { entry.link == link })
+}
+
+pub fn Backlog.add(edit self, link: Size, type_id: TypeId, is_in_damage: Bool) {
+  claim every other: Int { @has(other) == ((old self).has(other) or other == link) }
+
+  edit queue = if is_in_damage { @in_damage } else { @sound }
+  queue.push_back(Entry { link, type_id })
+}
+
+// Notes that an offset of this type has led to damage.
+pub fn Backlog.doubt(edit self, type_id: TypeId) { @doubtful_types.add(type_id) }
+
+pub fn Backlog.next(edit self) -> Size? {
+  // No offset is lost.
+  claim every link: Int { (old self).has(link) == (@has(link) or result == link) }
+  claim if result is none { @size() == 0 } else { @size() == (old self).size() - 1 }
+
+  while @sound.pop_front() is some(entry) {
+    invariant every link: Int { @has(link) == (old self).has(link) }
+
+    if not @doubtful_types.has(entry.type_id) { return entry.link }
+    @doubtful.push_back(entry)
+  }
+
+  (@doubtful.pop_front() else @in_damage.pop_front())?.link
+}
