@@ -82,3 +82,17 @@ test "a count that's raised past the end hides nothing that the sound file showe
   lost = whole_leaves(sound).filter(leaf => not shown.has(leaf))
   expect lost.filter(leaf => not (is_width and leaf.starts_with("bytes"))).is_empty()
 }
+
+// An index of this many offsets, each to a different place.
+fn index_of_size(count: Int) -> List<u8> {
+  var bytes = List<u8>()
+  for at in 0..count { bytes.put_le16(u16(at)) }
+  bytes
+}
+
+test "a record that holds itself isn't unfolded for every offset in an index" {
+  source = `index: (offset u16 -> Node)[*]  record Node { parent: Node, id: u16 }`
+  file = decoded_on_a_budget(source, index_of_size(200))
+  expect file.problems.any(problem => problem.fault is :too_deep)
+  expect file.fields.size < 5000
+}
