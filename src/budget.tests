@@ -96,3 +96,34 @@ test "a record that holds itself isn't unfolded for every offset in an index" {
   expect file.problems.any(problem => problem.fault is :too_deep)
   expect file.fields.size < 5000
 }
+
+// Each of these may take no bytes before it comes round to a Node again.
+const members: List<Text> = [
+  "Node",
+  "Node[2]",
+  "Node[k]",
+  "Node[*]",
+  "Node[k][k]",
+  "Pair",
+  "Pair[k]",
+  "text[0]",
+  "u8[k - 1]",
+  "u8",
+  "offset u8 -> Node",
+  "offset u8 -> Pair[k]",
+]
+
+test "the fields stay in proportion to the file, however its records hold one another" (seed: u64) {
+  var rng = random.new(seed)
+  picked = List.filled_by(4, _ => members[rng.below(members.size)])
+  source = """
+    k: u8  index: (offset u16 -> Node)[*]
+    record Node \{ a: {picked[0]}  b: {picked[1]} }
+    record Pair \{ a: {picked[2]}  b: {picked[3]} }
+    """
+  bytes = concat([[u8(1)], index_of_size(100)])
+
+  // The budget has the file read about six times in all, and a byte may lead to a few fields. One
+  // more target may be as deep as the limit.
+  expect decoded_on_a_budget(source, bytes).fields.size <= 6 * 8 * bytes.size + 2 * 1000
+}
