@@ -158,7 +158,7 @@ fn Decoder.check_address(edit self, offset: FieldId, address: i128) -> Size? {
   none
 }
 
-// Returns how many bytes it read.
+// Returns what it cost, which is usually how many bytes it read.
 fn Decoder.follow(edit self, link: Link) -> Size {
   proved require @file.is_offset(link.field, link.offset) and @is_idle()
   claim @is_idle() and @keeps(old self) and @file.is_settled(link.field)
@@ -179,8 +179,12 @@ fn Decoder.follow(edit self, link: Link) -> Size {
   @at = start
   index = @file.fields.size
   @read_tree(link.offset.target, Slot { parent: link.field, scope: link.scope, is_target: true })
-  @connect(link.field, FieldId.at(@file.fields, index))
-  Size(@at - start)
+  added = FieldId.at(@file.fields, index)
+  @connect(link.field, added)
+
+  // A record that holds itself makes a thousand fields out of no bytes at all.
+  is_too_deep = @file.fields[added].stop() == :too_deep
+  Size(@at - start + if is_too_deep { @file.fields.size - index } else { 0 })
 }
 
 // Only a field with a context has counts that may need flags of their own.
