@@ -82,6 +82,10 @@ test "text is shown without its control characters" {
   expect values(decoded("t: text[*]", concat(["é\x1b\t\"\0", [0xff]]))) == [`t="é\x1b\x09\"\0\xff"`]
 }
 
+test "a long text isn't cut in the middle of a character" {
+  expect values(decoded("t: text[*]", "a{"あ".repeat(40)}")) == ["t=\"a{"あ".repeat(31)}\"…"]
+}
+
 test "cutting a file keeps every field before the cut, and flags it" (bytes: List<u8>, cut: u8) {
   size = Int(cut) % (bytes.size + 1)
   (whole, short) = (decoded(names, bytes), decoded(names, bytes[..size]))
