@@ -84,6 +84,9 @@ test "text is shown without its control characters" {
 
 test "a long text isn't cut in the middle of a character" {
   expect values(decoded("t: text[*]", "a{"あ".repeat(40)}")) == ["t=\"a{"あ".repeat(31)}\"…"]
+
+  // One that really ends there is damaged.
+  expect values(decoded("t: text[*]", "aあ".bytes[..3])) == [`t="a\xe3\x81"`]
 }
 
 test "cutting a file keeps every field before the cut, and flags it" (bytes: List<u8>, cut: u8) {

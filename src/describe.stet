@@ -64,7 +64,12 @@ fn ellipsis(bytes: [u8]) -> Str {
 
 // Shows UTF-8 as it is, and escapes every byte that a terminal would hide or act on.
 pub fn quoted(bytes: [u8]) -> Text {
-  shown = bytes.first_items(preview_bytes)
+  shown = if bytes.size > preview_bytes {
+    bytes[..preview_bytes].trim_partial_char()
+  } else {
+    bytes
+  }
+
   var text = "", at = 0
   while at < shown.size {
     if shown.decode_char(at) is some((char, size))
