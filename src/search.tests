@@ -27,6 +27,12 @@ test "a float is matched in its own precision" {
   expect stops("a: f32be b: u8", [0x40, 0x40, 0, 0, 3], "3") == [0, 4]
 }
 
+test "a value is found in floats and in integers, however it's written" {
+  bytes: List<u8> = [0x44, 0x9c, 0x40, 0, 0x04, 0xe2]
+  expect stops("a: f32be b: u16be", bytes, each("1250", "0x4e2", "1250.0", "+1250", "1.25e3"))
+    == [0, 4]
+}
+
 test "an integer is also found where nothing is explained" {
   expect stops("a: u8[2]", [2, 1, 0, 2, 1, 0, 1, 2], "258") == [3, 6]
   expect stops("", [0, 0x38, 0xff], "-200") == [1]
