@@ -33,6 +33,20 @@ test "a value is found in floats and in integers, however it's written" {
     == [0, 4]
 }
 
+test "every way to write a whole number finds every kind of field that holds it" (number: i16) {
+  var bytes = List<u8>()
+  bytes.put_le16(u16.wrap(number))
+  bytes.put_be64(u64.wrap(number))
+  bytes.put_le32(F32(number).bits())
+  bytes.put_be64(F64(number).bits())
+
+  (sign, size) = (if number < 0 { "-" } else { each("", "+") }, Int(number).abs())
+  digits = each("{size}", "0x{size.hex(1)}", "{size}.0", "{size}0e-1")
+  source = "a: i16 b: i64be c: f32 d: f64be"
+  expect stops(source, bytes, "{sign}{digits}") == [0, 2, 10, 14]
+  expect stops(source, bytes, "{sign}{size}.5") == []
+}
+
 test "an integer is also found where nothing is explained" {
   expect stops("a: u8[2]", [2, 1, 0, 2, 1, 0, 1, 2], "258") == [3, 6]
   expect stops("", [0, 0x38, 0xff], "-200") == [1]
