@@ -102,9 +102,9 @@ pub fn FloatFormat.show(self, bytes: [u8]) -> Text {
   if @is_double { "{@read(bytes)}" } else { "{F32(@read(bytes))}" }
 }
 
-// Reads a number as a user types it, such as 12, -3 or 0xFF. Its digits have to fit in 64 bits.
+// Reads a number as a user types it, such as +12, -3 or 0xFF. Its digits have to fit in 64 bits.
 pub fn parse_integer(text: Str) -> i128? {
-  digits = text.trim_prefix("-").lower_ascii()
+  digits = (text.strip_prefix("-") else text.trim_prefix("+")).lower_ascii()
   radix = if digits.starts_with("0x") { 16 } else { 10 }
   if digits is "" | "0x" { return none }
 

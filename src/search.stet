@@ -28,14 +28,27 @@ pub fn parse(typed: Str) -> Query {
     return :bytes(codec.from_hex(digits.replace(" ", "")) else fail BadQuery.bad_hex)
   }
 
-  number = Number {
-    integer: numbers.parse_integer(text),
-    single: text.to_f32(),
-    double: text.to_float(),
+  if parse_number(text) is some(number) { return :number(number) }
+  if text.strip_prefix(".") is some(name) { :field_named(name) } else { :bytes(copy text.bytes) }
+}
+
+// From here on, a float may have been rounded to a different integer.
+const first_inexact = 1 << 53
+
+fn parse_number(text: Str) -> Number? {
+  if numbers.parse_integer(text) is some(integer) {
+    decimal = "{integer}"
+    return Number { integer, single: decimal.to_f32(), double: decimal.to_float() }
   }
 
-  if number.integer is not none or number.double is not none { return :number(number) }
-  if text.strip_prefix(".") is some(name) { :field_named(name) } else { :bytes(copy text.bytes) }
+  double = try text.to_float()
+  whole = if double == double.floor() {
+    double.to_int(1 - first_inexact, first_inexact - 1)
+  } else {
+    none
+  }
+
+  Number { integer: whole.map(value => i128(value)), single: text.to_f32(), double }
 }
 
 // Returns the nearest match beyond the cursor, going round at the end of the file.

@@ -20,6 +20,7 @@ test "a number is found in fields of any size and byte order" {
 test "a large integer has to match in every digit" {
   expect stops("a: u64", [255; 8], "18446744073709551615") == [0]
   expect stops("a: u64", [255; 8], "18446744073709551614") == []
+  expect stops("a: u64", u64(1 << 53).le_bytes(), "9007199254740993.0") == []
 }
 
 test "a float is matched in its own precision" {
