@@ -193,3 +193,10 @@ test "a list isn't in conflict with its own item" {
   screen = viewer.press("/.xs\r")
   expect screen.contains("Field xs") and not screen.contains("Also")
 }
+
+test "a search stops at each of two matches that start at one byte" {
+  var viewer = Viewer.new("a: offset u8 -> u8 b: offset u8 -> u16", [2, 2, 5, 0])
+  expect viewer.press("/5\r").contains("Field a→")
+  screen = viewer.press("n")
+  expect screen.contains("Field b→") and not screen.contains("only match")
+}
