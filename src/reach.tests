@@ -7,6 +7,7 @@ import ./document { FieldId }
 import ./helpers { decoded }
 import ./model { Model, Range }
 import ./outline
+import ./search { Direction }
 import ./sketch { sketches }
 import ./view
 
@@ -199,4 +200,29 @@ test "a search stops at each of two matches that start at one byte" {
   expect viewer.press("/5\r").contains("Field a→")
   screen = viewer.press("n")
   expect screen.contains("Field b→") and not screen.contains("only match")
+}
+
+test "n and N go round every field that matches, and call it the only one if it is" (seed: u64) {
+  for sketch in sketches(seed, 20) {
+    var app = App.new("x", decoded(sketch.source(), sketch.bytes))
+    file = app.browser.atlas.file
+    ids = List.filled_by(file.fields.size, index => FieldId.at(file.fields, index))
+    matches = ids.filter(id => file.member_of(id)?.name == "a")
+    app.searches.push(".a")
+    if matches.is_empty() or sketch.bytes.is_empty() { continue }
+
+    for direction in Direction.all {
+      app.search_again(direction)
+      var visited = List<FieldId>(), rounds = 0
+      for _ in matches {
+        app.notice.clear()
+        app.search_again(direction)
+        visited.push(app.browser.spot.field else panic("a name finds a field"))
+        expect app.notice.contains("only match") == (matches.size == 1)
+        if not app.notice.is_empty() { rounds += 1 }
+      }
+
+      expect visited.sorted() == matches and rounds == 1
+    }
+  }
 }
