@@ -48,16 +48,16 @@ pub fn App.search_again(edit self, direction: Direction) {
     return
   }
 
-  cursor = @browser.spot.at
+  cursor = @browser.spot
   found = search.find(@browser.atlas.value, query, cursor, direction) else {
     @notice = "Not found: {text}"
     return
   }
 
   @browser.jump_to_spot(found)
-  if found.at == cursor {
+  if found.at == cursor.at and (found.field is none or found.field == cursor.field) {
     @notice = "This is the only match."
-  } else if (found.at < cursor) == (direction is :forward) {
+  } else if not direction.leads(cursor, found) {
     @notice = "The search went round the end of the file."
   }
 }

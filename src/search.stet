@@ -52,11 +52,11 @@ fn parse_number(text: Str) -> Number? {
 }
 
 // Returns the nearest match beyond the cursor, going round at the end of the file.
-pub fn find(atlas: Atlas, query: Query, cursor: Size, direction: Direction) -> Spot? {
+pub fn find(atlas: Atlas, query: Query, cursor: Spot, direction: Direction) -> Spot? {
   file = atlas.file
   if file.bytes.is_empty() { return none }
 
-  var nearest = Nearest { cursor, direction, file_size: file.bytes.size }
+  var nearest = Nearest { cursor, direction }
   match query {
     :bytes(pattern) => nearest.offer_bytes(file.bytes, pattern, _ => true)
     :field_named(name) => for id: FieldId, _ in file.fields {
@@ -102,22 +102,31 @@ fn encodings(number: Number) -> List<List<u8>> {
   []
 }
 
-type Nearest { cursor: Size, direction: Direction, file_size: Size, found: Spot? = none }
+// Whether a search gets from one spot to the other without going round the end of the file. Fields
+// that start at the same byte come in the order that they were decoded.
+pub fn Direction.leads(self, from: Spot, to: Spot) -> Bool {
+  (earlier, later) = if self is :forward { (from, to) } else { (to, from) }
+  if earlier.at != later.at { return earlier.at < later.at }
+  earlier.field is some(one) and later.field is some(other) and one < other
+}
 
-// The cursor's own byte is the furthest, so that repeating a search moves on.
-fn Nearest.distance(self, at: Size) -> Int {
-  steps = if @direction is :forward { at - @cursor } else { @cursor - at }
-  (steps - 1).floor_mod(@file_size)
+type Nearest { cursor: Spot, direction: Direction, found: Spot? = none }
+
+// The cursor's own spot is the furthest, so that repeating a search moves on.
+fn Nearest.is_nearer(self, one: Spot, other: Spot) -> Bool {
+  is_ahead = @direction.leads(@cursor, one)
+  if is_ahead == @direction.leads(@cursor, other) { @direction.leads(one, other) } else { is_ahead }
 }
 
 fn Nearest.offer(edit self, at: Size, field: FieldId?) {
-  if @found is some(best) and @distance(best.at) <= @distance(at) { return }
-  @found = Spot { at, field }
+  spot = Spot { at, field }
+  if @found is some(best) and not @is_nearer(spot, best) { return }
+  @found = spot
 }
 
 // Offers the first match on each side of the cursor.
 fn Nearest.offer_bytes(edit self, bytes: [u8], pattern: [u8], accepts: fn(Size) -> Bool) {
-  split = if @direction is :forward { @cursor + 1 } else { @cursor }
+  split = if @direction is :forward { @cursor.at + 1 } else { @cursor.at }
   for side in [(0, split), (split, bytes.size)] {
     var start = side.0, end = side.1
     while start < end {

@@ -3,10 +3,10 @@ import ./helpers { decoded }
 // Lists where a search stops, from the start of the file until it comes round again.
 fn stops(source: Str, bytes: [u8], typed: Str) -> List<Int> {
   atlas = Atlas.new(decoded(source, bytes))
-  var found = List<Int>(), cursor = atlas.file.last_byte()
+  var found = List<Int>(), cursor = Spot { at: atlas.file.last_byte(), field: none }
   while find(atlas, parse(typed), cursor, :forward) is some(spot) and not found.has(spot.at) {
     found.push(spot.at)
-    cursor = spot.at
+    cursor = spot
   }
 
   found
@@ -76,7 +76,8 @@ test "a search agrees with trying one byte after another" (
   cursor = Int(place) % bytes.size
   step = if direction is :forward { 1 } else { -1 }
   tried = List.filled_by(bytes.size, index => (cursor + step * (index + 1)).floor_mod(bytes.size))
-  found = find(Atlas.new(decoded("", bytes)), :bytes(pattern), cursor, direction)
+  from = Spot { at: cursor, field: none }
+  found = find(Atlas.new(decoded("", bytes)), :bytes(pattern), from, direction)
   expect found.map(spot => Int(spot.at))
     == tried.first_where(at => bytes[at..].starts_with(pattern))
 }
