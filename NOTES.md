@@ -33,7 +33,7 @@
   that's negative, too large or not yet read is the same as no other.
 - Offsets are followed until their targets add up to four times the file's size, plus 1 MiB. The
   rest are flagged as not followed. Only heavy overlaps reach that, and they could otherwise take
-  hours. A target that's nested too deeply also counts a byte for each of its fields.
+  hours. A target that's nested too deeply counts as 64 KiB more than its size.
 - Damage makes such overlaps, so the offsets that it touches are followed last: first those of a
   type that has led to damage, and then those in a damaged record or list, in their order and each
   with all that's behind it.

@@ -15,6 +15,9 @@ import ./sharing { Key, Sharer }
 const max_reads_per_byte = 4
 const usual_spare_reads = 1 << 20
 
+// A record that holds itself makes a thousand fields out of no bytes. This is about their memory.
+const too_deep_cost = 1 << 16
+
 type Decoder {
   file: Document,
   at: Size = 0,
@@ -181,10 +184,7 @@ fn Decoder.follow(edit self, link: Link) -> Size {
   @read_tree(link.offset.target, Slot { parent: link.field, scope: link.scope, is_target: true })
   added = FieldId.at(@file.fields, index)
   @connect(link.field, added)
-
-  // A record that holds itself makes a thousand fields out of no bytes at all.
-  is_too_deep = @file.fields[added].stop() == :too_deep
-  Size(@at - start + if is_too_deep { @file.fields.size - index } else { 0 })
+  Size(@at - start + if @file.fields[added].stop() == :too_deep { too_deep_cost } else { 0 })
 }
 
 // Only a field with a context has counts that may need flags of their own.

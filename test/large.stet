@@ -64,9 +64,18 @@ fn one_table_shared_by_many() {
   ])
 }
 
+// The layout has `Node` where it meant an offset to one, so each target is a thousand fields deep.
+fn index_of_records_that_hold_themselves() {
+  var bytes = List<u8>()
+  for at in 0..1_000_000 { bytes.put_le32(u32(at)) }
+  layout = `index: (offset u32 -> Node)[*]  record Node { parent: Node, id: u32 }`
+  driver.view(bytes, layout, [("p\x1b[F", "nested too deeply"), ("\r", "Flag  nested too deeply")])
+}
+
 fn main() {
   circle_of_a_million_nodes()
   largest_count_in_a_large_file()
   wild_offsets()
   one_table_shared_by_many()
+  index_of_records_that_hold_themselves()
 }
