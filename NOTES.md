@@ -43,7 +43,7 @@
 - A record that several offsets share has the path and the enclosing records by which it was first
   reached.
 - The viewer opens at the first problem, passing over an offset that's flagged only because its
-  target is cut off.
+  target is cut off or wasn't followed, if there's any other.
 - Searches, `u` and `d` go round the end of the file. Text is matched with its case. In unexplained
   bytes an integer is sought in both byte orders, in the smallest of 1, 2, 4 and 8 bytes that holds
   it.

@@ -28,12 +28,14 @@ pub table Refusal | message: Str {
 }
 
 // Starts at the first problem, since that's what the user came to see. An offset whose data is cut
-// off is passed over, because a problem inside that data says more.
+// off or wasn't followed is passed over, because any other problem is likelier to be the cause.
 pub fn Browser.new(take file: Document) -> Browser {
   var browser = Browser { atlas: Frozen.of(Atlas.new(file)), spot: Spot { at: 0, field: none } }
   browser.move_to(0)
-  cause = browser.atlas.file.problems.first_where(each => each.fault is not :target_past_end(_))
-  if cause is some(problem) { browser.select(problem.field) }
+  problems = browser.atlas.file.problems
+  cause = problems.first_where(each => each.fault is not :target_past_end(_) | :not_followed)
+    else problems.first()
+  if cause?.field is some(field) { browser.select(field) }
   browser
 }
 

@@ -1,8 +1,9 @@
 // What the budget for following offsets may cost the user. These tests allow no spare reads, so
 // that a small file reaches it.
 import random { Rng }
+import ./browser { Browser }
 import ./decoder
-import ./document { Document }
+import ./document { Document, Fault }
 import ./parser
 
 fn decoded_on_a_budget(source: Str, bytes: [u8]) -> Document {
@@ -95,6 +96,16 @@ test "a record that holds itself isn't unfolded for every offset in an index" {
   file = decoded_on_a_budget(source, index_of_size(200))
   expect file.problems.any(problem => problem.fault is :too_deep)
   expect file.fields.size < 5000
+}
+
+fn opening_fault(source: Str) -> Fault? {
+  browser = Browser.new(decoded_on_a_budget(source, index_of_size(200)))
+  browser.atlas.file.problems_at(try browser.spot.field).first()?.fault
+}
+
+test "the viewer opens at what used up the budget, if that's flagged" {
+  expect opening_fault(`index: (offset u16 -> Node)[*]  record Node { parent: Node }`) == :too_deep
+  expect opening_fault("index: (offset u16 -> bytes[*])[*]") == :not_followed
 }
 
 // Each of these may take no bytes before it comes round to a Node again.
