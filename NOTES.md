@@ -37,8 +37,8 @@
 - Damage makes such overlaps, so the offsets that it touches are followed last: first those of a
   type that has led to damage, and then those in a damaged record or list, in their order and each
   with all that's behind it.
-- Records and lists that nest more than 1,000 deep are flagged there. Offsets don't count toward
-  that, so a chain may be of any length.
+- A field may be inside 999 records and lists, with the top level as one. The next one in is flagged
+  as nested too deeply. Each offset starts the count again, so a chain may be of any length.
 - Circles that run through the same fields may share one flag.
 - A record that several offsets share has the path and the enclosing records by which it was first
   reached.

@@ -78,6 +78,11 @@ test "a record that holds itself is flagged" {
   expect decoded(`a: A record A { a: A b: A }`, []).problems.map(each => each.fault) == [:too_deep]
 }
 
+test "a field may be inside 999 lists and records, with the top level as one" {
+  expect decoded("a: u8{"[1]".repeat(998)}", [7]).problems.is_empty()
+  expect decoded("a: u8{"[1]".repeat(999)}", [7]).problems.map(each => each.fault) == [:too_deep]
+}
+
 test "text is shown without its control characters" {
   expect values(decoded("t: text[*]", concat(["é\x1b\t\"\0", [0xff]]))) == [`t="é\x1b\x09\"\0\xff"`]
 }
