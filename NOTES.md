@@ -7,6 +7,16 @@
   meant, as a ring or a link to a parent is.
 - **What's shown of a list whose count runs past the end?** Decided on the items that fit, which
   suits a truncated file. If the count itself is wrong, the last of them are other data, misread.
+- **Should such a list stop at some number of items?** It doesn't, so a wild count of `u8` takes
+  about 90 times the file's size in memory: 2.8 GB for 32 MiB. A large enough file then runs out,
+  against rule 6. A limit would hide the later items of a long, truncated list, against rule 3.
+  Keeping both means decoding a list's items only when they're viewed.
+- **Are `text[size]` and `text[length]` the same type?** Decided no: types are compared as they're
+  written. So a string that two kinds of record share is doubly claimed if they name its length
+  differently, even where the lengths agree. They could be compared by their counts alone.
+- **Should a flag always show on the map as `!`?** Decided that a gap or a double claim keeps its
+  symbol, and the flag only colors it. So that flag can't be seen while the cursor is on its cell,
+  and without color it's only bold.
 
 ## Rules that must always hold
 1. An integer is shown exactly, in the size, sign and byte order that I declared.
@@ -36,7 +46,8 @@
   hours. A target that's nested too deeply counts as 64 KiB more than its size.
 - Damage makes such overlaps, so the offsets that it touches are followed last: first those of a
   type that has led to damage, and then those in a damaged record or list, in their order and each
-  with all that's behind it.
+  with all that's behind it. Sound data can still go unfollowed if the file is damaged in several
+  places, or if the wrong number fits in the file, so that nothing marks it as wrong.
 - A field may be inside 999 records and lists, with the top level as one. The next one in is flagged
   as nested too deeply. Each offset starts the count again, so a chain may be of any length.
 - Circles that run through the same fields may share one flag.
