@@ -396,7 +396,6 @@ fn Decoder.read_list(edit self, id: FieldId, item: TypeId, amount: Amount?, scop
   // Each item that's followed by another takes a byte, so the file bounds even a wild count.
   for position in 0..=@bytes_left() {
     invariant @goes_on_from(old self, id) and @is_after_parts_of(id)
-    invariant @ends_inside(Int(id))
     invariant @file.fields[id].part_count == position and old @at + position <= @at
     invariant @file.problems == old @file.problems and @has_whole_items(id)
     invariant if placement.fixed_width(@file.layout, item) is some(width) {
