@@ -18,8 +18,12 @@ const usual_spare_reads = 1 << 20
 // A record that holds itself makes a thousand fields out of no bytes. This is about their memory.
 const too_deep_cost = 1 << 16
 
+// A list whose count is wild begins no further item once it holds this many fields.
+const usual_wild_limit = 1_000_000
+
 type Decoder {
   file: Document,
+  wild_limit: Size,
   at: Size = 0,
   target_types: Set<TypeId>,
   known: Map<Key, Known> = Map(),  // the fields of those types that have been read
@@ -57,6 +61,7 @@ pub fn decode(
   take layout: Layout,
   take bytes: List<u8>,
   spare_reads: Size = usual_spare_reads,
+  wild_limit: Size = usual_wild_limit,
 ) -> Document {
   // No file hangs the decoder, wherever its offsets point.
   claim terminates
@@ -75,7 +80,7 @@ pub fn decode(
   }
 
   target_types = layout.target_types()
-  var decoder = Decoder { file: Document.new(layout, bytes), target_types }
+  var decoder = Decoder { file: Document.new(layout, bytes), wild_limit, target_types }
   decoder.read_tree(decoder.file.layout.top_type(), Slot { parent: none, scope: none })
   decoder.follow_links(spare_reads)
   var problems = sharing.missed_problems(decoder.file, decoder.sharers)

@@ -7,6 +7,11 @@ pub fn decoded(source: Str, bytes: [u8]) -> Document {
   decoder.decode(parser.parse(source), copy bytes)
 }
 
+// This lets a small file reach the limit on a list whose count is wild.
+pub fn decoded_with_limit(source: Str, bytes: [u8], wild_limit: Size) -> Document {
+  decoder.decode(parser.parse(source), copy bytes, wild_limit: wild_limit)
+}
+
 // Lists the numbers and strings that were read in full, as in "items[0].id=7".
 pub fn values(file: Document) -> List<Text> {
   var found = List<Text>()

@@ -4,7 +4,7 @@
 import ./atlas { Atlas }
 import ./describe
 import ./document { Document, FieldId }
-import ./helpers { decoded }
+import ./helpers { decoded, decoded_with_limit }
 import ./sketch { Count, Integer, Shape, Sketch, sketches }
 
 pub data Range { start: Int, end: Int }
@@ -25,6 +25,7 @@ data Tree {
   key: Text?,
   end: Int = 0,
   ending: Ending = :whole,
+  part_count: Int = 0,  // at any depth
   leaves: List<Range> = [],
   part_keys: List<Text> = [],
   jumps: List<Jump> = [],
@@ -32,6 +33,7 @@ data Tree {
 
 pub type Model {
   sketch: Sketch,
+  wild_limit: Int,
   values: Map<(Scope, Text), Value> = Map(),
   trees: List<(Route, Tree)> = [],
   fields: Set<Text> = Set(),
@@ -43,8 +45,8 @@ pub type Model {
 const top = Scope { record: 0, start: 0 }
 const all_members = 99
 
-pub fn Model.new(sketch: Sketch) -> Model {
-  var model = Model { sketch }
+pub fn Model.new(sketch: Sketch, wild_limit: Int = 1_000_000) -> Model {
+  var model = Model { sketch, wild_limit }
   var waiting: List<Route> = [Route { shape: :record(0), start: 0, scope: top }]
   while waiting.pop() is some(route) {
     if model.trees.any(((each, _)) => each == route) { continue }
@@ -84,7 +86,7 @@ fn Model.read(
   members_read: Int,
   name: Str,
 ) -> (Int, Ending) {
-  (start, size) = (here.start, @sketch.bytes.size)
+  (start, size, parts_before) = (here.start, @sketch.bytes.size, tree.part_count)
   var end = start, ending = Ending.whole, part_count = 0, sources = List<Range>()
   var wanted: i128? = none
   if here.shape is :string(_, count) | :list(_, count) and not count.terms.is_empty() {
@@ -118,6 +120,13 @@ fn Model.read(
       }
     }
     :list(item, _) => while if wanted is some(count) { part_count < count } else { end < size } {
+      is_wild = not sources.is_empty() and wanted is some(asked) and asked > size - start
+      if is_wild and tree.part_count - parts_before >= @wild_limit {
+        ending = :past_end
+        @flag(sources, "shortened")
+        break
+      }
+
       part = Route { shape: item, start: end, scope: here.scope }
       (end, ending) = @read_part(edit tree, part, members_read, "[{part_count}]")
       part_count += 1
@@ -187,6 +196,7 @@ fn Model.read_part(
   members_read: Int,
   name: Str,
 ) -> (Int, Ending) {
+  tree.part_count += 1
   if @key(part, members_read) is some(key) { tree.part_keys.push(key) }
   @read(edit tree, part, members_read, name)
 }
@@ -354,6 +364,7 @@ fn real_flags(file: Document) -> Set<Text> {
   Set.of(file.problems.filter_map(problem => {
     fault = match problem.fault {
       :cut_off => "cut off"
+      :count_past_end(_, _) if describe.problem(file, problem).ends_with("shown") => "shortened"
       :count_past_end(_, _) | :target_past_end(_) => "past the end"
       :count_unmet(_, _) => "unmet"
       :count_negative(_, _) => "negative"
@@ -372,6 +383,17 @@ test "the flags are the model's" (seed: u64) {
   for sketch in sketches(seed, sketches_per_seed) {
     file = decoded(sketch.source(), sketch.bytes)
     expect differences(sketch, real_flags(file), Model.new(sketch).flags) == ""
+  }
+}
+
+test "a list is shortened just where the model's is, whatever the limit" (seed: u64) {
+  for index, sketch in sketches(seed, sketches_per_seed) {
+    limit = 1 + index % 6
+    file = decoded_with_limit(sketch.source(), sketch.bytes, limit)
+    (atlas, model) = (Atlas.new(file), Model.new(sketch, limit))
+    expect differences(sketch, real_fields(file), model.fields) == ""
+    expect differences(sketch, real_flags(file), model.flags) == ""
+    expect List.filled_by(sketch.bytes.size, at => atlas.claimants(at).size) == model.claims()
   }
 }
 
