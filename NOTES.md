@@ -1,16 +1,6 @@
 # Notes
 
 ## Open questions
-- **Are two offsets to one record a double claim?** Decided no: the same type at the same place is
-  one field, however many offsets lead to it. Any other overlap is doubly claimed.
-- **Is a circle of offsets a fault?** Decided that it's flagged, unless the layout says that it's
-  meant, as a ring or a link to a parent is.
-- **What's shown of a list whose count runs past the end?** Decided on the items that fit, which
-  suits a truncated file. If the count itself is wrong, the last of them are other data, misread.
-- **Should such a list stop at some number of items?** It doesn't, so a wild count of `u8` takes
-  about 90 times the file's size in memory: 2.8 GB for 32 MiB. A large enough file then runs out,
-  against rule 6. A limit would hide the later items of a long, truncated list, against rule 3.
-  Keeping both means decoding a list's items only when they're viewed.
 - **Are `text[size]` and `text[length]` the same type?** Decided no: types are compared as they're
   written. So a string that two kinds of record share is doubly claimed if they name its length
   differently, even where the lengths agree. They could be compared by their counts alone.
@@ -21,7 +11,9 @@
 ## Rules that must always hold
 1. An integer is shown exactly, in the size, sign and byte order that I declared.
 2. A count or an offset that runs past the end of the file is flagged at that field.
-3. Whatever was decoded before the damage stays viewable.
+3. Whatever was decoded before the damage stays viewable. With a wild count the damage is at the
+   count, and the items beyond the limit come after it. A list whose count isn't wild is never
+   shortened by the limit.
 4. Circular offsets never hang the viewer.
 5. The map tells the truth: a byte is unexplained if no field claims it, explained if one does, and
    doubly claimed if more do. Zooming out never hides a bad byte.
@@ -29,6 +21,14 @@
 7. My files are never changed.
 
 ## Other rules
+- The same type at the same place is one field, however many offsets lead to it. Any other overlap
+  is doubly claimed.
+- A circle of offsets is flagged, unless the layout says that it's meant.
+- A list whose count runs past the end shows the items that fit, up to README.md's limit for a wild
+  count. If the count itself is wrong, the last of them are other data, misread.
+- A list that stops at that limit is damaged, like any that runs past the end. Its count's flag says
+  how many items are shown, and no item is flagged for being the last. The flags of the lists around
+  it say how many of their own items fit.
 - Damage ends the records and lists that it's in. Offsets that were read before it are still
   followed, and damage behind an offset doesn't stop the record that holds the offset.
 - The viewer can't know which number is the wrong one, so it flags each that's involved: a string's
@@ -43,7 +43,8 @@
   that's negative, too large or not yet read is the same as no other.
 - Offsets are followed until their targets add up to four times the file's size, plus 1 MiB. The
   rest are flagged as not followed. Only heavy overlaps reach that, and they could otherwise take
-  hours. A target that's nested too deeply counts as 64 KiB more than its size.
+  hours. A target that's nested too deeply counts as 64 KiB more than its size. One that stops at
+  the limit for a wild count counts as reaching the end of the file.
 - Damage makes such overlaps, so the offsets that it touches are followed last: first those of a
   type that has led to damage, and then those in a damaged record or list, in their order and each
   with all that's behind it. Sound data can still go unfollowed if the file is damaged in several

@@ -25,6 +25,7 @@ type Decoder {
   file: Document,
   wild_limit: Size,
   at: Size = 0,
+  adopted_parts: Size = 0,  // how many fields are inside the originals that have been adopted
   target_types: Set<TypeId>,
   known: Map<Key, Known> = Map(),  // the fields of those types that have been read
   links: List<Link> = [],
@@ -50,8 +51,8 @@ type Decoder {
 type Slot { parent: FieldId?, position: Size = 0, scope: FieldId?, is_target: Bool = false }
 
 // A field is loose if only offsets have reached it. One record or list may still take it as a part.
-// If a second does, the two overlap.
-type Known { field: FieldId, is_loose: Bool }
+// If a second does, the two overlap. `parts` is how many fields are inside it, at any depth.
+type Known { field: FieldId, is_loose: Bool, parts: Size }
 
 // An offset that has been read. These wait in a queue, so that a chain of any length needs no
 // stack.
@@ -189,7 +190,12 @@ fn Decoder.follow(edit self, link: Link) -> Size {
   @read_tree(link.offset.target, Slot { parent: link.field, scope: link.scope, is_target: true })
   added = FieldId.at(@file.fields, index)
   @connect(link.field, added)
-  Size(@at - start + if @file.fields[added].stop() == :too_deep { too_deep_cost } else { 0 })
+  match @file.fields[added].stop() {
+    some(:too_deep) => Size(@at - start + too_deep_cost)
+    // Otherwise the budget would pay for a million fields in each target that uses one wild count.
+    some(:shortened) => Size(@file.bytes.size - start)
+    else => Size(@at - start)
+  }
 }
 
 // Only a field with a context has counts that may need flags of their own.
@@ -199,7 +205,9 @@ fn Decoder.share(edit self, key: Key, field: FieldId, scope: FieldId) {
 
 fn Decoder.connect(edit self, offset: FieldId, target: FieldId) {
   @file.set_target(offset, target)
-  if @file.fields[target].stop() == :past_end { @file.flag(offset, :target_past_end(target)) }
+  if @file.fields[target].stop() is some(:past_end | :shortened) {
+    @file.flag(offset, :target_past_end(target))
+  }
 }
 
 fn Decoder.flag_all(edit self, fields: [FieldId], fault: Fault) {
@@ -246,6 +254,7 @@ fn Decoder.read_field(edit self, type_id: TypeId, slot: Slot) {
 
   if identity is some(key) and @adopt(id, key, scope) { return }
 
+  met_before = @fields_met()
   var stop: Stop? = none
   @read_contents(id, scope) catch e {
     stop = match e {
@@ -260,7 +269,11 @@ fn Decoder.read_field(edit self, type_id: TypeId, slot: Slot) {
   if identity is some(key) and not @known.has(key) {
     // Reading the field's parts didn't move it, so its key still describes it.
     prove @file.fields[id].start == key.start and @file.fields[id].type_id == key.type_id
-    @known[key] = Known { field: id, is_loose: slot.is_target }
+    @known[key] = Known {
+      field: id,
+      is_loose: slot.is_target,
+      parts: Size(@fields_met() - met_before),
+    }
   }
 
   if stop is some(reason) { fail reason }
@@ -277,6 +290,7 @@ fn Decoder.adopt(edit self, id: FieldId, key: Key, scope: FieldId) -> Bool {
   known.is_loose = false
 
   original = known.field
+  @adopted_parts += known.parts
   @file.close_as(id, original)
   @at = @file.fields[id].end
   @share(key, original, scope)
@@ -285,6 +299,9 @@ fn Decoder.adopt(edit self, id: FieldId, key: Key, scope: FieldId) -> Bool {
 }
 
 fn Decoder.bytes_left(self) -> Int { @file.bytes.size - @at }
+
+// A field that stands for an original has no parts of its own, but the original's count for it.
+fn Decoder.fields_met(self) -> Int { @file.fields.size + @adopted_parts }
 
 fn Decoder.read_contents(edit self, id: FieldId, scope: FieldId) {
   proved require @has_just_opened(id)
@@ -336,15 +353,15 @@ fn Decoder.read_string(edit self, id: FieldId, amount: Amount?) {
     }
   }
 
-  Amount { value, sources } = amount else return @read_fixed(id, @bytes_left())
+  count = amount else return @read_fixed(id, @bytes_left())
 
   // This claims no bytes, or one wild length would seem to explain all the rest of the file.
-  if value > @bytes_left() and not sources.is_empty() {
-    @flag_all(sources, :count_past_end(id, value))
+  if count.is_wild(@bytes_left()) {
+    @flag_all(count.sources, :count_past_end(id, count.value))
     fail Stop.past_end
   }
 
-  @read_fixed(id, value)
+  @read_fixed(id, count.value)
 }
 
 fn Decoder.read_record(edit self, id: FieldId, record: RecordId) {
@@ -383,9 +400,12 @@ fn Decoder.read_list(edit self, id: FieldId, item: TypeId, amount: Amount?, scop
   }
 
   // It never reads more items than its count. One that's stopped flags its count, and that happens
-  // only if one of those items is damaged.
+  // only if one of those items is damaged, or if the count is wild and the limit has been reached.
   claim if amount is some(count) { @file.fields[id].part_count <= count.value }
-  claim if fails Stop(_) { not @has_whole_items(id) }
+  claim if fails Stop(_) and @has_whole_items(id) {
+    (old self).has_wild_count(amount) and @fields_met() - (old self).fields_met() >= @wild_limit
+  }
+
   claim if fails Stop and amount is some(count) {
     every source in count.sources { @file.is_flagged(source) }
   }
@@ -398,7 +418,13 @@ fn Decoder.read_list(edit self, id: FieldId, item: TypeId, amount: Amount?, scop
       and if succeeds { @file.fields[id].part_count == count.value }
   }
 
-  // Each item that's followed by another takes a byte, so the file bounds even a wild count.
+  // With a wild count, no item is begun once the list holds as many fields as the limit.
+  claim if (old self).has_wild_count(amount) { @items_begin_within_limit(id) }
+
+  is_wild = amount is some(wanted) and wanted.is_wild(@bytes_left())
+  met_before = @fields_met()
+
+  // Each item that's followed by another takes a byte, so the file bounds any count.
   for position in 0..=@bytes_left() {
     invariant @goes_on_from(old self, id) and @is_after_parts_of(id)
     invariant @file.fields[id].part_count == position and old @at + position <= @at
@@ -407,19 +433,29 @@ fn Decoder.read_list(edit self, id: FieldId, item: TypeId, amount: Amount?, scop
       @at == old @at + position * width
     }
 
+    invariant if is_wild { @items_begin_within_limit(id) }
+
     is_done = if amount is some(count) { position == count.value } else { @bytes_left() == 0 }
     if is_done { return }
+
+    if is_wild and @fields_met() - met_before >= @wild_limit {
+      return @stop_list(id, amount, :shortened)
+    }
 
     start = @at
     @read_field(item, Slot { parent: id, position, scope }) catch Stop(stop) {
       // A wild count makes items out of other data, which may go wrong before the end of the file.
-      if amount is some(count) { @flag_all(count.sources, stop.count_fault(id, count.value)) }
-      fail stop
+      return @stop_list(id, amount, stop)
     }
 
     // The items after one that has no bytes would be just the same.
     if @at == start { return }
   }
+}
+
+fn Decoder.stop_list(edit self, id: FieldId, amount: Amount?, stop: Stop) {
+  if amount is some(count) { @flag_all(count.sources, stop.count_fault(id, count.value)) }
+  fail stop
 }
 
 // Works out the count of the field `id`. Returns none for the rest of the file.

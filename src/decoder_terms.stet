@@ -6,7 +6,9 @@ spec fn Decoder.goes_on_from(self, earlier: Decoder, id: FieldId?) -> Bool {
   identical(@file.bytes, earlier.file.bytes)
     and identical(@file.layout, earlier.file.layout)
     and identical(@file.targets, earlier.file.targets)
+    and earlier.wild_limit == @wild_limit
     and earlier.at <= @at
+    and earlier.adopted_parts <= @adopted_parts
     and earlier.file.problems.is_prefix_of(@file.problems)
     and earlier.links.is_prefix_of(@links)
     and earlier.file.fields.size <= @file.fields.size
@@ -66,4 +68,13 @@ spec fn Decoder.last_item_is_empty(self, list: FieldId) -> Bool {
   any item in @file.fields {
     item.parent == list and item.after == @file.fields.size and item.start == item.end
   }
+}
+
+// Whether a list that starts here has a count that names a field, and is more than the bytes left.
+spec fn Decoder.has_wild_count(self, amount: Amount?) -> Bool {
+  amount is some(count) and count.sources.size > 0 and @at + count.value > @file.bytes.size
+}
+
+spec fn Decoder.items_begin_within_limit(self, list: FieldId) -> Bool {
+  every index, field in @file.fields { field.parent != list or index - Int(list) <= @wild_limit }
 }

@@ -43,7 +43,7 @@ pub fn value(file: Document, id: FieldId) -> Text {
   match file.type_of(id) {
     :record(record) => file.layout.records[record].name
     :list(_, _) if not field.is_complete() =>
-      "{max(field.part_count - 1, 0).with_noun("whole item", "whole items")}"
+      file.whole_items(id).with_noun("whole item", "whole items")
     :list(_, _) if bytes.is_empty() => "empty"
     :list(_, _) => field.part_count.with_noun("item", "items")
     _ if not field.is_complete() => "(unreadable)"
@@ -98,7 +98,7 @@ pub fn problem(file: Document, flagged: Problem) -> Text {
   match flagged.fault {
     :cut_off => "cut off by the end of the file"
     :count_past_end(counted, count) =>
-      "count runs past the end of the file: {shortfall(file, counted, count)}"
+      "count runs past the end of the file{shortfall(file, counted, count)}"
     :count_unmet(counted, count) =>
       "only {file.fields[counted].part_count - 1} of {count} items could be decoded"
     :count_negative(counted, count) => "negative count: {name(file, counted)} would have {count}"
@@ -117,9 +117,13 @@ pub fn problem(file: Document, flagged: Problem) -> Text {
 
 fn shortfall(file: Document, counted: FieldId, count: i128) -> Text {
   field = file.fields[counted]
-  if file.type_of(counted) is :list(_, _) {
-    "{field.part_count - 1} of {count} items fit"
-  } else {
-    "{file.bytes.size - field.start} of {count} bytes fit"
+  if file.type_of(counted) is not :list(_, _) {
+    return ": {file.bytes.size - field.start} of {count} bytes fit"
   }
+
+  whole = file.whole_items(counted)
+  if whole < field.part_count { return ": {whole} of {count} items fit" }
+
+  // It stopped at the limit for a wild count. With a dash, a million items just fit in 80 columns.
+  "—only the first {if whole == 1 { "item is" } else { "{whole} items are" }} shown"
 }

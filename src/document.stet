@@ -73,8 +73,9 @@ pub data Field {
 // A field is open only while the decoder is reading it.
 pub type State = open | complete | stopped(Stop)
 
-// Why a field couldn't be finished. It has been flagged already.
-pub type Stop = past_end | bad_count | too_deep
+// Why a field couldn't be finished. It has been flagged already. It's `shortened` if it is or holds
+// a list whose wild count runs past the end of the file, but that wasn't read that far.
+pub type Stop = past_end | shortened | bad_count | too_deep
 
 pub fn Field.is_complete(self) -> Bool { @state is :complete }
 
@@ -100,7 +101,10 @@ pub type Fault =
 
 // What's wrong with the count of a list or a string that stopped for this reason.
 pub fn Stop.count_fault(self, counted: FieldId, count: i128) -> Fault {
-  if self is :past_end { :count_past_end(counted, count) } else { :count_unmet(counted, count) }
+  match self {
+    :past_end | :shortened => :count_past_end(counted, count)
+    :bad_count | :too_deep => :count_unmet(counted, count)
+  }
 }
 
 pub spec fn Document.is_open(self, id: FieldId) -> Bool {
@@ -149,7 +153,7 @@ pub spec fn Document.is_settled(self, id: FieldId) -> Bool {
 
   is_in_place
     and target.type_id == offset.target
-    and target.state is not :open | :stopped(:past_end)
+    and target.state is not :open | :stopped(:past_end | :shortened)
 }
 
 pub spec fn Document.is_flagged(self, id: FieldId) -> Bool {
@@ -263,6 +267,15 @@ pub fn Document.member(self, id: FieldId, name: Str) -> FieldId? {
   for _ in 0..try @layout.records[record].find(name) { index = (try @fields.get(index)).after }
   if (try @fields.get(index)).parent != owner { return none }
   FieldId.at(@fields, index)
+}
+
+// How many of a list's items were read in full. Only the last can be damaged.
+pub fn Document.whole_items(self, id: FieldId) -> Int {
+  list = @original(id)
+  var last = FieldId.at(@fields, @fields[list].after - 1)
+  if last == list { return 0 }
+  while @fields[last].parent is some(parent) and parent != list { last = parent }
+  @fields[last].position + Int(@fields[last].is_complete())
 }
 
 // The last place for a cursor. In an empty file that's 0.

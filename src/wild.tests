@@ -1,7 +1,9 @@
 // The limit on the fields of a list whose count is wild.
+import ./decoder
 import ./describe
 import ./document { Document }
-import ./helpers { decoded, problems }
+import ./helpers { decoded, decoded_with_limit, problems, values }
+import ./parser
 
 fn count_and_zeros(count: u32, zeros: Size) -> List<u8> {
   concat([count.le_bytes(), List.filled(zeros, u8(0))])
@@ -16,4 +18,55 @@ test "a list with a wild count stops at a million fields" {
   expect value_of(file, "items") == "1,000,000 whole items"
   expect problems(file)
     == ["n: count runs past the end of the file—only the first 1000000 items are shown"]
+}
+
+test "only a count that names a field, and is more than the bytes left, is wild" {
+  (list, shown) = each(
+    ("u8[n + 1]", "3 whole items"),
+    ("u8[n]", "10 items"),
+    ("u8[11]", "10 whole items"),
+    ("u8[*]", "10 items"),
+    ("u16[n]", "5 whole items"),
+  )
+  file = decoded_with_limit("n: u32, items: {list}", count_and_zeros(10, 10), 3)
+  expect value_of(file, "items") == shown
+}
+
+test "an item that has been begun is finished, however many fields it has" {
+  file = decoded_with_limit("n: u32, rows: u8[5][n]", count_and_zeros(99, 20), 3)
+  expect values(file).last() == "rows[0][4]=0"
+  expect problems(file) == ["n: count runs past the end of the file—only the first item is shown"]
+}
+
+test "a shortened list ends what it's in, and flags the counts and the offset that lead to it" {
+  source = `k: u8, at: offset u8 -> R[k], after: u8  record R { n: u8, xs: u8[n], end: u8 }`
+  file = decoded_with_limit(source, [2, 3, 7, 0, 8, 99, 1, 2, 3, 4], 2)
+  expect values(file).has("after=7") and values(file).last() == "at→[1].xs[1]=2"
+  expect problems(file) == [
+    "k: count runs past the end of the file: 1 of 2 items fit",
+    "at: its data at 0x3 runs past the end of the file",
+    "at→[1].n: count runs past the end of the file—only the first 2 items are shown",
+  ]
+}
+
+test "nothing behind an offset counts toward the limit" {
+  file = decoded_with_limit("n: u32, items: (offset u8 -> u8[9])[n]", count_and_zeros(99, 20), 3)
+  expect value_of(file, "items") == "3 whole items" and file.targets.size == 3
+}
+
+test "the fields of an item count even if offsets reached them first" {
+  source = `
+    n: u8, inner: offset u8 -> P, item: offset u8 -> R, all: offset u8 -> R[n]
+    record R { p: P }  record P { x: u8, y: u8 }
+    `
+  file = decoded_with_limit(source, [99, 4, 4, 4, 0, 0, 0, 0, 0, 0, 0, 0], 8)
+  expect file.originals.size == 2 and problems(file)[0].ends_with("first 2 items are shown")
+}
+
+test "a wild count that many targets use doesn't make the limit's worth of fields in each" {
+  var bytes = count_and_zeros(99_999, 0)
+  for at in 0..100 { bytes.push(u8(at)) }
+  bytes.grow_by(10_000, 0)
+  layout = parser.parse("width: u32, rows: (offset u8 -> u8[width])[100]")
+  expect decoder.decode(layout, bytes, spare_reads: 0, wild_limit: 100).targets.size == 5
 }

@@ -27,7 +27,12 @@ fn largest_count_in_a_large_file() {
   bytes.grow_by(64 << 20, 0)
   bytes.extend("needle")
   driver.view(bytes, "count: u64  pages: bytes[64][count]", [
-    ("", "1048576 of 18446744073709551615 items fit"),
+    ("", "only the first 1000000 items are shown"),
+    ("/needle\r", "nothing explains this byte"),
+    ("m", "64,000,008 explained"),
+  ])
+  driver.view(bytes, "count: u64  pages: bytes[128][count]", [
+    ("", "524288 of 18446744073709551615 items fit"),
     ("/needle\r", "cut off by the end of the file"),
     ("u", "No bytes are unexplained."),
     ("m", "67,108,878 explained"),
