@@ -249,7 +249,8 @@ fn Model.look_up(self, path: [Text], scope: Scope, members_read: Int) -> Number?
 
 // Two fields are one if they have the same key. One whose count can't be used is like no other.
 fn Model.key(self, route: Route, members_read: Int) -> Text? {
-  var key = "{@sketch.spelled(route.shape)} at {route.start}", shape = route.shape
+  var key = "{@sketch.spelled(route.shape.recounted(_ => Count.of(0)))} at {route.start}"
+  var shape = route.shape
   loop {
     if shape is :string(_, count) | :list(_, count) {
       amount = @amount(count, route.scope, members_read)

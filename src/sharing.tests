@@ -1,7 +1,9 @@
+import random
 import ./atlas { Atlas }
 import ./browser { Browser }
 import ./describe
 import ./helpers { decoded }
+import ./sketch { Count, sketches }
 
 // One character for each byte: how many fields claim it.
 fn claims(take file: Document) -> Text {
@@ -47,4 +49,22 @@ test "all else about them has to agree, and so do the counts" {
 test "a shared string that runs past the end flags each count and offset" {
   file = decoded(pointing_at("text[size]", "text[length]"), [9, 4, 9, 4, 'a', 'b', 'c'])
   expect flagged(file) == ["a.size", "a.s", "b.length", "b.s"]
+}
+
+test "adding 0 to some of the counts changes neither the map nor the flags" (seed: u64) {
+  var rng = random.new(seed)
+  for sketch in sketches(seed, 100) {
+    var other = copy sketch
+    for edit members in other.records {
+      for edit member in members {
+        member.shape = member.shape.recounted(count => {
+          if rng.chance(0.5) { count } else { Count { terms: count.terms + Count.of(0).terms } }
+        })
+      }
+    }
+
+    (file, respelled) =
+      (decoded(sketch.source(), sketch.bytes), decoded(other.source(), other.bytes))
+    expect respelled.problems == file.problems and claims(respelled) == claims(file)
+  }
 }

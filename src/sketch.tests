@@ -25,6 +25,21 @@ pub data Count { terms: List<Term> }
 pub data Term { is_subtracted: Bool, factors: List<Factor> }
 pub type Factor = number(Int) | field(List<Text>)
 
+pub fn Count.of(number: Int) -> Count {
+  Count { terms: [Term { is_subtracted: false, factors: [:number(number)] }] }
+}
+
+// Replaces each count but `[*]`.
+pub fn Shape.recounted(self, change: fn(Count) -> Count) -> Shape {
+  match self {
+    :string(keyword, count) if not count.terms.is_empty() => :string(keyword, change(count))
+    :list(item, count) =>
+      :list(item.recounted(change), if count.terms.is_empty() { count } else { change(count) })
+    :offset(pointer, target) => :offset(pointer, target.recounted(change))
+    else => self
+  }
+}
+
 pub fn Sketch.source(self) -> Text {
   var source = if @is_big { "endian big" } else { "" }
   for index, members in @records {
@@ -171,10 +186,12 @@ fn Artist.offset(edit self, place: Place, depth: Int) -> Shape {
     is_circular: @rng.chance(0.15),
   }
 
-  // Only fields of the same type can be shared, so types are often used again.
+  // Only fields of the same type can be shared, so types are often used again, and sometimes with
+  // other counts, which may come to the same.
   behind = Place { ..place, is_behind_offset: true }
   earlier = if @rng.chance(0.5) { @rng.choice(@drawn) } else { none }
-  target = earlier else @shape(behind, depth - 1)
+  var target = earlier else @shape(behind, depth - 1)
+  if @rng.chance(0.4) { target = target.recounted(_ => @count(behind)) }
   :offset(pointer, if @rng.chance(0.25) { :list(target, @count(behind)) } else { target })
 }
 
