@@ -1,9 +1,15 @@
 # Notes
 
 ## Open questions
-- **Are `text[size]` and `text[length]` the same type?** Decided no: types are compared as they're
-  written. So a string that two kinds of record share is doubly claimed if they name its length
-  differently, even where the lengths agree. They could be compared by their counts alone.
+- **What if `u8[n]` and `u8[1500000]` are one list, and `n` is wild?** The limit would shorten it,
+  against rule 3, and two lists would be doubly claimed, against rule 8. Decided that a count that's
+  only numbers *confirms* an equal, wild count for that kind of list at that place, which is then
+  read to the end of the file. A confirmed string is likewise cut off, and claims the bytes that it
+  has. The wild count is still flagged.
+- **Does rule 8 overturn the rules that tell a name from a number?** Decided no: it's about which
+  fields are one. A wild count that isn't confirmed leaves bytes unread that a number would claim, so
+  an overlap there doesn't show. And in `at: offset u8 -> text[n], n: u8` the count isn't yet read at
+  `at`, so an offset that points at `at` itself claims it twice. The text is shared as usual.
 - **Should a flag always show on the map as `!`?** Decided that a gap or a double claim keeps its
   symbol, and the flag only colors it. So that flag can't be seen while the cursor is on its cell,
   and without color it's only bold.
@@ -19,6 +25,7 @@
    doubly claimed if more do. Zooming out never hides a bad byte.
 6. No file and no key crashes the viewer, or moves the cursor off the file.
 7. My files are never changed.
+8. How a count is spelled never changes which bytes are doubly claimed.
 
 ## Other rules
 - The same type at the same place is one field, however many offsets lead to it. Any other overlap
@@ -35,25 +42,27 @@
   length, the count of every list around it, every field in a count's arithmetic, and the offset
   whose target runs past the end.
 - A field that's cut off claims the bytes that it has, but shows no value. A string whose length
-  field runs past the end claims none.
+  field runs past the end claims none, unless that length is confirmed.
 - An offset may point at the very end of the file if its target is empty.
 - A list ends at the first item that takes no bytes, since the rest would be the same. If that's its
   first, it's shown as empty.
-- Two strings or lists at one place are one field only if their counts come to the same. A count
-  that's negative, too large or not yet read is the same as no other.
+- Strings and lists are compared by what their counts come to, whether by a name, a number or
+  arithmetic. `[*]` matches only `[*]`, and a count that's negative, too large or not yet read is
+  the same as no other. All else has to agree, so `text` isn't `bytes`, and records with different
+  names differ. If a shared one runs past the end, every count and offset involved is flagged.
 - Offsets are followed until their targets add up to four times the file's size, plus 1 MiB. The
   rest are flagged as not followed. Only heavy overlaps reach that, and they could otherwise take
   hours. A target that's nested too deeply counts as 64 KiB more than its size. One that stops at
   the limit for a wild count counts as reaching the end of the file.
 - Damage makes such overlaps, so the offsets that it touches are followed last: first those of a
-  type that has led to damage, and then those in a damaged record or list, in their order and each
+  written type that has led to damage, and then those in a damaged record or list, in their order and each
   with all that's behind it. Sound data can still go unfollowed if the file is damaged in several
   places, or if the wrong number fits in the file, so that nothing marks it as wrong.
 - A field may be inside 999 records and lists, with the top level as one. The next one in is flagged
   as nested too deeply. Each offset starts the count again, so a chain may be of any length.
 - Circles that run through the same fields may share one flag.
-- A record that several offsets share has the path and the enclosing records by which it was first
-  reached.
+- A field that several offsets share has the path, the written type and the enclosing records by
+  which it was first reached.
 - The viewer opens at the first problem, passing over an offset that's flagged only because its
   target is cut off or wasn't followed, if there's any other.
 - Searches, `u` and `d` go round the end of the file. Text is matched with its case. In unexplained

@@ -8,7 +8,8 @@ data Entry { link: Size, type_id: TypeId }
 // Each queue waits until those above it are empty.
 pub type Backlog {
   sound: Deque<Entry> = Deque(),
-  // Offsets of a type that has led to damage. They may all use one wrong count.
+  // Offsets of a type that has led to damage. They may all use one wrong count, so this goes by the
+  // type as it's written, and not by its shape.
   doubtful: Deque<Entry> = Deque(),
   // Offsets in a damaged record or list. The real ones come first, and then any misread data.
   in_damage: Deque<Entry> = Deque(),

@@ -4,6 +4,7 @@ part decoder_terms
 
 import ./backlog { Backlog }
 import ./circles
+import ./confirmation { Extent }
 import ./counts { Amount }
 import ./document { Document, Fault, Field, FieldId, Problem, Stop }
 import ./layout { Count, Layout, Offset, RecordId, TypeId }
@@ -24,10 +25,11 @@ const usual_wild_limit = 1_000_000
 type Decoder {
   file: Document,
   wild_limit: Size,
+  confirmed: Set<Extent>,
   at: Size = 0,
   adopted_parts: Size = 0,  // how many fields are inside the originals that have been adopted
-  target_types: Set<TypeId>,
-  known: Map<Key, Known> = Map(),  // the fields of those types that have been read
+  target_shapes: Set<TypeId>,
+  known: Map<Key, Known> = Map(),  // the fields of those shapes that have been read
   links: List<Link> = [],
   sharers: List<Sharer> = [],
 }
@@ -35,7 +37,7 @@ type Decoder {
   claim every key, known in @known {
     @file.is_closed(known.field)
       and @file.fields[known.field].start == key.start
-      and @file.fields[known.field].type_id == key.type_id
+      and @has_shape(known.field, key.shape)
   }
   claim every link in @links { @file.is_offset(link.field, link.offset) }
   claim every id: FieldId, _ in @file.fields {
@@ -80,17 +82,32 @@ pub fn decode(
     if result.is_whole_offset(id) { result.is_settled(id) }
   }
 
-  target_types = layout.target_types()
-  var decoder = Decoder { file: Document.new(layout, bytes), wild_limit, target_types }
-  decoder.read_tree(decoder.file.layout.top_type(), Slot { parent: none, scope: none })
-  decoder.follow_links(spare_reads)
-  var problems = sharing.missed_problems(decoder.file, decoder.sharers)
-  for offset in circles.find(decoder.file) {
-    problems.push(Problem { field: offset, fault: :circular })
+  // A count may be confirmed only after its field was held back, and then decoding starts again.
+  // That's rare, and can happen just once for each type at each place.
+  max_restarts = layout.types.size * (bytes.size + 1)
+  target_shapes = layout.target_shapes()
+  var file = Document.new(layout, bytes), confirmed = Set<Extent>()
+  for _ in 0..=max_restarts {
+    var decoder = Decoder { file, wild_limit, confirmed, target_shapes }
+    decoder.read_tree(decoder.file.layout.top_type(), Slot { parent: none, scope: none })
+    decoder.follow_links(spare_reads)
+    found = confirmation.find(decoder.file, decoder.sharers)
+    if confirmed.has_all(found) {
+      decoder.finish()
+      return take decoder.file
+    }
+
+    confirmed.add_all(found)
+    file = Document.new(decoder.file.layout, decoder.file.bytes)
   }
 
-  decoder.file.finish(problems)
-  take decoder.file
+  panic("each restart confirms another count")
+}
+
+fn Decoder.finish(edit self) {
+  var problems = sharing.missed_problems(@file, @sharers)
+  for offset in circles.find(@file) { problems.push(Problem { field: offset, fault: :circular }) }
+  @file.finish(problems)
 }
 
 fn Decoder.follow_links(edit self, spare_reads: Size) {
@@ -181,7 +198,7 @@ fn Decoder.follow(edit self, link: Link) -> Size {
       and @known.get(key) is some(known) {
     target = known.field
     @connect(link.field, target)
-    @share(key, target, link.scope)
+    @share(key, Sharer { field: target, type_id: link.offset.target, scope: link.scope })
     return 0
   }
 
@@ -199,8 +216,8 @@ fn Decoder.follow(edit self, link: Link) -> Size {
 }
 
 // Only a field with a context has counts that may need flags of their own.
-fn Decoder.share(edit self, key: Key, field: FieldId, scope: FieldId) {
-  if not key.context.is_empty() { @sharers.push(Sharer { field, scope }) }
+fn Decoder.share(edit self, key: Key, sharer: Sharer) {
+  if not key.context.is_empty() { @sharers.push(sharer) }
 }
 
 fn Decoder.connect(edit self, offset: FieldId, target: FieldId) {
@@ -246,7 +263,7 @@ fn Decoder.read_field(edit self, type_id: TypeId, slot: Slot) {
 
   id = @file.open(type_id, slot.parent, slot.position, @at)
   scope = slot.scope else id
-  identity = if @target_types.has(type_id) {
+  identity = if @target_shapes.has(@file.layout.shape(type_id)) {
     sharing.identify(@file, type_id, @at, scope)
   } else {
     none
@@ -268,7 +285,7 @@ fn Decoder.read_field(edit self, type_id: TypeId, slot: Slot) {
   @file.close(id, @at, stop)
   if identity is some(key) and not @known.has(key) {
     // Reading the field's parts didn't move it, so its key still describes it.
-    prove @file.fields[id].start == key.start and @file.fields[id].type_id == key.type_id
+    prove @file.fields[id].start == key.start and @has_shape(id, key.shape)
     @known[key] = Known {
       field: id,
       is_loose: slot.is_target,
@@ -282,7 +299,7 @@ fn Decoder.read_field(edit self, type_id: TypeId, slot: Slot) {
 // Makes a new field stand for a loose one that has the same key, if there is one.
 fn Decoder.adopt(edit self, id: FieldId, key: Key, scope: FieldId) -> Bool {
   proved require @file.is_open(id) and @file.fields[id].start == key.start
-  proved require @file.fields[id].type_id == key.type_id
+  proved require @has_shape(id, key.shape)
   proved require every _, known in @known { @file.fields[known.field].after <= Int(id) }
 
   edit known = @known.get(key) else return false
@@ -293,7 +310,7 @@ fn Decoder.adopt(edit self, id: FieldId, key: Key, scope: FieldId) -> Bool {
   @adopted_parts += known.parts
   @file.close_as(id, original)
   @at = @file.fields[id].end
-  @share(key, original, scope)
+  @share(key, Sharer { field: original, type_id: @file.fields[id].type_id, scope })
   if @file.fields[id].stop() is some(reason) { fail reason }
   true
 }
@@ -355,13 +372,18 @@ fn Decoder.read_string(edit self, id: FieldId, amount: Amount?) {
 
   count = amount else return @read_fixed(id, @bytes_left())
 
-  // This claims no bytes, or one wild length would seem to explain all the rest of the file.
   if count.is_wild(@bytes_left()) {
     @flag_all(count.sources, :count_past_end(id, count.value))
-    fail Stop.past_end
+
+    // This claims no bytes, or one wild length would seem to explain all the rest of the file.
+    if not @is_confirmed(id, count) { fail Stop.past_end }
   }
 
   @read_fixed(id, count.value)
+}
+
+fn Decoder.is_confirmed(self, id: FieldId, count: Amount) -> Bool {
+  @confirmed.has(Extent.new(@file, id, count.value))
 }
 
 fn Decoder.read_record(edit self, id: FieldId, record: RecordId) {
@@ -419,9 +441,12 @@ fn Decoder.read_list(edit self, id: FieldId, item: TypeId, amount: Amount?, scop
   }
 
   // With a wild count, no item is begun once the list holds as many fields as the limit.
-  claim if (old self).has_wild_count(amount) { @items_begin_within_limit(id) }
+  claim if (old self).has_wild_count(amount) and amount is some(count) {
+    (old self).is_confirmed(id, count) or @items_begin_within_limit(id)
+  }
 
-  is_wild = amount is some(wanted) and wanted.is_wild(@bytes_left())
+  is_limited =
+    amount is some(wanted) and wanted.is_wild(@bytes_left()) and not @is_confirmed(id, wanted)
   met_before = @fields_met()
 
   // Each item that's followed by another takes a byte, so the file bounds any count.
@@ -433,12 +458,12 @@ fn Decoder.read_list(edit self, id: FieldId, item: TypeId, amount: Amount?, scop
       @at == old @at + position * width
     }
 
-    invariant if is_wild { @items_begin_within_limit(id) }
+    invariant if is_limited { @items_begin_within_limit(id) }
 
     is_done = if amount is some(count) { position == count.value } else { @bytes_left() == 0 }
     if is_done { return }
 
-    if is_wild and @fields_met() - met_before >= @wild_limit {
+    if is_limited and @fields_met() - met_before >= @wild_limit {
       return @stop_list(id, amount, :shortened)
     }
 

@@ -78,3 +78,7 @@ spec fn Decoder.has_wild_count(self, amount: Amount?) -> Bool {
 spec fn Decoder.items_begin_within_limit(self, list: FieldId) -> Bool {
   every index, field in @file.fields { field.parent != list or index - Int(list) <= @wild_limit }
 }
+
+spec fn Decoder.has_shape(self, id: FieldId, shape: TypeId) -> Bool {
+  @file.fields.get(Int(id)) is some(field) and @file.layout.shapes.get(Int(field.type_id)) == shape
+}

@@ -1,5 +1,5 @@
 // A file, and the fields that its layout finds in it.
-import ./layout { Layout, Member, Offset, Type, TypeId }
+import ./layout { Layout, Member, Offset, Type, TypeId, have_one_shape }
 import ./placement
 
 pub type FieldId = index of Document.fields
@@ -136,7 +136,7 @@ pub spec fn Document.is_whole_offset(self, id: FieldId) -> Bool {
   @declared_type(id) is some(:offset(_)) and @fields[id].is_complete() and not @originals.has(id)
 }
 
-// An offset is settled if it's flagged, or null, or leads to a field of its declared type that's
+// An offset is settled if it's flagged, or null, or leads to a field of its declared shape that's
 // where it points, and that the end of the file didn't cut off.
 pub spec fn Document.is_settled(self, id: FieldId) -> Bool {
   some(:offset(offset)) = @declared_type(id) else return false
@@ -152,7 +152,7 @@ pub spec fn Document.is_settled(self, id: FieldId) -> Bool {
   }
 
   is_in_place
-    and target.type_id == offset.target
+    and have_one_shape(@layout.shapes, target.type_id, offset.target)
     and target.state is not :open | :stopped(:past_end | :shortened)
 }
 
@@ -204,7 +204,7 @@ pub fn Document.close(edit self, id: FieldId, end: Size, stop: Stop?) {
 pub fn Document.close_as(edit self, id: FieldId, original: FieldId) {
   proved require @is_open(id) and @is_closed(original) and @fields[original].after <= Int(id)
   proved require @fields[original].start == @fields[id].start
-  proved require @fields[original].type_id == @fields[id].type_id
+  proved require have_one_shape(@layout.shapes, @fields[original].type_id, @fields[id].type_id)
 
   Field { end, part_count, state, .. } = @fields[original]
   @fields[id] = Field { ..@fields[id], end, part_count, state }

@@ -6,7 +6,16 @@ pub type RecordId = index of Layout.records
 
 // Types that are written the same way have the same id. A list or an offset comes after the type
 // that it holds or leads to.
-pub data Layout { types: List<Type>, records: List<Record> }
+pub type Layout {
+  pub readonly types: List<Type> = [],
+  // For each type, the first that's like it: the same, but for how its counts are worked out.
+  pub readonly shapes: List<TypeId> = [],
+  pub records: List<Record>,
+}
+  claim @shapes.size == @types.size
+  claim every index, shape in @shapes {
+    Int(shape) <= index and are_alike(@shapes, @types[index], @types[shape])
+  }
 
 pub data Record { name: Text, members: List<Member> = [] }
 pub data Member { name: Text, type_id: TypeId }
@@ -42,10 +51,37 @@ pub type FieldPath = List<Text> where it.size > 0
 
 // The top-level fields make up a record of their own, which is the first record and the first type.
 pub fn Layout.new() -> Layout {
-  var empty = Layout { types: [], records: [Record { name: "file" }] }
-  empty.types.push(:record(empty.top_record()))
+  var empty = Layout { records: [Record { name: "file" }] }
+  _ = empty.id_of(:record(empty.top_record()))
   empty
 }
+
+// Adds the type if it's new.
+pub fn Layout.id_of(edit self, wanted: Type) -> TypeId {
+  if @types.find(wanted) is some(index) { return TypeId.at(@types, index) }
+
+  shape = @types.find_where(each => are_alike(@shapes, wanted, each)) else @types.size
+  @types.push(wanted)
+  @shapes.push(TypeId.at(@types, shape))
+  TypeId.at(@types, @types.size - 1)
+}
+
+fn are_alike(shapes: [TypeId], one: Type, other: Type) -> Bool {
+  match (one, other) {
+    (:text(a), :text(b)) | (:bytes(a), :bytes(b)) => (a is :rest) == (b is :rest)
+    (:list(item, a), :list(other_item, b)) =>
+      (a is :rest) == (b is :rest) and have_one_shape(shapes, item, other_item)
+    (:offset(a), :offset(b)) =>
+      Offset { ..a, target: b.target } == b and have_one_shape(shapes, a.target, b.target)
+    else => one == other
+  }
+}
+
+pub fn have_one_shape(shapes: [TypeId], one: TypeId, other: TypeId) -> Bool {
+  one == other or (shapes.get(Int(one)) is some(shape) and shapes.get(Int(other)) == shape)
+}
+
+pub fn Layout.shape(self, id: TypeId) -> TypeId { @shapes[Int(id)] }
 
 pub fn Layout.top_record(self) -> RecordId { RecordId.at(@records, 0) }
 pub fn Layout.top_type(self) -> TypeId { TypeId.at(@types, 0) }
@@ -56,9 +92,22 @@ pub fn Type.count(self) -> read Count? {
   if self is :text(count) | :bytes(count) | :list(_, count) { count } else { none }
 }
 
-// The types that offsets lead to.
-pub fn Layout.target_types(self) -> Set<TypeId> {
-  Set.of(@types.filter_map(each => if each is :offset(offset) { offset.target } else { none }))
+// What a list holds, or an offset leads to.
+pub fn Type.inner(self) -> TypeId? {
+  match self {
+    :list(item, _) => item
+    :offset(offset) => offset.target
+    else => none
+  }
+}
+
+// The shapes that offsets lead to.
+pub fn Layout.target_shapes(self) -> Set<TypeId> {
+  Set.of(@types.filter_map(each => if each is :offset(offset) {
+    @shape(offset.target)
+  } else {
+    none
+  }))
 }
 
 // A type as the viewer shows it, with each number's byte order spelled out.

@@ -34,6 +34,7 @@ data Tree {
 pub type Model {
   sketch: Sketch,
   wild_limit: Int,
+  stated: Set<Text>,  // the strings and lists whose counts are only numbers
   values: Map<(Scope, Text), Value> = Map(),
   trees: List<(Route, Tree)> = [],
   fields: Set<Text> = Set(),
@@ -46,7 +47,16 @@ const top = Scope { record: 0, start: 0 }
 const all_members = 99
 
 pub fn Model.new(sketch: Sketch, wild_limit: Int = 1_000_000) -> Model {
-  var model = Model { sketch, wild_limit }
+  var stated = Set<Text>()
+  loop {
+    model = read_all(sketch, wild_limit, stated)
+    if model.stated == stated { return model }
+    stated = model.stated
+  }
+}
+
+fn read_all(sketch: Sketch, wild_limit: Int, stated: Set<Text>) -> Model {
+  var model = Model { sketch, wild_limit, stated }
   var waiting: List<Route> = [Route { shape: :record(0), start: 0, scope: top }]
   while waiting.pop() is some(route) {
     if model.trees.any(((each, _)) => each == route) { continue }
@@ -88,7 +98,7 @@ fn Model.read(
 ) -> (Int, Ending) {
   (start, size, parts_before) = (here.start, @sketch.bytes.size, tree.part_count)
   var end = start, ending = Ending.whole, part_count = 0, sources = List<Range>()
-  var wanted: i128? = none
+  var wanted: i128? = none, is_held_back = false
   if here.shape is :string(_, count) | :list(_, count) and not count.terms.is_empty() {
     amount = @amount(count, here.scope, members_read)
     (wanted, sources) = (amount.value, amount.sources)
@@ -97,6 +107,12 @@ fn Model.read(
       @fields.add(field_line(name, Range { start, end }, "damaged", 0))
       return (start, :bad_count)
     }
+  }
+
+  if wanted is some(count) and count > size - start {
+    extent = "{@placed(here)} of {count}"
+    if sources.is_empty() { @stated.add(extent) }
+    is_held_back = not @stated.has(extent)
   }
 
   match here.shape {
@@ -120,8 +136,7 @@ fn Model.read(
       }
     }
     :list(item, _) => while if wanted is some(count) { part_count < count } else { end < size } {
-      is_wild = not sources.is_empty() and wanted is some(asked) and asked > size - start
-      if is_wild and tree.part_count - parts_before >= @wild_limit {
+      if is_held_back and tree.part_count - parts_before >= @wild_limit {
         ending = :past_end
         @flag(sources, "shortened")
         break
@@ -145,12 +160,13 @@ fn Model.read(
 
       if start + length <= size {
         end = start + Int(length)
-      } else if sources.is_empty() {
-        (end, ending) = (size, :past_end)
-        @flag([Range { start, end }], "cut off")
       } else {
         ending = :past_end
         @flag(sources, "past the end")
+        if not is_held_back {
+          end = size
+          @flag([Range { start, end }], "cut off")
+        }
       }
 
       tree.leaves.push(Range { start, end })
@@ -247,10 +263,14 @@ fn Model.look_up(self, path: [Text], scope: Scope, members_read: Int) -> Number?
   if found is :number(number) { number } else { none }
 }
 
+// A type and its place, without its counts.
+fn Model.placed(self, route: Route) -> Text {
+  "{@sketch.spelled(route.shape.recounted(_ => Count.of(0)))} at {route.start}"
+}
+
 // Two fields are one if they have the same key. One whose count can't be used is like no other.
 fn Model.key(self, route: Route, members_read: Int) -> Text? {
-  var key = "{@sketch.spelled(route.shape.recounted(_ => Count.of(0)))} at {route.start}"
-  var shape = route.shape
+  var key = @placed(route), shape = route.shape
   loop {
     if shape is :string(_, count) | :list(_, count) {
       amount = @amount(count, route.scope, members_read)

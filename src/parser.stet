@@ -122,7 +122,7 @@ fn Parser.full_type(edit self, place: Place) -> TypeId {
   var id = @single_type(place)
   while @input.skip_to_token() == '[' {
     count = @count(place)
-    id = @id_of(:list(id, count))
+    id = @layout.id_of(:list(id, count))
   }
 
   id
@@ -144,13 +144,7 @@ fn Parser.single_type(edit self, place: Place) -> TypeId {
     else => number_type(name, @order) else :record(@record_named(name, at))
   }
 
-  @id_of(found)
-}
-
-fn Parser.id_of(edit self, wanted: Type) -> TypeId {
-  index = @layout.types.find(wanted) else @layout.types.size
-  if index == @layout.types.size { @layout.types.push(wanted) }
-  TypeId.at(@layout.types, index)
+  @layout.id_of(found)
 }
 
 // Reads a name such as u8, i24 or f64be.

@@ -1,20 +1,22 @@
-// Says when two fields are really one: the same type, at the same place, with the same counts.
+// Says when two fields are really one: the same shape, at the same place, with the same counts.
 // Decoding each such field once is what brings a circle of offsets to an end.
 import ./counts
 import ./document { Document, Field, FieldId, Problem }
-import ./layout { TypeId }
+import ./layout { Layout, TypeId }
 
 // `context` is every number from outside the field that decides how it's read.
-pub data Key { type_id: TypeId, start: Size, context: List<i128> = [] }
+pub data Key { shape: TypeId, start: Size, context: List<i128> = [] }
 
-// The record `scope` uses a field that was read already, perhaps by another record's counts.
-pub data Sharer { field: FieldId, scope: FieldId }
+// The record `scope` uses a field that was read already, perhaps by other counts than its type has.
+pub data Sharer { field: FieldId, type_id: TypeId, scope: FieldId }
 
 // Returns none if a count can't be used, so that the field is read by itself, and flagged.
 pub fn identify(file: Document, type_id: TypeId, start: Size, scope: FieldId) -> Key? {
-  claim if result is some(key) { key.type_id == type_id and key.start == start }
+  claim if result is some(key) {
+    file.layout.shapes.get(Int(type_id)) == key.shape and key.start == start
+  }
 
-  var key = Key { type_id, start }, current = type_id
+  var key = Key { shape: file.layout.shape(type_id), start }, current = type_id
 
   // A type can hold itself only through a record, so this meets no type twice.
   for _ in file.layout.types {
@@ -46,7 +48,8 @@ pub fn missed_problems(file: Document, sharers: [Sharer]) -> List<Problem> {
   var flagged = Set.of(file.problems), missed = List<Problem>()
   for sharer in sharers {
     for counted in damage.get(sharer.field) else continue {
-      some(:sum(terms)) = file.type_of(counted).count() else continue
+      own = counterpart(file.layout, sharer.type_id, file.fields[counted].type_id)
+      some(:sum(terms)) = file.layout.types[own].count() else continue
       amount = counts.evaluate(file, terms, sharer.scope) catch _ {
         panic("a field is shared only if its counts can be used")
       }
@@ -62,6 +65,17 @@ pub fn missed_problems(file: Document, sharers: [Sharer]) -> List<Problem> {
   missed
 }
 
+// The type that's like `wanted`, among `outer` and those that it holds or leads to.
+fn counterpart(layout: Layout, outer: TypeId, wanted: TypeId) -> TypeId {
+  var current = outer
+  for _ in layout.types {
+    if layout.shape(current) == layout.shape(wanted) { return current }
+    current = layout.types[current].inner() else break
+  }
+
+  panic("a sharer's type is like its field's")
+}
+
 // For each field, the strings and lists in it or behind it that fell short of their counts, with
 // one to stand for all that are alike. It looks into no record, since a record has its own counts.
 fn damaged_counts(file: Document) -> Map<FieldId, List<FieldId>> {
@@ -69,7 +83,7 @@ fn damaged_counts(file: Document) -> Map<FieldId, List<FieldId>> {
 
   // In this order a field comes after its items, its target and its original.
   var ids = List.filled_by(file.fields.size, index => FieldId.at(file.fields, index))
-  ids.sort_by_int(id => Int(file.fields[id].type_id))
+  ids.sort_by_int(id => Int(file.layout.shape(file.fields[id].type_id)))
   for id in ids {
     if (file.targets.get(id) else file.originals.get(id)) is some(other) {
       pass_on(file, edit damage, other, id)

@@ -2,7 +2,7 @@ import random
 import ./atlas { Atlas }
 import ./browser { Browser }
 import ./describe
-import ./helpers { decoded }
+import ./helpers { decoded, decoded_with_limit }
 import ./sketch { Count, sketches }
 
 // One character for each byte: how many fields claim it.
@@ -51,7 +51,37 @@ test "a shared string that runs past the end flags each count and offset" {
   expect flagged(file) == ["a.size", "a.s", "b.length", "b.s"]
 }
 
-test "adding 0 to some of the counts changes neither the map nor the flags" (seed: u64) {
+test "a number confirms a wild length that it shares, whichever comes first" {
+  bytes: List<u8> = [9, 4, 9, 4, 'a', 'b', 'c']
+  named_first = decoded(pointing_at("text[size]", "text[9]"), bytes)
+  number_first = decoded(pointing_at("text[9]", "text[length]"), bytes)
+  expect flagged(named_first) == ["a.size", "a.s", "b.s", "a.s→"]
+  expect flagged(number_first) == ["a.s", "b.length", "b.s", "a.s→"]
+  expect claims(named_first) == "1111111" and claims(number_first) == "1111111"
+}
+
+test "a list that's shared with a wild one is neither shortened nor doubly claimed" {
+  (list, start) = each(("u8[N]", 4), ("u8[N][2]", 4), ("(offset u8 -> u8[N])[1]", 5))
+  (first, second, count) = each(("size", "9", "a.size"), ("9", "length", "b.length"))
+  source = pointing_at(list.replace("N", first), list.replace("N", second))
+  file = decoded_with_limit(source, [9, 4, 9, 4, u8(start), 0, 0, 0, 0], 2)
+  expect flagged(file).has(count) and claims(file) == "111111111"
+}
+
+test "a number confirms no other count, and none at another place" {
+  source = pointing_at("u8[size]", "u8[9]")
+  expect claims(decoded_with_limit(source, [8, 4, 0, 4, 0, 0, 0, 0], 2)) == "11112211"
+  expect claims(decoded_with_limit(source, [9, 4, 0, 7, 0, 0, 0, 0], 2)) == "11111101"
+}
+
+// Which offset of a circle is flagged, and how many flags a shared count gets, depend on the order
+// of decoding. In a damaged file that depends on the written types.
+fn flagged_places(file: Document) -> Set<(Size, Size)> {
+  problems = file.problems.filter(problem => problem.fault is not :circular)
+  Set.of(problems.map(each => (file.fields[each.field].start, file.fields[each.field].end)))
+}
+
+test "adding 0 to some of the counts changes neither the map nor what's flagged" (seed: u64) {
   var rng = random.new(seed)
   for sketch in sketches(seed, 100) {
     var other = copy sketch
@@ -65,6 +95,7 @@ test "adding 0 to some of the counts changes neither the map nor the flags" (see
 
     (file, respelled) =
       (decoded(sketch.source(), sketch.bytes), decoded(other.source(), other.bytes))
-    expect respelled.problems == file.problems and claims(respelled) == claims(file)
+    expect flagged_places(respelled) == flagged_places(file)
+    expect claims(respelled) == claims(file)
   }
 }
