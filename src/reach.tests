@@ -122,6 +122,13 @@ test "the map shows the model's claims at any scale" (seed: u64, width: u8, heig
   }
 }
 
+test "the map marks the row of a flag that's in a cell with a gap, under the cursor or not" {
+  bytes = concat([u32(0xff_ffff).le_bytes(), List.filled(100_000, u8(0))])
+  var viewer = Viewer.new("p: offset u32 -> u8", bytes, (80, 24))
+  lines = viewer.press(each("m", "ml", "mj")).lines().map(line => "{line}")
+  expect lines[1].starts_with("00000! ▄·") and lines[2].starts_with("02000  ··")
+}
+
 test "every field can be shown and followed, and no key causes a panic" (
   seed: u64,
   choices: List<u8>,
