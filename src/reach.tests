@@ -129,6 +129,30 @@ test "the map marks the row of a flag that's in a cell with a gap, under the cur
   expect lines[1].starts_with("00000! ▄·") and lines[2].starts_with("02000  ··")
 }
 
+test "a row of the map is marked exactly if it holds a flag" (
+  seed: u64,
+  width: u8,
+  height: u8,
+  moves: List<u8>,
+) {
+  keys = moves.first_items(4).map(move => ["h", "j", "k", "l"][move % 4]).join("")
+  for sketch in sketches(seed, sketches_per_seed) {
+    (rows, size) = (1 + Int(height) % 6, sketch.bytes.size)
+    var viewer = Viewer.new(sketch.source(), sketch.bytes, (7 + Int(width) % 20, rows + 11))
+    screen = viewer.press("m{keys}")
+    lines = screen.lines()[1..1 + rows].filter(line => not line.is_blank())
+    starts = lines.map(line => line[..4].parse_digits(16) else panic("a row has an address"))
+    expect lines.is_empty() == (size == 0)
+
+    file = viewer.app.browser.atlas.file
+    places = file.problems.map(problem => min(file.fields[problem.field].start, size - 1))
+    for row, line in lines {
+      has_flag = places.any(at => starts[row] <= at < (starts.get(row + 1) else size))
+      expect line[4..6] == if has_flag { "! " } else { "  " }
+    }
+  }
+}
+
 test "every field can be shown and followed, and no key causes a panic" (
   seed: u64,
   choices: List<u8>,
