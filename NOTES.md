@@ -10,9 +10,6 @@
   fields are one. A wild count that isn't confirmed leaves bytes unread that a number would claim, so
   an overlap there doesn't show. And in `at: offset u8 -> text[n], n: u8` the count isn't yet read at
   `at`, so an offset that points at `at` itself claims it twice. The text is shared as usual.
-- **Should a flag always show on the map as `!`?** Decided that a gap or a double claim keeps its
-  symbol, and the flag only colors it. So that flag can't be seen while the cursor is on its cell,
-  and without color it's only bold.
 
 ## Rules that must always hold
 1. An integer is shown exactly, in the size, sign and byte order that I declared.
@@ -26,6 +23,7 @@
 6. No file and no key crashes the viewer, or moves the cursor off the file.
 7. My files are never changed.
 8. How a count is spelled never changes which bytes are doubly claimed.
+9. Every row of the map that holds a flag shows it without color, wherever the cursor is.
 
 ## Other rules
 - The same type at the same place is one field, however many offsets lead to it. Any other overlap
@@ -65,6 +63,8 @@
   which it was first reached.
 - The viewer opens at the first problem, passing over an offset that's flagged only because its
   target is cut off or wasn't followed, if there's any other.
+- A row of the map has a `!` straight after its address exactly if one of its cells has a flag. A
+  cell with a gap or a double claim keeps its symbol, and a flag only colors it.
 - Searches, `u` and `d` go round the end of the file. Text is matched with its case. In unexplained
   bytes an integer is sought in both byte orders, in the smallest of 1, 2, 4 and 8 bytes that holds
   it.

@@ -39,7 +39,14 @@ pub fn draw(edit frame: Frame, browser: Browser, scale: Scale) {
   for index in 0..size.ceil_div(scale.cell_size) {
     (start, end) = (index * scale.cell_size, min((index + 1) * scale.cell_size, size))
     (row, column) = (index / scale.row_cells, scale.digits + 2 + index % scale.row_cells)
-    if index % scale.row_cells == 0 { frame.put(0, row, start.hex(scale.digits), palette.muted) }
+    if index % scale.row_cells == 0 {
+      frame.put(0, row, start.hex(scale.digits), palette.muted)
+
+      // In its cell, a flag may be only a color, which the cursor covers.
+      if atlas.has_flag_within(start, start + scale.row_size()) {
+        frame.put(scale.digits, row, flag.text, flag.style)
+      }
+    }
 
     shade = atlas.coverage.shade(start, end)
     var cell = symbol(shade)

@@ -108,8 +108,8 @@ test "no damage, screen or keys cause a panic" (
 
 test "the map shows explained, unexplained, doubly claimed and flagged bytes" {
   screen = screen_after(broken_save, "m")
-  expect screen.contains("0000  {"█".repeat(14)}!{"█".repeat(7)}!{"█".repeat(40)}#")
-  expect screen.contains("0040  {"█".repeat(10)}·····{"█".repeat(36)}!███·········")
+  expect screen.contains("0000! {"█".repeat(14)}!{"█".repeat(7)}!{"█".repeat(40)}#")
+  expect screen.contains("0040! {"█".repeat(10)}·····{"█".repeat(36)}!███·········")
   expect screen.contains("█ 113 explained   · 55 unexplained   # 1 doubly claimed")
 }
 
