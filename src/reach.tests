@@ -257,3 +257,13 @@ test "n and N go round every field that matches, and call it the only one if it 
     }
   }
 }
+
+test "negative zero is shown with its sign, and a search for 0 finds both zeros" {
+  bytes = concat([[u8(0), 0, 0, 0x80], List.filled(11, u8(0)), [u8(0x80)]])
+  var viewer = Viewer.new("a: f32, b: f32, c: f64", bytes)
+  for (keys, name, value) in [("/0\r", "b", "0"), ("n", "c", "-0"), ("n", "a", "-0")] {
+    screen = viewer.press(keys)
+    expect screen.contains("Field {name} ") and shown_on(screen)?.value == "Value {value}"
+    expect screen.contains("{name}: {value}")
+  }
+}
