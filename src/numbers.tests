@@ -30,6 +30,20 @@ test "a float is shown in its own precision" {
   expect FloatFormat { is_double: true, order: :little }.show([0, 0, 0, 0, 0, 0, 4, 0xc0]) == "-2.5"
 }
 
+test "a finite float reads back from its text with every bit" (drawn: u64, order: Order) {
+  (sign, rest) = (u64(each(0, 1)) << 63, each(u64(0), drawn >> 1))
+  (double, single) = (sign | rest, u32((sign | rest) >> 32))
+  if F64.from_bits(double).is_finite() {
+    bytes = if order is :big { double.be_bytes() } else { double.le_bytes() }
+    expect FloatFormat { is_double: true, order }.show(bytes).to_float()?.bits() == double
+  }
+
+  if F32.from_bits(single).is_finite() {
+    bytes = if order is :big { single.be_bytes() } else { single.le_bytes() }
+    expect FloatFormat { is_double: false, order }.show(bytes).to_f32()?.bits() == single
+  }
+}
+
 test "a typed number is decimal or hexadecimal, up to 64 bits" {
   expect parse_integer("12") == 12 and parse_integer("-0x1F") == -31
   expect parse_integer("18446744073709551615") == 0xffff_ffff_ffff_ffff
