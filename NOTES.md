@@ -68,6 +68,7 @@
 - Searches, `u` and `d` go round the end of the file. Text is matched with its case. In unexplained
   bytes an integer is sought in both byte orders, in the smallest of 1, 2, 4 and 8 bytes that holds
   it.
+- Negative zero is shown as `-0`. A search for `0` finds both zeros.
 - A float field matches a number that rounds to it. An integer field has to match exactly, and one
   of 2^53 or more is found only by a number with no point or exponent.
 - A mistake in the layout is reported with its line and column, and the program exits with 1, as it

@@ -99,7 +99,9 @@ pub fn FloatFormat.read(self, bytes: [u8]) -> F64 {
 pub fn FloatFormat.show(self, bytes: [u8]) -> Text {
   require bytes.size == @width()
 
-  if @is_double { "{@read(bytes)}" } else { "{F32(@read(bytes))}" }
+  value = @read(bytes)
+  if value == 0.0 and value.bits() != 0 { return "-0" }
+  if @is_double { "{value}" } else { "{F32(value)}" }
 }
 
 // Reads a number as a user types it, such as +12, -3 or 0xFF. Its digits have to fit in 64 bits.
