@@ -82,8 +82,27 @@ pub fn decode(
     if result.is_whole_offset(id) { result.is_settled(id) }
   }
 
-  // A count may be confirmed only after its field was held back, and then decoding starts again.
-  // That's rare, and can happen just once for each type at each place.
+  var decoder = read_file(layout, bytes, spare_reads, wild_limit)
+  var problems = sharing.missed_problems(decoder.file, decoder.sharers)
+  for offset in circles.find(decoder.file) {
+    problems.push(Problem { field: offset, fault: :circular })
+  }
+
+  decoder.file.finish(problems)
+  take decoder.file
+}
+
+// A count may be confirmed only after its field was held back, and then reading starts again.
+// That's rare, and can happen just once for each type at each place.
+fn read_file(
+  take layout: Layout,
+  take bytes: List<u8>,
+  spare_reads: Size,
+  wild_limit: Size,
+) -> Decoder {
+  claim result.file.bytes == old bytes and identical(result.file.layout, old layout)
+  claim result.is_idle() and every link in result.links { result.file.is_settled(link.field) }
+
   max_restarts = layout.types.size * (bytes.size + 1)
   target_shapes = layout.target_shapes()
   var file = Document.new(layout, bytes), confirmed = Set<Extent>()
@@ -92,22 +111,13 @@ pub fn decode(
     decoder.read_tree(decoder.file.layout.top_type(), Slot { parent: none, scope: none })
     decoder.follow_links(spare_reads)
     found = confirmation.find(decoder.file, decoder.sharers)
-    if confirmed.has_all(found) {
-      decoder.finish()
-      return take decoder.file
-    }
+    if confirmed.has_all(found) { return decoder }
 
     confirmed.add_all(found)
     file = Document.new(decoder.file.layout, decoder.file.bytes)
   }
 
   panic("each restart confirms another count")
-}
-
-fn Decoder.finish(edit self) {
-  var problems = sharing.missed_problems(@file, @sharers)
-  for offset in circles.find(@file) { problems.push(Problem { field: offset, fault: :circular }) }
-  @file.finish(problems)
 }
 
 fn Decoder.follow_links(edit self, spare_reads: Size) {
@@ -479,6 +489,10 @@ fn Decoder.read_list(edit self, id: FieldId, item: TypeId, amount: Amount?, scop
 }
 
 fn Decoder.stop_list(edit self, id: FieldId, amount: Amount?, stop: Stop) {
+  claim if amount is some(count) {
+    every source in count.sources { @file.is_flagged(source) }
+  }
+
   if amount is some(count) { @flag_all(count.sources, stop.count_fault(id, count.value)) }
   fail stop
 }
