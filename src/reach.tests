@@ -267,3 +267,10 @@ test "negative zero is shown with its sign, and a search for 0 finds both zeros"
     expect screen.contains("{name}: {value}")
   }
 }
+
+test "the flag of a wild count fits in 80 columns" {
+  bytes = concat([u32(1_000_001).le_bytes(), List.filled(1_000_000, u8(0))])
+  var viewer = Viewer.new("n: u32, items: u8[n]", bytes, (80, 24))
+  screen = viewer.render().text()
+  expect screen.contains("only the first 1000000 items are shown") and screen.contains(" 1 problem")
+}
