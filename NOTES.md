@@ -10,6 +10,7 @@
   fields are one. A wild count that isn't confirmed leaves bytes unread that a number would claim, so
   an overlap there doesn't show. And in `at: offset u8 -> text[n], n: u8` the count isn't yet read at
   `at`, so an offset that points at `at` itself claims it twice. The text is shared as usual.
+  Spelling can also decide which offsets go unfollowed, in a damaged file that spends their budget.
 
 ## Rules that must always hold
 1. An integer is shown exactly, in the size, sign and byte order that I declared.
