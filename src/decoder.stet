@@ -463,6 +463,8 @@ fn Decoder.read_list(edit self, id: FieldId, item: TypeId, amount: Amount?, scop
   for position in 0..=@bytes_left() {
     invariant @goes_on_from(old self, id) and @is_after_parts_of(id)
     invariant @file.fields[id].part_count == position and old @at + position <= @at
+
+    // A damaged item ends the list, so all that have been read so far are whole.
     invariant @file.problems == old @file.problems and @has_whole_items(id)
     invariant if placement.fixed_width(@file.layout, item) is some(width) {
       @at == old @at + position * width
