@@ -1,16 +1,16 @@
 # Notes
 
 ## Open questions
-- **What if `u8[n]` and `u8[1500000]` are one list, and `n` is wild?** The limit would shorten it,
-  against rule 3, and two lists would be doubly claimed, against rule 8. Decided that a count that's
-  only numbers *confirms* an equal, wild count for that kind of list at that place, which is then
-  read to the end of the file. A confirmed string is likewise cut off, and claims the bytes that it
-  has. The wild count is still flagged.
-- **Does rule 8 overturn the rules that tell a name from a number?** Decided no: it's about which
-  fields are one. A wild count that isn't confirmed leaves bytes unread that a number would claim, so
-  an overlap there doesn't show. And in `at: offset u8 -> text[n], n: u8` the count isn't yet read at
-  `at`, so an offset that points at `at` itself claims it twice. The text is shared as usual.
-  Spelling can also decide which offsets go unfollowed, in a damaged file that spends their budget.
+- **When does a window's end change how a field is read?** Decided: when its parts, their bytes or
+  their damage would differ. So a record whose string is too long for both the window and the file
+  is one field, and its flag names the end that was met first.
+- **Is a list of windows or choices the same type as a plain list?** Decided no: `(sized[2] u16)[3]`
+  and `u16[3]` at one place are doubly claimed, like any two lists that differ. So are two offsets at
+  one place, if only one leads to a window or a choice. Their targets are still one field.
+- **What if `sized[n] u8[*]` and `sized[1500000] u8[*]` are one list, and run past the end?** The
+  limit would shorten only the first, and they'd be doubly claimed, against rule 8. Decided that the
+  number confirms `n`, as it would a list's count, so that `[*]` isn't wild.
+- **Is `match t { else: u8 }` a choice with no cases?** Decided no: it's allowed.
 
 ## Rules that must always hold
 1. An integer is shown exactly, in the size, sign and byte order that I declared.
@@ -23,8 +23,14 @@
    doubly claimed if more do. Zooming out never hides a bad byte.
 6. No file and no key crashes the viewer, or moves the cursor off the file.
 7. My files are never changed.
-8. How a count is spelled never changes which bytes are doubly claimed.
+8. How a count is spelled never changes which fields are one, and so which bytes are doubly claimed,
+   apart from the rules below that tell a name from a number.
 9. Every row of the map that holds a flag shows it without color, wherever the cursor is.
+10. No field inside a window claims a byte outside it, except behind an offset.
+11. After a window that fits, the next field starts exactly N bytes on, whatever bytes it holds,
+    unless they nest too deeply.
+12. A choice is read as the case that equals its tag, or as `else` if none does. Otherwise there's a
+    flag.
 
 ## Other rules
 - The same type at the same place is one field, however many offsets lead to it. Any other overlap
@@ -35,8 +41,23 @@
 - A list that stops at that limit is damaged, like any that runs past the end. Its count's flag says
   how many items are shown, and no item is flagged for being the last. The flags of the lists around
   it say how many of their own items fit.
-- Damage ends the records and lists that it's in. Offsets that were read before it are still
-  followed, and damage behind an offset doesn't stop the record that holds the offset.
+- A count that's only numbers *confirms* an equal, wild count for that kind of list at that place,
+  which is then read to the end of the file or its window. A confirmed string is likewise cut off,
+  and claims the bytes that it has. The wild count is still flagged.
+- A wild count that isn't confirmed leaves bytes unread that a number would claim, so an overlap
+  there doesn't show. In `at: offset u8 -> text[n], n: u8` the count isn't yet read at `at`, so an
+  offset that points at `at` itself claims it twice. The text is shared as usual. Spelling can also
+  decide which offsets go unfollowed, in a damaged file that spends their budget.
+- Damage ends the records and lists that it's in, as far as the nearest window that fits. Offsets
+  that were read before it are still followed, and damage behind an offset doesn't stop the record
+  that holds the offset.
+- A window or a choice isn't a field of its own, so it adds nothing to a wild list's tally or to the
+  depth of nesting. One that can't be read is shown as a field with no bytes.
+- In a window that runs past the end, a flag names the end that was really met: the file's, or that
+  of the window around it.
+- A tag or a window's size is flagged once for each field that it fails, as a count is.
+- A label that its tag could never equal, such as 300 for a `u8`, is allowed. In a quoted label, a
+  backslash that doesn't begin `\xNN` is a mistake.
 - The viewer can't know which number is the wrong one, so it flags each that's involved: a string's
   length, the count of every list around it, every field in a count's arithmetic, and the offset
   whose target runs past the end.
@@ -52,7 +73,7 @@
 - Offsets are followed until their targets add up to four times the file's size, plus 1 MiB. The
   rest are flagged as not followed. Only heavy overlaps reach that, and they could otherwise take
   hours. A target that's nested too deeply counts as 64 KiB more than its size. One that stops at
-  the limit for a wild count counts as reaching the end of the file.
+  the limit for a wild count counts as reaching the end of the file, or of its window.
 - Damage makes such overlaps, so the offsets that it touches are followed last: first those of a
   written type that has led to damage, and then those in a damaged record or list, in their order and each
   with all that's behind it. Sound data can still go unfollowed if the file is damaged in several
