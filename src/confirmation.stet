@@ -3,6 +3,7 @@
 // end of the file, whichever of them reached it first.
 import ./counts
 import ./document { Document, Fault, FieldId }
+import ./framing
 import ./layout { TypeId }
 import ./sharing { Sharer }
 
@@ -42,14 +43,15 @@ fn stated_past_end(file: Document, sharers: [Sharer]) -> Set<Extent> {
   for id: FieldId, field in file.fields { add_stated(file, edit stated, id, field.type_id) }
 
   // A sharer's type describes the items of its field too, and what's behind its offsets. Each round
-  // goes one type further in.
-  var described = Set.of(sharers.map(sharer => (sharer.field, sharer.type_id)))
+  // goes one type further in. A field's sharers all pick the same cases, so any one's scope will
+  // do.
+  var described = Map.of(sharers, sharer => ((sharer.field, sharer.type_id), sharer.scope))
   for _ in file.layout.types {
-    for (id, type_id) in replace(edit described, Set()) {
+    for (id, type_id), scope in replace(edit described, Map()) {
       if type_id == file.fields[id].type_id { continue }
       add_stated(file, edit stated, id, type_id)
-      inner = file.layout.types[type_id].inner() else continue
-      for each in items_or_target(file, id) { described.add((each, inner)) }
+      inner = framing.unwrap(file, file.layout.types[type_id].inner() else continue, scope)
+      for each in items_or_target(file, id) { described[(each, inner)] = scope }
     }
   }
 

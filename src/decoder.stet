@@ -3,11 +3,13 @@
 part decoder_terms
 
 import ./backlog { Backlog }
+import ./choices
 import ./circles
 import ./confirmation { Extent }
 import ./counts { Amount }
 import ./document { Document, Fault, Field, FieldId, Problem, Stop }
-import ./layout { Count, Layout, Offset, RecordId, TypeId }
+import ./framing
+import ./layout { Choice, Count, Layout, Offset, RecordId, TypeId }
 import ./placement
 import ./sharing { Key, Sharer }
 
@@ -204,11 +206,12 @@ fn Decoder.follow(edit self, link: Link) -> Size {
 
   address = @address(link) else return 0
   start = @check_address(link.field, address) else return 0
-  if sharing.identify(@file, link.offset.target, start, link.scope) is some(key)
+  type_id = framing.unwrap(@file, link.offset.target, link.scope)
+  if sharing.identify(@file, type_id, start, link.scope) is some(key)
       and @known.get(key) is some(known) {
     target = known.field
     @connect(link.field, target)
-    @share(key, Sharer { field: target, type_id: link.offset.target, scope: link.scope })
+    @share(key, Sharer { field: target, type_id, scope: link.scope })
     return 0
   }
 
@@ -252,9 +255,9 @@ fn Decoder.read_tree(edit self, type_id: TypeId, slot: Slot) {
   }
 }
 
-fn Decoder.read_field(edit self, type_id: TypeId, slot: Slot) {
+fn Decoder.read_field(edit self, written: TypeId, slot: Slot) {
   max_depth 1000  // A record may hold a list of its own kind, so the file sets the depth.
-  proved require @is_ready_for(type_id, slot)
+  proved require @is_ready_for(written, slot)
   claim @goes_on_from(old self, slot.parent)
   claim if succeeds { @file.problems == old @file.problems }
   claim @ends_inside(old @file.fields.size)
@@ -262,13 +265,19 @@ fn Decoder.read_field(edit self, type_id: TypeId, slot: Slot) {
     identical(self, old self)
   } else {
     @file.fields.get(old @file.fields.size) is some(field)
-      and (field.type_id, field.parent, field.position) == (type_id, slot.parent, slot.position)
+      and (field.type_id, field.parent, field.position) == (written, slot.parent, slot.position)
       and (field.start, field.end, field.after) == (old @at, @at, @file.fields.size)
       and field.state is not :open
       and field.is_complete() == succeeds
       and if slot.parent is some(parent) and (old @file).is_open(parent) {
         @file.fields[parent].part_count == (old @file).fields[parent].part_count + 1
       }
+  }
+
+  type_id = if slot.scope is some(record) {
+    framing.unwrap(@file, written, record)
+  } else {
+    written
   }
 
   id = @file.open(type_id, slot.parent, slot.position, @at)
@@ -354,7 +363,19 @@ fn Decoder.read_contents(edit self, id: FieldId, scope: FieldId) {
     :text(count) | :bytes(count) => @read_string(id, @amount(id, count, scope))
     :list(item, count) => @read_list(id, item, @amount(id, count, scope), scope)
     :record(record) => @read_record(id, record)
+    :choice(choice) => @stop_choice(id, choice, scope)
   }
+}
+
+// A field is left with a choice for its type only if there was no case to read.
+fn Decoder.stop_choice(edit self, id: FieldId, choice: Choice, scope: FieldId) {
+  if choices.find_tag(@file, choice, scope) is some(tag) {
+    @file.flag(tag, :tag_unmatched(id))
+  } else {
+    @file.flag(id, :tag_missing(choice.tag.join(".")))
+  }
+
+  fail Stop.bad_count
 }
 
 // A field that's cut off still claims the bytes that it has.

@@ -46,6 +46,7 @@ pub fn value(file: Document, id: FieldId) -> Text {
       file.whole_items(id).with_noun("whole item", "whole items")
     :list(_, _) if bytes.is_empty() => "empty"
     :list(_, _) => field.part_count.with_noun("item", "items")
+    :choice(_) => "(unreadable)"
     _ if not field.is_complete() => "(unreadable)"
     :int(format) => "{format.read(bytes)}"
     :offset(offset) => "{offset.format.read(bytes)}"
@@ -104,6 +105,8 @@ pub fn problem(file: Document, flagged: Problem) -> Text {
     :count_negative(counted, count) => "negative count: {name(file, counted)} would have {count}"
     :count_overflows(counted) => "the count of {name(file, counted)} is too large to work out"
     :count_missing(count) => "its count, {count}, hasn't been decoded"
+    :tag_missing(tag) => "its tag, {tag}, hasn't been decoded"
+    :tag_unmatched(choice) => "{name(file, choice)} has no case for {value(file, flagged.field)}"
     :too_deep => "nested too deeply to decode"
     :offset_outside(at) if at < 0 => "offset points before the start of the file, to byte {at}"
     :offset_outside(at) =>

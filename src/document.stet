@@ -74,7 +74,8 @@ pub data Field {
 pub type State = open | complete | stopped(Stop)
 
 // Why a field couldn't be finished. It has been flagged already. It's `shortened` if it is or holds
-// a list whose wild count runs past the end of the file, but that wasn't read that far.
+// a list whose wild count runs past the end of the file, but that wasn't read that far. A tag that
+// picks no case is a `bad_count` too.
 pub type Stop = past_end | shortened | bad_count | too_deep
 
 pub fn Field.is_complete(self) -> Bool { @state is :complete }
@@ -93,6 +94,8 @@ pub type Fault =
   | count_negative(counted: FieldId, count: i128)
   | count_overflows(counted: FieldId)
   | count_missing(path: Text)
+  | tag_missing(path: Text)
+  | tag_unmatched(choice: FieldId)
   | too_deep
   | offset_outside(address: i128)
   | target_past_end(target: FieldId)

@@ -1,3 +1,4 @@
+import ./atlas { Atlas }
 import ./decoder
 import ./describe
 import ./document { Document, FieldId }
@@ -26,6 +27,15 @@ pub fn values(file: Document) -> List<Text> {
 
 pub fn problems(file: Document) -> List<Text> {
   file.problems.map(each => "{describe.path(file, each.field)}: {describe.problem(file, each)}")
+}
+
+// One character for each byte: how many fields claim it.
+pub fn claims(take file: Document) -> Text {
+  Atlas.new(file).coverage.statuses.map(status => "{Int(status)}").join("")
+}
+
+pub fn flagged(file: Document) -> List<Text> {
+  file.problems.map(problem => describe.path(file, problem.field))
 }
 
 const save_layout_bytes: [u8] = embed "../examples/save.layout"

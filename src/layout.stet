@@ -4,8 +4,8 @@ import ./numbers { FloatFormat, IntFormat }
 pub type TypeId = index of Layout.types
 pub type RecordId = index of Layout.records
 
-// Types that are written the same way have the same id. A list or an offset comes after the type
-// that it holds or leads to.
+// Types that are written the same way have the same id. A type comes after those that it holds,
+// chooses from or leads to, unless it's a record.
 pub type Layout {
   pub readonly types: List<Type> = [],
   // For each type, the first that's like it: the same, but for how its counts are worked out.
@@ -29,6 +29,13 @@ pub type Type =
   | record(RecordId)
   | list(TypeId, Count)
   | offset(Offset)
+  | choice(Choice)
+
+pub data Choice { tag: FieldPath, cases: List<Case> }
+
+// The case for `else` has no label, and is the last.
+pub data Case { label: Label?, type_id: TypeId }
+pub type Label = number(i128) | text(List<u8>)
 
 pub data Offset {
   format: IntFormat,
@@ -73,8 +80,21 @@ fn are_alike(shapes: [TypeId], one: Type, other: Type) -> Bool {
       (a is :rest) == (b is :rest) and have_one_shape(shapes, item, other_item)
     (:offset(a), :offset(b)) =>
       Offset { ..a, target: b.target } == b and have_one_shape(shapes, a.target, b.target)
+    (:choice(a), :choice(b)) => have_like_cases(shapes, a.cases, b.cases)
     else => one == other
   }
+}
+
+fn have_like_cases(shapes: [TypeId], ones: [Case], others: [Case]) -> Bool {
+  if ones.size != others.size { return false }
+  for index, one in ones {
+    other = others[index]
+    if one.label != other.label or not have_one_shape(shapes, one.type_id, other.type_id) {
+      return false
+    }
+  }
+
+  true
 }
 
 pub fn have_one_shape(shapes: [TypeId], one: TypeId, other: TypeId) -> Bool {
@@ -101,13 +121,19 @@ pub fn Type.inner(self) -> TypeId? {
   }
 }
 
-// The shapes that offsets lead to.
+// The shapes that offsets may lead to.
 pub fn Layout.target_shapes(self) -> Set<TypeId> {
-  Set.of(@types.filter_map(each => if each is :offset(offset) {
-    @shape(offset.target)
-  } else {
-    none
-  }))
+  var targets = Set<TypeId>()
+  for index, each in reverse @types {
+    is_target = targets.has(TypeId.at(@types, index))
+    match each {
+      :offset(offset) => targets.add(offset.target)
+      :choice(choice) if is_target => targets.extend(choice.cases.map(case => case.type_id))
+      else => {}
+    }
+  }
+
+  Set.of(targets.map(target => @shape(target)))
 }
 
 // A type as the viewer shows it, with each number's byte order spelled out.
@@ -125,6 +151,7 @@ pub fn Layout.type_name(self, id: TypeId) -> Text {
       base = if offset.base is :file { "" } else { " from {offset.base.name}" }
       "{offset.format.name()}{base} -> {@type_name(offset.target)}"
     }
+    :choice(choice) => "match {choice.tag.join(".")} \{…}"
   }
 }
 

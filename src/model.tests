@@ -390,7 +390,8 @@ fn real_flags(file: Document) -> Set<Text> {
       :count_unmet(_, _) => "unmet"
       :count_negative(_, _) => "negative"
       :count_overflows(_) => "overflows"
-      :count_missing(_) => "missing"
+      :count_missing(_) | :tag_missing(_) => "missing"
+      :tag_unmatched(_) => "unmatched"
       :offset_outside(_) => "outside"
       :too_deep | :not_followed => "beyond a limit"
       :circular => return none

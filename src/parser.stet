@@ -1,18 +1,23 @@
 // Reads the text of a layout. A mistake fails with its line and column.
 import scan
 import ./layout {
-  Base, Count, Factor, FieldPath, Layout, Member, Offset, Record, RecordId, Term, Type, TypeId,
+  Base, Case, Choice, Count, Factor, FieldPath, Label, Layout, Member, Offset, Record, RecordId,
+  Term, Type, TypeId,
 }
 import ./numbers { FloatFormat, IntFormat, Order, Width }
 
 const name_chars = ascii_set_where(c => c is 'a'..='z' | 'A'..='Z' | '0'..='9' | '_')
+const quote_stops = ascii_set("\"\\\n")
 
 // A member's place in its record. What's behind an offset is read after the whole record, so its
 // counts may name later members too.
 type Place { record: RecordId, member: Size, is_behind_offset: Bool = false }
 
-// A field that a count names. Records come in any order, so these are checked at the end.
-type Mention { path: FieldPath, place: Place, at: Size }
+// A field that a count or a tag names. Records come in any order, so these are checked at the end.
+type Mention { path: FieldPath, place: Place, at: Size, role: Role = :count }
+
+// A tag has its choice's labels, and where each starts.
+type Role = count | tag(labels: List<(Label, Size)>)
 
 type Parser {
   input: scan.Scanner,
@@ -141,6 +146,7 @@ fn Parser.single_type(edit self, place: Place) -> TypeId {
     "bytes" => :bytes(@count(place))
     "cstring" => :cstring
     "offset" => :offset(@offset(place))
+    "match" if @is_at_tag() => :choice(@choice(place))
     else => number_type(name, @order) else :record(@record_named(name, at))
   }
 
@@ -188,6 +194,74 @@ fn Parser.offset(edit self, place: Place) -> Offset {
   Offset { format, target, base, is_nullable, is_circular }
 }
 
+// A record may be named `match`, but then no name and brace come after it.
+fn Parser.is_at_tag(self) -> Bool {
+  var ahead = copy @input
+  while not ahead.eat_word(name_chars).is_empty() {
+    if not ahead.eat_token(".") { break }
+  }
+
+  ahead.eat_token("\{")
+}
+
+fn Parser.choice(edit self, place: Place) -> Choice {
+  (word, at) = @word("a field's name")
+  tag = @path(word)
+  @input.expect_token("\{")
+  if @input.skip_to_token() == '}' { fail @input.error("a choice needs at least one case") }
+
+  var cases = List<Case>(), labels = List<(Label, Size)>()
+  while not @input.eat_token("}") {
+    if cases.last() is some(last) and last.label is none {
+      fail @input.error("expected }, since else has to be last")
+    }
+
+    label_at = @input.offset()
+    label = @label()
+    if cases.any(case => case.label == label) {
+      fail @input.error_at(label_at, "there's already a case for {@input.text_since(label_at)}")
+    }
+
+    if label is some(written) { labels.push((written, label_at)) }
+    @input.expect_token(":")
+    cases.push(Case { label, type_id: @full_type(place) })
+    _ = @input.eat_token(",")
+  }
+
+  @mentions.push(Mention { path: tag, place, at, role: :tag(labels) })
+  Choice { tag, cases }
+}
+
+// Returns none for `else`.
+fn Parser.label(edit self) -> Label? {
+  if @input.eat_keyword("else", name_chars) { return none }
+  at = @input.offset()
+  if @input.eat("\"") { return :text(@rest_of_quote()) }
+
+  sign = if @input.eat("-") { "-" } else { "" }
+  number = numbers.parse_integer("{sign}{@input.eat_word(name_chars)}")
+  :number(
+    number else fail @input.error_at(at, "expected a 64-bit number, a quoted label, else or }")
+  )
+}
+
+fn Parser.rest_of_quote(edit self) -> List<u8> {
+  var bytes = List<u8>()
+  loop {
+    bytes.extend(@input.eat_until_one_of(quote_stops))
+    if @input.eat("\"") { return bytes }
+    if @input.peek_byte() != '\\' { fail @input.error("expected a closing quote") }
+
+    escape = @input.rest.first_bytes(4)
+    if escape.size == 4 and escape.strip_prefix(`\x`)?.parse_digits(16) is some(byte) {
+      bytes.push(u8(byte))
+      _ = @input.eat(escape)
+    } else {
+      fail @input.error(`expected \x and two hexadecimal digits`)
+    }
+  }
+}
+
 fn Parser.count(edit self, place: Place) -> Count {
   @input.expect_token("[")
   count: Count = if @input.eat_token("*") { :rest } else { :sum(@terms(place)) }
@@ -214,18 +288,44 @@ fn Parser.factor(edit self, place: Place) -> Factor {
     )
   }
 
-  var path: List<Text> = [word]
-  while @input.eat_token(".") { path.push(@word("a field's name").0) }
+  path = @path(word)
   @mentions.push(Mention { path, place, at })
   :field(path)
 }
 
-// A count has to name an integer, in its own record or else at the top level.
+fn Parser.path(edit self, first: Str) -> FieldPath {
+  var path: List<Text> = [first]
+  while @input.eat_token(".") { path.push(@word("a field's name").0) }
+  path
+}
+
+// A count has to name an integer, and a tag a field of the same kind as its labels.
 fn Parser.check(self, mention: Mention) {
-  Mention { path, place, at } = mention
+  (found, name) = (@named_type(mention), mention.path.join("."))
+  :tag(labels) = mention.role else {
+    if found is not :int(_) { fail @input.error_at(mention.at, "{name} isn't an integer") }
+    return
+  }
+
+  if found is not :int(_) | :text(_) | :cstring {
+    fail @input.error_at(mention.at, "{name} isn't an integer, a text or a cstring")
+  }
+
+  for (label, at) in labels {
+    if (label is :number(_)) != (found is :int(_)) {
+      wanted = if found is :int(_) { "a number" } else { "quoted" }
+      fail @input.error_at(at, "a label for {name} has to be {wanted}")
+    }
+  }
+}
+
+// A name is looked up in its own record, or else at the top level.
+fn Parser.named_type(self, mention: Mention) -> Type {
+  Mention { path, place, at, role } = mention
   own = @layout.records[place.record].find(path[0])
   if own is some(index) and index >= place.member and not place.is_behind_offset {
-    fail @input.error_at(at, "{path[0]} has to come before the field that it counts")
+    verb = if role is :count { "counts" } else { "chooses" }
+    fail @input.error_at(at, "{path[0]} has to come before the field that it {verb}")
   }
 
   var found: Type = :record(if own is none { @layout.top_record() } else { place.record })
@@ -235,9 +335,14 @@ fn Parser.check(self, mention: Mention) {
     } else {
       fail @input.error_at(at, "there's no field named {path.join(".")}")
     }
+
+    if found is :choice(_) {
+      fail @input.error_at(
+        at,
+        "{name} is a choice, so no count or tag can name it or anything in it",
+      )
+    }
   }
 
-  if found is not :int(_) {
-    fail @input.error_at(at, "{path.join(".")} isn't an integer")
-  }
+  found
 }

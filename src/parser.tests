@@ -62,3 +62,35 @@ test "a damaged layout is read or refused, without a panic" (at: u8, removed: u8
   start = Int(at) % source.size
   _ = mistake("{source[..start]}{added}{source[min(start + removed, source.size)..]}")
 }
+
+test "a mistake in a choice is reported where it is" {
+  (source, message) = each(
+    (`t: u8, v: match t { }`, "1:21: a choice needs at least one case"),
+    (`t: u8, v: match t { 1: u8, 0x1: u16 }`, "1:28: there's already a case for 0x1"),
+    (`t: cstring, v: match t { "A": u8, "\x41": u8 }`, `1:35: there's already a case for "\x41"`),
+    (`t: u8, v: match t { "A": u8 }`, "1:21: a label for t has to be a number"),
+    (`t: text[1], v: match t { 1: u8 }`, "1:26: a label for t has to be quoted"),
+    (`t: f32, v: match t { 1: u8 }`, "1:18: t isn't an integer, a text or a cstring"),
+    (`t: bytes[1], v: match t { "A": u8 }`, "1:23: t isn't an integer, a text or a cstring"),
+    (`t: u8, v: match t { else: u8, 1: u8 }`, "1:31: expected }, since else has to be last"),
+    (`t: u8, v: match t { one: u8 }`, "1:21: expected a 64-bit number, a quoted label, else or }"),
+    (`t: cstring, v: match t { "\x4": u8 }`, `1:27: expected \x and two hexadecimal digits`),
+    (`t: cstring, v: match t { "A`, "1:28: expected a closing quote"),
+    (`v: match t { 1: u8 }, t: u8`, "1:10: t has to come before the field that it chooses"),
+  )
+  expect mistake(source) == message
+}
+
+test "no count or tag may name a choice or anything in one" {
+  user = each(" text[h.n]", " text[h]", `match h.n { 1: u8 }`)
+  expect mistake("t: u8, h: match t \{ 1: H }, s:{user} record H \{ n: u8 }")
+    == "1:37: h is a choice, so no count or tag can name it or anything in it"
+}
+
+test "fields and records may be named match or else" {
+  expect described(`match: match else: else a: match[2] b: match record match {} record else {}`)
+    == "match: match, else: else, a: match[2], b: match"
+  expect described(
+    `record: u8 v: match record { 1: match else: else } record match {} record else {}`
+  ) == `record: u8, v: match record {…}`
+}

@@ -1,5 +1,6 @@
 // Says when two fields are really one: the same shape, at the same place, with the same counts.
 // Decoding each such field once is what brings a circle of offsets to an end.
+import ./choices
 import ./counts
 import ./document { Document, Field, FieldId, Problem }
 import ./layout { Layout, TypeId }
@@ -10,7 +11,7 @@ pub data Key { shape: TypeId, start: Size, context: List<i128> = [] }
 // The record `scope` uses a field that was read already, perhaps by other counts than its type has.
 pub data Sharer { field: FieldId, type_id: TypeId, scope: FieldId }
 
-// Returns none if a count can't be used, so that the field is read by itself, and flagged.
+// Returns none if a count or a tag can't be used, so that the field is read by itself, and flagged.
 pub fn identify(file: Document, type_id: TypeId, start: Size, scope: FieldId) -> Key? {
   claim if result is some(key) {
     file.layout.shapes.get(Int(type_id)) == key.shape and key.start == start
@@ -32,6 +33,11 @@ pub fn identify(file: Document, type_id: TypeId, start: Size, scope: FieldId) ->
         if offset.base is :record { key.context.push(file.fields[scope].start) }
         current = offset.target
       }
+      :choice(choice) => {
+        position = try choices.pick(file, choice, scope)
+        key.context.push(position)
+        current = choice.cases[position].type_id
+      }
       :int(_) | :float(_) | :text(_) | :bytes(_) | :cstring | :record(_) => return key
     }
   }
@@ -48,7 +54,7 @@ pub fn missed_problems(file: Document, sharers: [Sharer]) -> List<Problem> {
   var flagged = Set.of(file.problems), missed = List<Problem>()
   for sharer in sharers {
     for counted in damage.get(sharer.field) else continue {
-      own = counterpart(file.layout, sharer.type_id, file.fields[counted].type_id)
+      own = counterpart(file, sharer, file.fields[counted].type_id)
       some(:sum(terms)) = file.layout.types[own].count() else continue
       amount = counts.evaluate(file, terms, sharer.scope) catch _ {
         panic("a field is shared only if its counts can be used")
@@ -65,12 +71,17 @@ pub fn missed_problems(file: Document, sharers: [Sharer]) -> List<Problem> {
   missed
 }
 
-// The type that's like `wanted`, among `outer` and those that it holds or leads to.
-fn counterpart(layout: Layout, outer: TypeId, wanted: TypeId) -> TypeId {
-  var current = outer
+// The type that's like `wanted`, among the sharer's and those that it holds, picks or leads to.
+fn counterpart(file: Document, sharer: Sharer, wanted: TypeId) -> TypeId {
+  layout = file.layout
+  var current = sharer.type_id
   for _ in layout.types {
     if layout.shape(current) == layout.shape(wanted) { return current }
-    current = layout.types[current].inner() else break
+    current = if layout.types[current] is :choice(choice) {
+      choice.cases[choices.pick(file, choice, sharer.scope) else break].type_id
+    } else {
+      layout.types[current].inner() else break
+    }
   }
 
   panic("a sharer's type is like its field's")

@@ -1,18 +1,7 @@
 import random
-import ./atlas { Atlas }
 import ./browser { Browser }
-import ./describe
-import ./helpers { decoded, decoded_with_limit }
+import ./helpers { claims, decoded, decoded_with_limit, flagged }
 import ./sketch { Count, sketches }
-
-// One character for each byte: how many fields claim it.
-fn claims(take file: Document) -> Text {
-  Atlas.new(file).coverage.statuses.map(status => "{Int(status)}").join("")
-}
-
-fn flagged(file: Document) -> List<Text> {
-  file.problems.map(problem => describe.path(file, problem.field))
-}
 
 fn pointing_at(first: Str, second: Str) -> Text {
   """

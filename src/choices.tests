@@ -1,0 +1,56 @@
+import ./helpers { claims, decoded, flagged, problems, values }
+
+const signed = `tag: i8, v: match tag { -1: u16, 0x10: cstring }, end: u8`
+
+test "a choice is read as the case that equals its tag" {
+  expect values(decoded(signed, [0xff, 0x34, 0x12, 7])) == ["tag=-1", "v=4660", "end=7"]
+  expect values(decoded(signed, [0x10, 'a', 0, 7])) == ["tag=16", `v="a"`, "end=7"]
+}
+
+test "a tag that nothing matches is flagged with its value, and ends what the choice is in" {
+  file = decoded(signed, [2, 0x34, 0x12, 7])
+  expect problems(file) == ["tag: v has no case for 2"] and claims(file) == "1000"
+
+  source = `n: u8, rs: R[n]  record R { t: text[1], v: match t { "a": u8 } }`
+  expect problems(decoded(source, [3, 'a', 1, 'b', 2]))
+    == ["n: only 1 of 3 items could be decoded", `rs[1].t: v has no case for "b"`]
+}
+
+test "an integer tag is compared exactly" {
+  source = `t: u64, v: match t { -1: i8, 0xfffffffffffffffe: text[1], else: u8 }`
+  expect values(decoded(source, [255; 9])).last() == "v=255"
+}
+
+test "a text tag is compared byte for byte, without a cstring's zero" {
+  choice = `v: match t { "a": i8, "a\x00": u8, "\xFf#": text[1], "é": bytes[1] }`
+  expect values(decoded("t: cstring, {choice}", ['a', 0, 255])).last() == "v=-1"
+  expect values(decoded("t: text[2], {choice}", ['a', 0, 255])).last() == "v=255"
+  expect values(decoded("t: text[2], {choice}", [255, '#', 'x'])).last() == `v="x"`
+  expect values(decoded("t: text[2], {choice}", "éx")).last() == "v=78"
+  expect flagged(decoded("t: text[1], {choice}", "Ax")) == ["t"]
+}
+
+test "a choice whose tag wasn't read is flagged" {
+  expect problems(decoded(`r: R, t: u8  record R { v: match t { 1: u8, else: u8 } }`, [1, 1]))
+    == ["r.v: its tag, t, hasn't been decoded"]
+}
+
+test "a choice may be an item, a case or a target, and adds no step to a path" {
+  source = `at: offset u8 -> match t { 1: match k { 2: i8 }[2] }, t: u8, k: u8`
+  expect values(decoded(source, [3, 1, 2, 255, 254]))[3..] == ["at→[0]=-1", "at→[1]=-2"]
+}
+
+test "a chosen type is one field with the same type written plainly" {
+  (first, second) = (each("P", `match t { 1: P }`), each("P", `match t { 0: u8, else: P }`))
+  file = decoded("t: u8, a: {first}, b: offset u8 -> {second}  record P \{ x: u8 }", [1, 5, 1])
+  expect file.problems.is_empty() and claims(file) == "111"
+}
+
+test "lists of choices are one field only if their tags pick the same case" {
+  source = `
+    s: u8, t: u8, a: offset u8 -> match s { 1: u8, else: i8 }[1]
+    b: offset u8 -> match t { 1: u8, else: i8 }[1]
+    `
+  expect claims(decoded(source, [2, 3, 4, 4, 0])) == "11111"
+  expect claims(decoded(source, [1, 3, 4, 4, 0])) == "11112"
+}
