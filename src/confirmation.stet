@@ -3,7 +3,7 @@
 // end of the file, whichever of them reached it first.
 import ./counts
 import ./document { Document, Fault, FieldId }
-import ./framing
+import ./framing { Bound, Frame }
 import ./layout { TypeId }
 import ./sharing { Sharer }
 
@@ -50,8 +50,10 @@ fn stated_past_end(file: Document, sharers: [Sharer]) -> Set<Extent> {
     for (id, type_id), scope in replace(edit described, Map()) {
       if type_id == file.fields[id].type_id { continue }
       add_stated(file, edit stated, id, type_id)
-      inner = framing.unwrap(file, file.layout.types[type_id].inner() else continue, scope)
-      for each in items_or_target(file, id) { described[(each, inner)] = scope }
+      written = file.layout.types[type_id].inner() else continue
+      var frame = Frame { type_id: written, start: 0, bound: Bound.of_file(file) }
+      frame.unwrap(file, scope)
+      for each in items_or_target(file, id) { described[(each, frame.type_id)] = scope }
     }
   }
 

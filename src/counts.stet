@@ -5,7 +5,7 @@ import ./layout { Factor, FieldPath, Term }
 // `sources` are the fields that the value came from, which are flagged if it's wrong.
 pub data Amount { value: i128, sources: List<FieldId> }
 
-// `room` is the number of bytes from the start of what it counts to the end of the file.
+// `room` is the number of bytes from the start of what it counts to the end of the file or window.
 pub fn Amount.is_wild(self, room: Int) -> Bool { not @sources.is_empty() and @value > room }
 
 pub type CountError = missing(path: Text) | overflows(sources: List<FieldId>)
@@ -24,6 +24,12 @@ pub fn evaluate(file: Document, terms: [Term], scope: FieldId) -> Amount {
   }
 
   Amount { value: total else fail CountError.overflows(sources), sources }
+}
+
+// Returns none if the count is negative, or can't be worked out.
+pub fn usable(file: Document, terms: [Term], scope: FieldId) -> Amount? {
+  amount = evaluate(file, terms, scope) catch _ { return none }
+  if amount.value < 0 { none } else { amount }
 }
 
 fn factor_value(

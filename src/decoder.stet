@@ -1,5 +1,6 @@
 // Finds a layout's fields in a file. Damage never fails the decoding: it's flagged, and ends only
 // the records and lists that it's in, since nothing says where their later parts would start.
+// A window does say that, so damage ends there.
 part decoder_terms
 
 import ./backlog { Backlog }
@@ -7,8 +8,8 @@ import ./choices
 import ./circles
 import ./confirmation { Extent }
 import ./counts { Amount }
-import ./document { Document, Fault, Field, FieldId, Problem, Stop }
-import ./framing
+import ./document { Casing, Document, Fault, Field, FieldId, Problem, Stop }
+import ./framing { Bound, Frame }
 import ./layout { Choice, Count, Layout, Offset, RecordId, TypeId }
 import ./placement
 import ./sharing { Key, Sharer }
@@ -52,7 +53,13 @@ type Decoder {
   }
 
 // Where a new field goes. `scope` is the innermost record, whose members its counts name.
-type Slot { parent: FieldId?, position: Size = 0, scope: FieldId?, is_target: Bool = false }
+type Slot {
+  parent: FieldId?,
+  position: Size = 0,
+  scope: FieldId?,
+  bound: Bound,
+  is_target: Bool = false,
+}
 
 // A field is loose if only offsets have reached it. One record or list may still take it as a part.
 // If a second does, the two overlap. `parts` is how many fields are inside it, at any depth.
@@ -110,7 +117,8 @@ fn read_file(
   var file = Document.new(layout, bytes), confirmed = Set<Extent>()
   for _ in 0..=max_restarts {
     var decoder = Decoder { file, wild_limit, confirmed, target_shapes }
-    decoder.read_tree(decoder.file.layout.top_type(), Slot { parent: none, scope: none })
+    top = Slot { parent: none, scope: none, bound: Bound.of_file(decoder.file) }
+    decoder.read_tree(decoder.file.layout.top_type(), top)
     decoder.follow_links(spare_reads)
     found = confirmation.find(decoder.file, decoder.sharers)
     if confirmed.has_all(found) { return decoder }
@@ -206,25 +214,33 @@ fn Decoder.follow(edit self, link: Link) -> Size {
 
   address = @address(link) else return 0
   start = @check_address(link.field, address) else return 0
-  type_id = framing.unwrap(@file, link.offset.target, link.scope)
-  if sharing.identify(@file, type_id, start, link.scope) is some(key)
-      and @known.get(key) is some(known) {
-    target = known.field
-    @connect(link.field, target)
-    @share(key, Sharer { field: target, type_id, scope: link.scope })
-    return 0
+  slot = Slot {
+    parent: link.field,
+    scope: link.scope,
+    bound: Bound.of_file(@file),
+    is_target: true,
   }
 
   @at = start
+  frame = @frame(link.offset.target, slot)
+  if sharing.identify(@file, frame, link.scope) is some(key) and @known.get(key) is some(known) {
+    target = known.field
+    @flag_windows(frame, target)
+    @connect(link.field, target, frame.casing)
+    @share(key, Sharer { field: target, type_id: frame.type_id, scope: link.scope })
+    return 0
+  }
+
   index = @file.fields.size
-  @read_tree(link.offset.target, Slot { parent: link.field, scope: link.scope, is_target: true })
+  @read_tree(link.offset.target, slot)
   added = FieldId.at(@file.fields, index)
-  @connect(link.field, added)
+  @connect(link.field, added, frame.casing)
+  size = @file.fields[added].end - start
   match @file.fields[added].stop() {
-    some(:too_deep) => Size(@at - start + too_deep_cost)
+    some(:too_deep) => Size(size + too_deep_cost)
     // Otherwise the budget would pay for a million fields in each target that uses one wild count.
-    some(:shortened) => Size(@file.bytes.size - start)
-    else => Size(@at - start)
+    some(:shortened) => Size(frame.bound.end - start)
+    else => Size(size)
   }
 }
 
@@ -233,9 +249,9 @@ fn Decoder.share(edit self, key: Key, sharer: Sharer) {
   if not key.context.is_empty() { @sharers.push(sharer) }
 }
 
-fn Decoder.connect(edit self, offset: FieldId, target: FieldId) {
+fn Decoder.connect(edit self, offset: FieldId, target: FieldId, casing: Casing) {
   @file.set_target(offset, target)
-  if @file.fields[target].stop() is some(:past_end | :shortened) {
+  if casing.passes_on(@file.fields[target].stop()) is some(:past_end | :shortened) {
     @file.flag(offset, :target_past_end(target))
   }
 }
@@ -274,45 +290,66 @@ fn Decoder.read_field(edit self, written: TypeId, slot: Slot) {
       }
   }
 
-  type_id = if slot.scope is some(record) {
-    framing.unwrap(@file, written, record)
-  } else {
-    written
-  }
-
-  id = @file.open(type_id, slot.parent, slot.position, @at)
+  frame = @frame(written, slot)
+  id = @file.open(frame.type_id, slot.parent, slot.position, @at, frame.casing)
   scope = slot.scope else id
-  identity = if @target_shapes.has(@file.layout.shape(type_id)) {
-    sharing.identify(@file, type_id, @at, scope)
+  identity = if @target_shapes.has(@file.layout.shape(frame.type_id)) {
+    sharing.identify(@file, frame, scope)
   } else {
     none
   }
 
-  if identity is some(key) and @adopt(id, key, scope) { return }
+  is_adopted = identity is some(key) and @adopt(id, key, scope)
+  if not is_adopted {
+    met_before = @fields_met()
+    @read_and_close(id, scope, frame.bound)
+    if identity is some(key) and not @known.has(key) {
+      // Reading the field's parts didn't move it, so its key still describes it.
+      prove @file.fields[id].start == key.start and @has_shape(id, key.shape)
+      @known[key] = Known {
+        field: id,
+        is_loose: slot.is_target,
+        parts: Size(@fields_met() - met_before),
+      }
+    }
+  }
 
-  met_before = @fields_met()
+  @flag_windows(frame, id)
+  @at = @file.fields[id].outer_end()
+  if @file.fields[id].outer_stop() is some(reason) { fail reason }
+}
+
+// How a field of this written type is read, if it starts here.
+fn Decoder.frame(self, written: TypeId, slot: Slot) -> Frame {
+  var frame = Frame { type_id: written, start: @at, bound: slot.bound }
+  if slot.scope is some(scope) { frame.unwrap(@file, scope) }
+  frame
+}
+
+// A window whose size is only numbers isn't flagged for what's inside it, which has its own flag.
+fn Decoder.flag_windows(edit self, frame: Frame, inner: FieldId) {
+  for breach in frame.breaches(@file, inner) {
+    if breach.window.fits {
+      @flag_all(breach.window.size.sources, breach.fault())
+    } else {
+      @flag_count(inner, breach.window.size.sources, breach.fault())
+    }
+  }
+}
+
+fn Decoder.read_and_close(edit self, id: FieldId, scope: FieldId, bound: Bound) {
   var stop: Stop? = none
-  @read_contents(id, scope) catch e {
+  @read_contents(id, scope, bound) catch e {
     stop = match e {
       Stop(inner) => inner
       TooDeep(_) => :too_deep
     }
 
     if e is TooDeep(_) { @file.flag(id, :too_deep) }
+    if bound.is_window { @file.set_window_end(id, bound.end) }
   }
 
   @file.close(id, @at, stop)
-  if identity is some(key) and not @known.has(key) {
-    // Reading the field's parts didn't move it, so its key still describes it.
-    prove @file.fields[id].start == key.start and @has_shape(id, key.shape)
-    @known[key] = Known {
-      field: id,
-      is_loose: slot.is_target,
-      parts: Size(@fields_met() - met_before),
-    }
-  }
-
-  if stop is some(reason) { fail reason }
 }
 
 // Makes a new field stand for a loose one that has the same key, if there is one.
@@ -328,18 +365,16 @@ fn Decoder.adopt(edit self, id: FieldId, key: Key, scope: FieldId) -> Bool {
   original = known.field
   @adopted_parts += known.parts
   @file.close_as(id, original)
-  @at = @file.fields[id].end
   @share(key, Sharer { field: original, type_id: @file.fields[id].type_id, scope })
-  if @file.fields[id].stop() is some(reason) { fail reason }
   true
 }
 
-fn Decoder.bytes_left(self) -> Int { @file.bytes.size - @at }
+fn Decoder.room(self, bound: Bound) -> Int { bound.end - @at }
 
 // A field that stands for an original has no parts of its own, but the original's count for it.
 fn Decoder.fields_met(self) -> Int { @file.fields.size + @adopted_parts }
 
-fn Decoder.read_contents(edit self, id: FieldId, scope: FieldId) {
+fn Decoder.read_contents(edit self, id: FieldId, scope: FieldId, bound: Bound) {
   proved require @has_just_opened(id)
   claim @goes_on_from(old self, id)
   claim if succeeds { @file.problems == old @file.problems }
@@ -353,17 +388,21 @@ fn Decoder.read_contents(edit self, id: FieldId, scope: FieldId) {
   claim placement.holds_parts(@file.layout, @file.fields, Int(id), @file.fields.size, @at, succeeds)
 
   match @file.type_of(id) {
-    :int(format) => @read_fixed(id, format.width)
-    :float(format) => @read_fixed(id, format.width())
+    :int(format) => @read_fixed(id, format.width, bound)
+    :float(format) => @read_fixed(id, format.width(), bound)
     :offset(offset) => {
-      @read_fixed(id, offset.format.width)
+      @read_fixed(id, offset.format.width, bound)
       @links.push(Link { field: id, offset, scope })
     }
-    :cstring => @read_fixed(id, @file.bytes[@at..].find_or_end(0) + 1)
-    :text(count) | :bytes(count) => @read_string(id, @amount(id, count, scope))
-    :list(item, count) => @read_list(id, item, @amount(id, count, scope), scope)
-    :record(record) => @read_record(id, record)
+    :cstring => @read_fixed(id, @file.bytes[@at..bound.end].find_or_end(0) + 1, bound)
+    :text(count) | :bytes(count) => @read_string(id, @amount(id, count, scope), bound)
+    :list(item, count) => @read_list(id, item, @amount(id, count, scope), scope, bound)
+    :record(record) => @read_record(id, record, bound)
     :choice(choice) => @stop_choice(id, choice, scope)
+    :window(_, size) => {
+      _ = @amount(id, size, scope)
+      panic("a field is left with a window for its type only if the size can't be used")
+    }
   }
 }
 
@@ -379,11 +418,11 @@ fn Decoder.stop_choice(edit self, id: FieldId, choice: Choice, scope: FieldId) {
 }
 
 // A field that's cut off still claims the bytes that it has.
-fn Decoder.read_fixed(edit self, id: FieldId, size: i128) {
+fn Decoder.read_fixed(edit self, id: FieldId, size: i128, bound: Bound) {
   proved require size >= 0
 
-  if size > @bytes_left() {
-    @at = @file.bytes.size
+  if size > @room(bound) {
+    @at = bound.end
     @file.flag(id, :cut_off)
     fail Stop.past_end
   }
@@ -391,7 +430,7 @@ fn Decoder.read_fixed(edit self, id: FieldId, size: i128) {
   @at += Int(size)
 }
 
-fn Decoder.read_string(edit self, id: FieldId, amount: Amount?) {
+fn Decoder.read_string(edit self, id: FieldId, amount: Amount?, bound: Bound) {
   proved require if amount is some(count) { count.value >= 0 }
   claim if amount is some(count) {
     if old @at + count.value > @file.bytes.size {
@@ -401,23 +440,26 @@ fn Decoder.read_string(edit self, id: FieldId, amount: Amount?) {
     }
   }
 
-  count = amount else return @read_fixed(id, @bytes_left())
+  count = amount else {
+    if bound.is_wild { fail Stop.past_end }  // The window's size is what's flagged.
+    return @read_fixed(id, @room(bound), bound)
+  }
 
-  if count.is_wild(@bytes_left()) {
+  if count.is_wild(@room(bound)) {
     @flag_all(count.sources, :count_past_end(id, count.value))
 
     // This claims no bytes, or one wild length would seem to explain all the rest of the file.
     if not @is_confirmed(id, count) { fail Stop.past_end }
   }
 
-  @read_fixed(id, count.value)
+  @read_fixed(id, count.value, bound)
 }
 
 fn Decoder.is_confirmed(self, id: FieldId, count: Amount) -> Bool {
   @confirmed.has(Extent.new(@file, id, count.value))
 }
 
-fn Decoder.read_record(edit self, id: FieldId, record: RecordId) {
+fn Decoder.read_record(edit self, id: FieldId, record: RecordId, bound: Bound) {
   proved require @has_just_opened(id) and @file.declared_type(id) == :record(record)
   claim @goes_on_from(old self, id) and @is_after_parts_of(id)
   claim @ends_inside(Int(id))
@@ -433,11 +475,18 @@ fn Decoder.read_record(edit self, id: FieldId, record: RecordId) {
     invariant @file.fields[id].part_count == position and @file.problems == old @file.problems
 
     type_id = @file.layout.records[record].members[position].type_id
-    @read_field(type_id, Slot { parent: id, position, scope: id })
+    @read_field(type_id, Slot { parent: id, position, scope: id, bound })
   }
 }
 
-fn Decoder.read_list(edit self, id: FieldId, item: TypeId, amount: Amount?, scope: FieldId) {
+fn Decoder.read_list(
+  edit self,
+  id: FieldId,
+  item: TypeId,
+  amount: Amount?,
+  scope: FieldId,
+  bound: Bound,
+) {
   proved require @has_just_opened(id)
     and @file.declared_type(id) is some(:list(declared, _))
     and declared == item
@@ -476,12 +525,16 @@ fn Decoder.read_list(edit self, id: FieldId, item: TypeId, amount: Amount?, scop
     (old self).is_confirmed(id, count) or @items_begin_within_limit(id)
   }
 
-  is_limited =
-    amount is some(wanted) and wanted.is_wild(@bytes_left()) and not @is_confirmed(id, wanted)
+  is_limited = if amount is some(wanted) {
+    wanted.is_wild(@room(bound)) and not @is_confirmed(id, wanted)
+  } else {
+    bound.is_wild
+  }
+
   met_before = @fields_met()
 
   // Each item that's followed by another takes a byte, so the file bounds any count.
-  for position in 0..=@bytes_left() {
+  for position in 0..=@room(bound) {
     invariant @goes_on_from(old self, id) and @is_after_parts_of(id)
     invariant @file.fields[id].part_count == position and old @at + position <= @at
 
@@ -493,7 +546,7 @@ fn Decoder.read_list(edit self, id: FieldId, item: TypeId, amount: Amount?, scop
 
     invariant if is_limited { @items_begin_within_limit(id) }
 
-    is_done = if amount is some(count) { position == count.value } else { @bytes_left() == 0 }
+    is_done = if amount is some(count) { position == count.value } else { @room(bound) == 0 }
     if is_done { return }
 
     if is_limited and @fields_met() - met_before >= @wild_limit {
@@ -501,7 +554,7 @@ fn Decoder.read_list(edit self, id: FieldId, item: TypeId, amount: Amount?, scop
     }
 
     start = @at
-    @read_field(item, Slot { parent: id, position, scope }) catch Stop(stop) {
+    @read_field(item, Slot { parent: id, position, scope, bound }) catch Stop(stop) {
       // A wild count makes items out of other data, which may go wrong before the end of the file.
       return @stop_list(id, amount, stop)
     }
@@ -520,7 +573,7 @@ fn Decoder.stop_list(edit self, id: FieldId, amount: Amount?, stop: Stop) {
   fail stop
 }
 
-// Works out the count of the field `id`. Returns none for the rest of the file.
+// Works out the count of the field `id`. Returns none for `[*]`.
 fn Decoder.amount(edit self, id: FieldId, count: Count, scope: FieldId) -> Amount? {
   :sum(terms) = count else return none
   amount = counts.evaluate(@file, terms, scope) catch e {

@@ -46,7 +46,7 @@ pub fn value(file: Document, id: FieldId) -> Text {
       file.whole_items(id).with_noun("whole item", "whole items")
     :list(_, _) if bytes.is_empty() => "empty"
     :list(_, _) => field.part_count.with_noun("item", "items")
-    :choice(_) => "(unreadable)"
+    :choice(_) | :window(_, _) => "(unreadable)"
     _ if not field.is_complete() => "(unreadable)"
     :int(format) => "{format.read(bytes)}"
     :offset(offset) => "{offset.format.read(bytes)}"
@@ -97,14 +97,18 @@ pub fn byte_count(size: Int) -> Text {
 // What's wrong, worded to follow the flagged field's name.
 pub fn problem(file: Document, flagged: Problem) -> Text {
   match flagged.fault {
-    :cut_off => "cut off by the end of the file"
+    :cut_off => "cut off by {end_name(file.window_ends.get(flagged.field))}"
     :count_past_end(counted, count) =>
-      "count runs past the end of the file{shortfall(file, counted, count)}"
+      "count runs past {end_name(file.window_ends.get(counted))}{shortfall(file, counted, count)}"
     :count_unmet(counted, count) =>
       "only {file.fields[counted].part_count - 1} of {count} items could be decoded"
     :count_negative(counted, count) => "negative count: {name(file, counted)} would have {count}"
     :count_overflows(counted) => "the count of {name(file, counted)} is too large to work out"
     :count_missing(count) => "its count, {count}, hasn't been decoded"
+    :window_past_end(inner, size, outer_end) =>
+      "size runs past {end_name(outer_end)}{window_shortfall(file, inner, size, outer_end)}"
+    :window_too_small(inner, size) =>
+      "{name(file, inner)} runs past the end of its window of {byte_count(Int(size))}"
     :tag_missing(tag) => "its tag, {tag}, hasn't been decoded"
     :tag_unmatched(choice) => "{name(file, choice)} has no case for {value(file, flagged.field)}"
     :too_deep => "nested too deeply to decode"
@@ -118,15 +122,37 @@ pub fn problem(file: Document, flagged: Problem) -> Text {
   }
 }
 
+fn end_name(window_end: Size?) -> Str {
+  if window_end is none { "the end of the file" } else { "the end of the window" }
+}
+
 fn shortfall(file: Document, counted: FieldId, count: i128) -> Text {
-  field = file.fields[counted]
   if file.type_of(counted) is not :list(_, _) {
-    return ": {file.bytes.size - field.start} of {count} bytes fit"
+    return bytes_that_fit(file, counted, count, file.window_ends.get(counted))
   }
 
   whole = file.whole_items(counted)
-  if whole < field.part_count { return ": {whole} of {count} items fit" }
+  if whole < file.fields[counted].part_count {
+    ": {whole} of {count} items fit"
+  } else {
+    items_shown(whole)
+  }
+}
 
-  // It stopped at the limit for a wild count. With a dash, a million items just fit in 80 columns.
-  "—only the first {if whole == 1 { "item is" } else { "{whole} items are" }} shown"
+// A window's size stands for the count of a `[*]` that it makes wild.
+fn window_shortfall(file: Document, inner: FieldId, size: i128, outer_end: Size?) -> Text {
+  if file.shortened_list(inner) is some(list) and file.type_of(list) is :list(_, :rest) {
+    items_shown(file.whole_items(list))
+  } else {
+    bytes_that_fit(file, inner, size, outer_end)
+  }
+}
+
+fn bytes_that_fit(file: Document, id: FieldId, size: i128, window_end: Size?) -> Text {
+  ": {(window_end else file.bytes.size) - file.fields[id].start} of {size} bytes fit"
+}
+
+// For a list that stopped at the limit. With a dash, a million items just fit in 80 columns.
+fn items_shown(count: Int) -> Text {
+  "—only the first {if count == 1 { "item is" } else { "{count} items are" }} shown"
 }

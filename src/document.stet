@@ -17,6 +17,8 @@ pub type Document {
   // A part of a record or a list that an offset had reached already only stands for that original.
   // It has no parts, and claims no bytes.
   pub readonly originals: Map<FieldId, FieldId> = Map(),
+  // For each field that stopped inside a window, where that window ends.
+  pub readonly window_ends: Map<FieldId, Size> = Map(),
 }
   // Every field is inside the file.
   claim every field in @fields { field.start <= field.end <= @bytes.size }
@@ -59,6 +61,7 @@ pub type Document {
       and every problem in old @problems { @problems.has(problem) }
   }
 
+// A field in a window or a choice has the type inside them.
 pub data Field {
   type_id: TypeId,
   parent: FieldId?,
@@ -68,7 +71,11 @@ pub data Field {
   after: Size,  // the index of the first later field that isn't inside this one
   part_count: Size = 0,
   state: State = :open,
+  casing: Casing,
 }
+
+// The outermost window in a field's written type, if there is one.
+pub type Casing = bare | fits(end: Size) | overruns
 
 // A field is open only while the decoder is reading it.
 pub type State = open | complete | stopped(Stop)
@@ -84,9 +91,26 @@ pub fn Field.stop(self) -> Stop? {
   if @state is :stopped(stop) { stop } else { none }
 }
 
+// Where the next part of its record or list starts.
+pub fn Field.outer_end(self) -> Size {
+  if @casing is :fits(end) { end } else { @end }
+}
+
+// Why the record or the list that it's in has to stop, if it does.
+pub fn Field.outer_stop(self) -> Stop? { @casing.passes_on(@stop()) }
+
+pub fn Casing.passes_on(self, stop: Stop?) -> Stop? {
+  match (self, stop) {
+    (:bare, _) | (_, some(:too_deep)) | (:overruns, some(:shortened)) => stop
+    (:fits(_), _) => none
+    (:overruns, _) => :past_end
+  }
+}
+
 pub data Problem { field: FieldId, fault: Fault }
 
-// `counted` is the list or the string that the flagged field gives the count of.
+// `counted` is the list or the string that the flagged field gives the count of, and `inner` is the
+// field in the window that it gives the size of. `outer_end` is that of a window around that one.
 pub type Fault =
   | cut_off
   | count_past_end(counted: FieldId, count: i128)
@@ -94,6 +118,8 @@ pub type Fault =
   | count_negative(counted: FieldId, count: i128)
   | count_overflows(counted: FieldId)
   | count_missing(path: Text)
+  | window_past_end(inner: FieldId, size: i128, outer_end: Size?)
+  | window_too_small(inner: FieldId, size: i128)
   | tag_missing(path: Text)
   | tag_unmatched(choice: FieldId)
   | too_deep
@@ -183,12 +209,13 @@ pub fn Document.open(
   parent: FieldId?,
   position: Size,
   start: Size,
+  casing: Casing,
 ) -> FieldId {
   proved require start <= @bytes.size
   proved require placement.belongs(@layout, @fields, @fields.size, type_id, parent, position, start)
 
   index = @fields.size
-  @fields.push(Field { type_id, parent, position, start, end: start, after: index + 1 })
+  @fields.push(Field { type_id, parent, position, start, end: start, after: index + 1, casing })
   if parent is some(id) and @fields[id].state is :open { @fields[id].part_count += 1 }
   FieldId.at(@fields, index)
 }
@@ -217,6 +244,8 @@ pub fn Document.close_as(edit self, id: FieldId, original: FieldId) {
 pub fn Document.set_target(edit self, offset: FieldId, target: FieldId) {
   @targets[offset] = target
 }
+
+pub fn Document.set_window_end(edit self, id: FieldId, end: Size) { @window_ends[id] = end }
 
 pub fn Document.flag(edit self, field: FieldId, take fault: Fault) {
   @problems.push(Problem { field, fault })
@@ -272,13 +301,26 @@ pub fn Document.member(self, id: FieldId, name: Str) -> FieldId? {
   FieldId.at(@fields, index)
 }
 
-// How many of a list's items were read in full. Only the last can be damaged.
+// How many of a list's items were read in full. Only the last can be damaged, outside a window.
 pub fn Document.whole_items(self, id: FieldId) -> Int {
-  list = @original(id)
-  var last = FieldId.at(@fields, @fields[list].after - 1)
-  if last == list { return 0 }
-  while @fields[last].parent is some(parent) and parent != list { last = parent }
-  @fields[last].position + Int(@fields[last].is_complete())
+  last = @fields[@last_part(id) else return 0]
+  last.position + Int(last.outer_stop() is none)
+}
+
+fn Document.last_part(self, id: FieldId) -> FieldId? {
+  holder = @original(id)
+  var last = FieldId.at(@fields, @fields[holder].after - 1)
+  if last == holder { return none }
+  while @fields[last].parent is some(parent) and parent != holder { last = parent }
+  last
+}
+
+// The list that reached the limit for a wild count, if that's what stopped this field.
+pub fn Document.shortened_list(self, id: FieldId) -> FieldId? {
+  if @fields[id].stop() != :shortened { return none }
+  var found = id
+  while @last_part(found) is some(last) and @fields[last].outer_stop() is not none { found = last }
+  found
 }
 
 // The last place for a cursor. In an empty file that's 0.

@@ -30,6 +30,7 @@ pub type Type =
   | list(TypeId, Count)
   | offset(Offset)
   | choice(Choice)
+  | window(TypeId, Count)
 
 pub data Choice { tag: FieldPath, cases: List<Case> }
 
@@ -48,7 +49,7 @@ pub data Offset {
 // What an offset is measured from: the start of the file, of its own record, or of itself.
 pub type Base = file | record | here
 
-// `rest` is as many as there are before the end of the file.
+// `rest` is as many as there are before the end of the file or the window. It's no window's size.
 pub type Count = rest | sum(List<Term>)
 pub data Term { is_subtracted: Bool, factors: List<Factor> }
 pub type Factor = number(i128) | field(FieldPath)
@@ -76,7 +77,7 @@ pub fn Layout.id_of(edit self, wanted: Type) -> TypeId {
 fn are_alike(shapes: [TypeId], one: Type, other: Type) -> Bool {
   match (one, other) {
     (:text(a), :text(b)) | (:bytes(a), :bytes(b)) => (a is :rest) == (b is :rest)
-    (:list(item, a), :list(other_item, b)) =>
+    (:list(item, a), :list(other_item, b)) | (:window(item, a), :window(other_item, b)) =>
       (a is :rest) == (b is :rest) and have_one_shape(shapes, item, other_item)
     (:offset(a), :offset(b)) =>
       Offset { ..a, target: b.target } == b and have_one_shape(shapes, a.target, b.target)
@@ -109,13 +110,17 @@ pub fn Layout.top_type(self) -> TypeId { TypeId.at(@types, 0) }
 pub fn Record.find(self, name: Str) -> Int? { @members.find_where(member => member.name == name) }
 
 pub fn Type.count(self) -> read Count? {
-  if self is :text(count) | :bytes(count) | :list(_, count) { count } else { none }
+  if self is :text(count) | :bytes(count) | :list(_, count) | :window(_, count) {
+    count
+  } else {
+    none
+  }
 }
 
-// What a list holds, or an offset leads to.
+// What a list or a window holds, or an offset leads to.
 pub fn Type.inner(self) -> TypeId? {
   match self {
-    :list(item, _) => item
+    :list(item, _) | :window(item, _) => item
     :offset(offset) => offset.target
     else => none
   }
@@ -129,6 +134,7 @@ pub fn Layout.target_shapes(self) -> Set<TypeId> {
     match each {
       :offset(offset) => targets.add(offset.target)
       :choice(choice) if is_target => targets.extend(choice.cases.map(case => case.type_id))
+      :window(inner, _) if is_target => targets.add(inner)
       else => {}
     }
   }
@@ -145,12 +151,14 @@ pub fn Layout.type_name(self, id: TypeId) -> Text {
     :bytes(count) => "bytes[{count.source()}]"
     :cstring => "cstring"
     :record(record) => @records[record].name
-    :list(item, count) if @types[item] is :offset(_) => "({@type_name(item)})[{count.source()}]"
+    :list(item, count) if @types[item] is :offset(_) | :window(_, _) =>
+      "({@type_name(item)})[{count.source()}]"
     :list(item, count) => "{@type_name(item)}[{count.source()}]"
     :offset(offset) => {
       base = if offset.base is :file { "" } else { " from {offset.base.name}" }
       "{offset.format.name()}{base} -> {@type_name(offset.target)}"
     }
+    :window(inner, size) => "sized[{size.source()}] {@type_name(inner)}"
     :choice(choice) => "match {choice.tag.join(".")} \{…}"
   }
 }

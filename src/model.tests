@@ -391,6 +391,8 @@ fn real_flags(file: Document) -> Set<Text> {
       :count_negative(_, _) => "negative"
       :count_overflows(_) => "overflows"
       :count_missing(_) | :tag_missing(_) => "missing"
+      :window_past_end(_, _, _) => "overruns"
+      :window_too_small(_, _) => "too small"
       :tag_unmatched(_) => "unmatched"
       :offset_outside(_) => "outside"
       :too_deep | :not_followed => "beyond a limit"

@@ -147,6 +147,7 @@ fn Parser.single_type(edit self, place: Place) -> TypeId {
     "cstring" => :cstring
     "offset" => :offset(@offset(place))
     "match" if @is_at_tag() => :choice(@choice(place))
+    "sized" if @input.skip_to_token() == '[' => @window_or_list(place, at)
     else => number_type(name, @order) else :record(@record_named(name, at))
   }
 
@@ -192,6 +193,27 @@ fn Parser.offset(edit self, place: Place) -> Offset {
 
   target = @full_type(Place { ..place, is_behind_offset: true })
   Offset { format, target, base, is_nullable, is_circular }
+}
+
+// With no type after it, `sized[N]` is a list of a record that's named `sized`.
+fn Parser.window_or_list(edit self, place: Place, at: Size) -> Type {
+  count_at = @input.offset()
+  count = @count(place)
+  if not @is_at_type() {
+    return :list(@layout.id_of(:record(@record_named("sized", at))), count)
+  }
+
+  if count is :rest { fail @input.error_at(count_at, "a window's size can't be *") }
+  :window(@full_type(place), count)
+}
+
+// Commas are optional, so the next word may instead begin a field, a case or a record.
+fn Parser.is_at_type(self) -> Bool {
+  var ahead = copy @input
+  word = ahead.eat_word(name_chars)
+  if word.is_empty() { return ahead.eat_token("(") }
+  if ahead.eat_token(":") { return false }
+  not (word == "record" and not ahead.eat_word(name_chars).is_empty() and ahead.eat_token("\{"))
 }
 
 // A record may be named `match`, but then no name and brace come after it.
@@ -336,6 +358,7 @@ fn Parser.named_type(self, mention: Mention) -> Type {
       fail @input.error_at(at, "there's no field named {path.join(".")}")
     }
 
+    while found is :window(inner, _) { found = @layout.types[inner] }
     if found is :choice(_) {
       fail @input.error_at(
         at,

@@ -94,3 +94,19 @@ test "fields and records may be named match or else" {
     `record: u8 v: match record { 1: match else: else } record match {} record else {}`
   ) == `record: u8, v: match record {…}`
 }
+
+test "a window holds the whole type that follows" {
+  expect described("n: u8 a: sized[n + 1] u8[2] b: (sized[2] (u8))[n]")
+    == "n: u8, a: sized[n + 1] u8[2], b: (sized[2] u8)[n]"
+  expect mistake("a: sized[*] u8") == "1:9: a window's size can't be *"
+}
+
+test "fields and records may be named sized" {
+  source = `
+    sized: sized[2] a: sized[*], b: sized[1][2] c: sized d: sized[3]
+    record sized { e: (sized[0]) f: sized[0] }
+    `
+  expect described(source) == "sized: sized[2], a: sized[*], b: sized[1][2], c: sized, d: sized[3]"
+  expect described(`a: sized[2] record b: sized[2] sized record record {} record sized {}`)
+    == "a: sized[2] record, b: sized[2] sized"
+}

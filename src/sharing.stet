@@ -3,32 +3,32 @@
 import ./choices
 import ./counts
 import ./document { Document, Field, FieldId, Problem }
+import ./framing { Bound, Frame }
 import ./layout { Layout, TypeId }
 
 // `context` is every number from outside the field that decides how it's read.
-pub data Key { shape: TypeId, start: Size, context: List<i128> = [] }
+pub data Key { shape: TypeId, start: Size, bound: Bound, context: List<i128> = [] }
 
 // The record `scope` uses a field that was read already, perhaps by other counts than its type has.
 pub data Sharer { field: FieldId, type_id: TypeId, scope: FieldId }
 
 // Returns none if a count or a tag can't be used, so that the field is read by itself, and flagged.
-pub fn identify(file: Document, type_id: TypeId, start: Size, scope: FieldId) -> Key? {
+pub fn identify(file: Document, frame: Frame, scope: FieldId) -> Key? {
   claim if result is some(key) {
-    file.layout.shapes.get(Int(type_id)) == key.shape and key.start == start
+    file.layout.shapes.get(Int(frame.type_id)) == key.shape and key.start == frame.start
   }
 
-  var key = Key { shape: file.layout.shape(type_id), start }, current = type_id
+  var key = Key { shape: file.layout.shape(frame.type_id), start: frame.start, bound: frame.bound }
+  var current = frame.type_id
 
   // A type can hold itself only through a record, so this meets no type twice.
   for _ in file.layout.types {
     if file.layout.types[current].count() is some(:sum(terms)) {
-      amount = counts.evaluate(file, terms, scope) catch _ { return none }
-      if amount.value < 0 { return none }
-      key.context.push(amount.value)
+      key.context.push((try counts.usable(file, terms, scope)).value)
     }
 
     match file.layout.types[current] {
-      :list(item, _) => current = item
+      :list(item, _) | :window(item, _) => current = item
       :offset(offset) => {
         if offset.base is :record { key.context.push(file.fields[scope].start) }
         current = offset.target
