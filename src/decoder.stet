@@ -11,6 +11,7 @@ import ./counts { Amount }
 import ./document { Casing, Document, Fault, Field, FieldId, Problem, Stop }
 import ./framing { Bound, Frame }
 import ./layout { Choice, Count, Layout, Offset, RecordId, TypeId }
+import ./leeway { Leeway }
 import ./placement
 import ./sharing { Key, Sharer }
 
@@ -30,9 +31,11 @@ type Decoder {
   wild_limit: Size,
   confirmed: Set<Extent>,
   at: Size = 0,
-  adopted_parts: Size = 0,  // how many fields are inside the originals that have been adopted
+  leeway: Leeway = Leeway {},  // of the field that's being read
+  adopted_parts: Size = 0,     // how many fields are inside the originals that have been adopted
   target_shapes: Set<TypeId>,
-  known: Map<Key, Known> = Map(),  // the fields of those shapes that have been read
+  known: Map<Key, Known> = Map(),                  // the fields of those shapes that have been read
+  later_readings: Map<Key, List<Leeway>> = Map(),  // by the key of the first, in order
   links: List<Link> = [],
   sharers: List<Sharer> = [],
 }
@@ -63,7 +66,7 @@ type Slot {
 
 // A field is loose if only offsets have reached it. One record or list may still take it as a part.
 // If a second does, the two overlap. `parts` is how many fields are inside it, at any depth.
-type Known { field: FieldId, is_loose: Bool, parts: Size }
+type Known { field: FieldId, is_loose: Bool, parts: Size, leeway: Leeway }
 
 // An offset that has been read. These wait in a queue, so that a chain of any length needs no
 // stack.
@@ -223,7 +226,8 @@ fn Decoder.follow(edit self, link: Link) -> Size {
 
   @at = start
   frame = @frame(link.offset.target, slot)
-  if sharing.identify(@file, frame, link.scope) is some(key) and @known.get(key) is some(known) {
+  if sharing.identify(@file, frame, link.scope) is some(key)
+      and @known.get(@reading(key, frame.bound)) is some(known) {
     target = known.field
     @flag_windows(frame, target)
     @connect(link.field, target, frame.casing)
@@ -299,24 +303,42 @@ fn Decoder.read_field(edit self, written: TypeId, slot: Slot) {
     none
   }
 
-  is_adopted = identity is some(key) and @adopt(id, key, scope)
+  outer_leeway = replace(edit @leeway, Leeway {})
+  is_adopted = identity is some(key) and @adopt(id, @reading(key, frame.bound), scope)
   if not is_adopted {
     met_before = @fields_met()
     @read_and_close(id, scope, frame.bound)
-    if identity is some(key) and not @known.has(key) {
-      // Reading the field's parts didn't move it, so its key still describes it.
-      prove @file.fields[id].start == key.start and @has_shape(id, key.shape)
-      @known[key] = Known {
-        field: id,
-        is_loose: slot.is_target,
-        parts: Size(@fields_met() - met_before),
-      }
+    if identity is some(key) {
+      parts = Size(@fields_met() - met_before)
+      @remember(
+        key,
+        Known { field: id, is_loose: slot.is_target, parts, leeway: @leeway },
+        frame.bound,
+      )
     }
   }
 
+  own_leeway = replace(edit @leeway, outer_leeway)
+  @leeway.add_part(own_leeway, frame)
   @flag_windows(frame, id)
   @at = @file.fields[id].outer_end()
   if @file.fields[id].outer_stop() is some(reason) { fail reason }
+}
+
+// The key of the known field that would be read the same under this bound, or else an unused key.
+fn Decoder.reading(self, first: Key, bound: Bound) -> Key {
+  known = @known.get(first) else return first
+  if known.leeway.allows(bound) { return first }
+
+  later = @later_readings.get(first) else return Key { ..first, reading: 1 }
+  Key { ..first, reading: u32(1 + (later.find_where(each => each.allows(bound)) else later.size)) }
+}
+
+fn Decoder.remember(edit self, first: Key, known: Known, bound: Bound) {
+  key = @reading(first, bound)
+  if @known.has(key) { return }
+  if key.reading > 0 { @later_readings.get_or_insert(first, []).push(known.leeway) }
+  @known[key] = known
 }
 
 // How a field of this written type is read, if it starts here.
@@ -350,6 +372,7 @@ fn Decoder.read_and_close(edit self, id: FieldId, scope: FieldId, bound: Bound) 
   }
 
   @file.close(id, @at, stop)
+  @leeway.depend_on(@at, 0, bound)
 }
 
 // Makes a new field stand for a loose one that has the same key, if there is one.
@@ -364,6 +387,7 @@ fn Decoder.adopt(edit self, id: FieldId, key: Key, scope: FieldId) -> Bool {
 
   original = known.field
   @adopted_parts += known.parts
+  @leeway = known.leeway
   @file.close_as(id, original)
   @share(key, Sharer { field: original, type_id: @file.fields[id].type_id, scope })
   true
@@ -422,6 +446,7 @@ fn Decoder.read_fixed(edit self, id: FieldId, size: i128, bound: Bound) {
   proved require size >= 0
 
   if size > @room(bound) {
+    @leeway.end_at(bound)
     @at = bound.end
     @file.flag(id, :cut_off)
     fail Stop.past_end
@@ -441,11 +466,14 @@ fn Decoder.read_string(edit self, id: FieldId, amount: Amount?, bound: Bound) {
   }
 
   count = amount else {
+    @leeway.is_wild = bound.is_wild
     if bound.is_wild { fail Stop.past_end }  // The window's size is what's flagged.
+    @leeway.end_at(bound)
     return @read_fixed(id, @room(bound), bound)
   }
 
   if count.is_wild(@room(bound)) {
+    @leeway.depend_on(@at, count.value, bound)
     @flag_all(count.sources, :count_past_end(id, count.value))
 
     // This claims no bytes, or one wild length would seem to explain all the rest of the file.
@@ -525,13 +553,8 @@ fn Decoder.read_list(
     (old self).is_confirmed(id, count) or @items_begin_within_limit(id)
   }
 
-  is_limited = if amount is some(wanted) {
-    wanted.is_wild(@room(bound)) and not @is_confirmed(id, wanted)
-  } else {
-    bound.is_wild
-  }
-
   met_before = @fields_met()
+  var has_reached_limit = false
 
   // Each item that's followed by another takes a byte, so the file bounds any count.
   for position in 0..=@room(bound) {
@@ -544,13 +567,13 @@ fn Decoder.read_list(
       @at == old @at + position * width
     }
 
-    invariant if is_limited { @items_begin_within_limit(id) }
+    invariant has_reached_limit or @items_begin_within_limit(id)
 
-    is_done = if amount is some(count) { position == count.value } else { @room(bound) == 0 }
-    if is_done { return }
+    if not @has_item_at(position, amount, bound) { return }
 
-    if is_limited and @fields_met() - met_before >= @wild_limit {
-      return @stop_list(id, amount, :shortened)
+    if not has_reached_limit and @fields_met() - met_before >= @wild_limit {
+      has_reached_limit = true
+      if @is_limited(id, amount, bound) { return @stop_list(id, amount, :shortened) }
     }
 
     start = @at
@@ -562,6 +585,25 @@ fn Decoder.read_list(
     // The items after one that has no bytes would be just the same.
     if @at == start { return }
   }
+}
+
+fn Decoder.has_item_at(edit self, position: Int, amount: Amount?, bound: Bound) -> Bool {
+  if amount is some(count) { return position != count.value }
+  @leeway.depend_on(@at, 1, bound)
+  @room(bound) > 0
+}
+
+// Whether a list that has reached the limit stops there.
+fn Decoder.is_limited(edit self, id: FieldId, amount: Amount?, bound: Bound) -> Bool {
+  count = amount else {
+    @leeway.is_wild = bound.is_wild
+    return bound.is_wild
+  }
+
+  if count.sources.is_empty() or @is_confirmed(id, count) { return false }
+  start = @file.fields[id].start
+  @leeway.depend_on(start, count.value, bound)
+  count.is_wild(bound.end - start)
 }
 
 fn Decoder.stop_list(edit self, id: FieldId, amount: Amount?, stop: Stop) {

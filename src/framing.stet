@@ -11,7 +11,7 @@ pub data Bound { end: Size, is_window: Bool = false, is_wild: Bool = false }
 
 pub fn Bound.of_file(file: Document) -> Bound { Bound { end: file.bytes.size } }
 
-pub data Window { size: Amount, fits: Bool, outer: Bound }
+pub data Window { size: Amount, fits: Bool, is_wild: Bool, outer: Bound }
 
 // The outermost of the windows is first.
 pub data Frame {
@@ -40,9 +40,10 @@ pub fn Frame.unwrap(edit self, file: Document, scope: FieldId) {
 
 fn Frame.enter(edit self, take size: Amount) {
   (outer, fits) = (@bound, size.value <= @bound.end - @start)
+  is_wild = size.is_wild(outer.end - @start)
   if fits {
     @bound = Bound { end: Size(@start + size.value), is_window: true }
-  } else if not size.sources.is_empty() {
+  } else if is_wild {
     @bound.is_wild = true
   }
 
@@ -50,7 +51,7 @@ fn Frame.enter(edit self, take size: Amount) {
     @casing = if fits { :fits(@bound.end) } else { :overruns }
   }
 
-  @windows.push(Window { size, fits, outer })
+  @windows.push(Window { size, fits, is_wild, outer })
 }
 
 // A window that doesn't fit, or whose contents don't fit in it.

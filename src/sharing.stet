@@ -3,11 +3,12 @@
 import ./choices
 import ./counts
 import ./document { Document, Field, FieldId, Problem }
-import ./framing { Bound, Frame }
+import ./framing { Frame }
 import ./layout { Layout, TypeId }
 
-// `context` is every number from outside the field that decides how it's read.
-pub data Key { shape: TypeId, start: Size, bound: Bound, context: List<i128> = [] }
+// `context` is every number from outside the field that decides how it's read. The ends of windows
+// may still make several fields of it, and `reading` numbers those.
+pub data Key { shape: TypeId, start: Size, context: List<i128> = [], reading: u32 = 0 }
 
 // The record `scope` uses a field that was read already, perhaps by other counts than its type has.
 pub data Sharer { field: FieldId, type_id: TypeId, scope: FieldId }
@@ -18,7 +19,7 @@ pub fn identify(file: Document, frame: Frame, scope: FieldId) -> Key? {
     file.layout.shapes.get(Int(frame.type_id)) == key.shape and key.start == frame.start
   }
 
-  var key = Key { shape: file.layout.shape(frame.type_id), start: frame.start, bound: frame.bound }
+  var key = Key { shape: file.layout.shape(frame.type_id), start: frame.start }
   var current = frame.type_id
 
   // A type can hold itself only through a record, so this meets no type twice.
