@@ -9,7 +9,7 @@ import ./circles
 import ./confirmation { Extent }
 import ./counts { Amount }
 import ./document { Casing, Document, Fault, Field, FieldId, Problem, Stop }
-import ./framing { Bound, Frame }
+import ./framing { Bound, Breach, Frame }
 import ./layout { Choice, Count, Layout, Offset, RecordId, TypeId }
 import ./leeway { Leeway }
 import ./placement
@@ -38,6 +38,7 @@ type Decoder {
   later_readings: Map<Key, List<Leeway>> = Map(),  // by the key of the first, in order
   links: List<Link> = [],
   sharers: List<Sharer> = [],
+  breaches: List<Breach> = [],
 }
   claim @at <= @file.bytes.size
   claim every key, known in @known {
@@ -95,7 +96,7 @@ pub fn decode(
   }
 
   var decoder = read_file(layout, bytes, spare_reads, wild_limit)
-  var problems = sharing.missed_problems(decoder.file, decoder.sharers)
+  var problems = sharing.missed_problems(decoder.file, decoder.sharers, decoder.breaches)
   for offset in circles.find(decoder.file) {
     problems.push(Problem { field: offset, fault: :circular })
   }
@@ -123,7 +124,7 @@ fn read_file(
     top = Slot { parent: none, scope: none, bound: Bound.of_file(decoder.file) }
     decoder.read_tree(decoder.file.layout.top_type(), top)
     decoder.follow_links(spare_reads)
-    found = confirmation.find(decoder.file, decoder.sharers)
+    found = confirmation.find(decoder.file, decoder.sharers, decoder.breaches)
     if confirmed.has_all(found) { return decoder }
 
     confirmed.add_all(found)
@@ -229,7 +230,7 @@ fn Decoder.follow(edit self, link: Link) -> Size {
   if sharing.identify(@file, frame, link.scope) is some(key)
       and @known.get(@reading(key, frame.bound)) is some(known) {
     target = known.field
-    @flag_windows(frame, target)
+    @breaches.append(frame.breaches(@file, link.field, target))
     @connect(link.field, target, frame.casing)
     @share(key, Sharer { field: target, type_id: frame.type_id, scope: link.scope })
     return 0
@@ -343,19 +344,17 @@ fn Decoder.remember(edit self, first: Key, known: Known, bound: Bound) {
 
 // How a field of this written type is read, if it starts here.
 fn Decoder.frame(self, written: TypeId, slot: Slot) -> Frame {
-  var frame = Frame { type_id: written, start: @at, bound: slot.bound }
-  if slot.scope is some(scope) { frame.unwrap(@file, scope) }
-  frame
+  if slot.scope is some(scope) and @file.layout.types[written] is :window(_, _) | :choice(_) {
+    Frame.new(@file, framing.unwrap(@file, written, scope), @at, slot.bound, @confirmed)
+  } else {
+    Frame { type_id: written, start: @at, bound: slot.bound }
+  }
 }
 
-// A window whose size is only numbers isn't flagged for what's inside it, which has its own flag.
 fn Decoder.flag_windows(edit self, frame: Frame, inner: FieldId) {
-  for breach in frame.breaches(@file, inner) {
-    if breach.window.fits {
-      @flag_all(breach.window.size.sources, breach.fault())
-    } else {
-      @flag_count(inner, breach.window.size.sources, breach.fault())
-    }
+  for breach in frame.breaches(@file, @file.fields[inner].parent, inner) {
+    for problem in breach.problems() { @file.flag(problem.field, problem.fault) }
+    @breaches.push(breach)
   }
 }
 

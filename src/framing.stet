@@ -1,17 +1,19 @@
 // A window or a choice makes no field of its own. This finds the type inside them, which the field
 // is read as, and how far it may be read.
 import ./choices
+import ./confirmation { Extent }
 import ./counts { Amount }
-import ./document { Casing, Document, Fault, FieldId }
+import ./document { Casing, Document, Fault, FieldId, Problem }
 import ./layout { TypeId }
 
 // Where reading has to stop: at the end of the file, or of the nearest window that fits. It's wild
-// inside a window that runs past it, if that one's size names a field.
+// inside a wild window that runs past it.
 pub data Bound { end: Size, is_window: Bool = false, is_wild: Bool = false }
 
 pub fn Bound.of_file(file: Document) -> Bound { Bound { end: file.bytes.size } }
 
-pub data Window { size: Amount, fits: Bool, is_wild: Bool, outer: Bound }
+// It's wild if it doesn't fit, and its size names a field and isn't confirmed.
+pub data Window { type_id: TypeId, size: Amount, fits: Bool, is_wild: Bool, outer: Bound }
 
 // The outermost of the windows is first.
 pub data Frame {
@@ -22,51 +24,77 @@ pub data Frame {
   windows: List<Window> = [],
 }
 
+// `sizes` has each window that's around the type, from the outside in.
+pub data Unwrapped { type_id: TypeId, sizes: List<(TypeId, Amount)> = [] }
+
 // Goes in as far as it can. It stops at a choice that has no case to read, and at a window whose
 // size can't be used.
-pub fn Frame.unwrap(edit self, file: Document, scope: FieldId) {
+pub fn unwrap(file: Document, written: TypeId, scope: FieldId) -> Unwrapped {
+  var found = Unwrapped { type_id: written }
   for _ in file.layout.types {
-    match file.layout.types[@type_id] {
+    match file.layout.types[found.type_id] {
       :choice(choice) =>
-        @type_id = choice.cases[choices.pick(file, choice, scope) else return].type_id
+        found.type_id = choice.cases[choices.pick(file, choice, scope) else break].type_id
       :window(inner, :sum(terms)) => {
-        @enter(counts.usable(file, terms, scope) else return)
-        @type_id = inner
+        found.sizes.push((found.type_id, counts.usable(file, terms, scope) else break))
+        found.type_id = inner
       }
-      else => return
+      else => break
     }
   }
+
+  found
 }
 
-fn Frame.enter(edit self, take size: Amount) {
-  (outer, fits) = (@bound, size.value <= @bound.end - @start)
-  is_wild = size.is_wild(outer.end - @start)
-  if fits {
-    @bound = Bound { end: Size(@start + size.value), is_window: true }
-  } else if is_wild {
-    @bound.is_wild = true
+pub fn Frame.new(
+  file: Document,
+  inner: Unwrapped,
+  start: Size,
+  bound: Bound,
+  confirmed: Set<Extent>,
+) -> Frame {
+  var frame = Frame { type_id: inner.type_id, start, bound }
+  for (type_id, size) in inner.sizes {
+    (outer, room) = (frame.bound, frame.bound.end - start)
+    fits = size.value <= room
+    is_wild = size.is_wild(room)
+      and not confirmed.has(Extent.of_window(file, inner.type_id, start, size.value))
+    if fits {
+      frame.bound = Bound { end: Size(start + size.value), is_window: true }
+    }
+
+    if is_wild { frame.bound.is_wild = true }
+    if frame.casing is :bare {
+      frame.casing = if fits { :fits(frame.bound.end) } else { :overruns }
+    }
+
+    frame.windows.push(Window { type_id, size, fits, is_wild, outer })
   }
 
-  if @casing is :bare {
-    @casing = if fits { :fits(@bound.end) } else { :overruns }
-  }
-
-  @windows.push(Window { size, fits, is_wild, outer })
+  frame
 }
 
-// A window that doesn't fit, or whose contents don't fit in it.
-pub data Breach { window: Window, inner: FieldId }
+// A window that doesn't fit, or whose contents don't fit in it. `holder` is the record, list or
+// offset that has the window in its type.
+pub data Breach { window: Window, holder: FieldId?, inner: FieldId }
 
 // What's wrong with the windows around a field that has been read.
-pub fn Frame.breaches(self, file: Document, inner: FieldId) -> List<Breach> {
+pub fn Frame.breaches(self, file: Document, holder: FieldId?, inner: FieldId) -> List<Breach> {
   var breaches = List<Breach>()
   var runs_past = file.fields[inner].stop() is some(:past_end | :shortened)
   for window in reverse @windows {
-    if runs_past or not window.fits { breaches.push(Breach { window, inner }) }
+    if runs_past or not window.fits { breaches.push(Breach { window, holder, inner }) }
     runs_past = not window.fits
   }
 
   breaches
+}
+
+// A window that doesn't fit is flagged itself if numbers give or confirm its size.
+pub fn Breach.problems(self) -> List<Problem> {
+  var flagged = copy @window.size.sources
+  if not @window.fits and not @window.is_wild { flagged.push(@inner) }
+  flagged.map(field => Problem { field, fault: @fault() })
 }
 
 pub fn Breach.fault(self) -> Fault {

@@ -2,8 +2,8 @@
 // Decoding each such field once is what brings a circle of offsets to an end.
 import ./choices
 import ./counts
-import ./document { Document, Field, FieldId, Problem }
-import ./framing { Frame }
+import ./document { Document, Fault, FieldId, Problem }
+import ./framing { Breach, Frame }
 import ./layout { Layout, TypeId }
 
 // `context` is every number from outside the field that decides how it's read. The ends of windows
@@ -46,30 +46,57 @@ pub fn identify(file: Document, frame: Frame, scope: FieldId) -> Key? {
   panic("a type holds itself")
 }
 
-// The flags that the sharers' counts would have had if each had read its field itself, and that
-// they don't have yet. A count may be behind an offset, so this waits until all are followed.
-pub fn missed_problems(file: Document, sharers: [Sharer]) -> List<Problem> {
-  if sharers.is_empty() or file.problems.is_empty() { return [] }
+// A string or a list that fell short of its count, or a window that's breached.
+type Lapse = count(counted: FieldId) | window(type_id: TypeId, fault: Fault)
 
-  damage = damaged_counts(file)
+// The flags that the sharers' counts and windows would have had if each had read its field itself,
+// and that they don't have yet. A count may be behind an offset, so this waits until all are
+// followed.
+pub fn missed_problems(file: Document, sharers: [Sharer], breaches: [Breach]) -> List<Problem> {
+  if (sharers.is_empty() and breaches.is_empty()) or file.problems.is_empty() { return [] }
+
   var flagged = Set.of(file.problems), missed = List<Problem>()
+  for breach in breaches {
+    for problem in breach.problems() {
+      if flagged.add(problem) { missed.push(problem) }
+    }
+  }
+
+  if sharers.is_empty() { return missed }
+  damage = damaged_counts(file, breaches)
   for sharer in sharers {
-    for counted in damage.get(sharer.field) else continue {
-      own = counterpart(file, sharer, file.fields[counted].type_id)
+    for lapse in damage.get(sharer.field) else continue {
+      own = counterpart(file, sharer, lapse.type_id(file))
       some(:sum(terms)) = file.layout.types[own].count() else continue
       amount = counts.evaluate(file, terms, sharer.scope) catch _ {
         panic("a field is shared only if its counts can be used")
       }
 
-      stop = file.fields[counted].stop() else panic("a damaged field has stopped")
       for source in amount.sources {
-        problem = Problem { field: source, fault: stop.count_fault(counted, amount.value) }
+        problem = Problem { field: source, fault: lapse.fault(file, amount.value) }
         if flagged.add(problem) { missed.push(problem) }
       }
     }
   }
 
   missed
+}
+
+fn Lapse.type_id(self, file: Document) -> TypeId {
+  match self {
+    :count(counted) => file.fields[counted].type_id
+    :window(type_id, _) => type_id
+  }
+}
+
+fn Lapse.fault(self, file: Document, count: i128) -> Fault {
+  match self {
+    :count(counted) => {
+      stop = file.fields[counted].stop() else panic("a damaged field has stopped")
+      stop.count_fault(counted, count)
+    }
+    :window(_, fault) => fault
+  }
 }
 
 // The type that's like `wanted`, among the sharer's and those that it holds, picks or leads to.
@@ -88,10 +115,19 @@ fn counterpart(file: Document, sharer: Sharer, wanted: TypeId) -> TypeId {
   panic("a sharer's type is like its field's")
 }
 
-// For each field, the strings and lists in it or behind it that fell short of their counts, with
-// one to stand for all that are alike. It looks into no record, since a record has its own counts.
-fn damaged_counts(file: Document) -> Map<FieldId, List<FieldId>> {
-  var damage = Map<FieldId, List<FieldId>>()
+// For each field, the lapses in it or behind it, with one to stand for all that are alike. It looks
+// into no record, since a record has its own counts.
+fn damaged_counts(file: Document, breaches: [Breach]) -> Map<FieldId, List<Lapse>> {
+  var damage = Map<FieldId, List<Lapse>>()
+  for breach in breaches {
+    if breach.holder is some(holder) and file.type_of(holder) is not :record(_) {
+      note(
+        file,
+        edit damage.get_or_insert(holder, []),
+        :window(breach.window.type_id, breach.fault()),
+      )
+    }
+  }
 
   // In this order a field comes after its items, its target and its original.
   var ids = List.filled_by(file.fields.size, index => FieldId.at(file.fields, index))
@@ -100,7 +136,7 @@ fn damaged_counts(file: Document) -> Map<FieldId, List<FieldId>> {
     if (file.targets.get(id) else file.originals.get(id)) is some(other) {
       pass_on(file, edit damage, other, id)
     } else if falls_short(file, id) {
-      damage.get_or_insert(id, []).push(id)
+      damage.get_or_insert(id, []).push(:count(id))
     }
 
     if file.fields[id].parent is some(parent) and file.type_of(parent) is :list(_, _) {
@@ -120,15 +156,22 @@ fn falls_short(file: Document, id: FieldId) -> Bool {
   }
 }
 
-fn pass_on(file: Document, edit damage: Map<FieldId, List<FieldId>>, from: FieldId, to: FieldId) {
-  for counted in copy (damage.get(from) else return) {
-    edit listed = damage.get_or_insert(to, [])
-    if not listed.any(each => are_alike(file.fields[each], file.fields[counted])) {
-      listed.push(counted)
-    }
+fn pass_on(file: Document, edit damage: Map<FieldId, List<Lapse>>, from: FieldId, to: FieldId) {
+  for lapse in copy (damage.get(from) else return) {
+    note(file, edit damage.get_or_insert(to, []), lapse)
   }
 }
 
-fn are_alike(one: Field, other: Field) -> Bool {
-  one.type_id == other.type_id and one.state == other.state
+fn note(file: Document, edit listed: List<Lapse>, lapse: Lapse) {
+  if not listed.any(each => are_alike(file, each, lapse)) { listed.push(lapse) }
+}
+
+fn are_alike(file: Document, one: Lapse, other: Lapse) -> Bool {
+  if one.type_id(file) != other.type_id(file) { return false }
+  match (one, other) {
+    (:count(a), :count(b)) => file.fields[a].state == file.fields[b].state
+    (:window(_, a), :window(_, b)) =>
+      (a is :window_too_small(_, _)) == (b is :window_too_small(_, _))
+    else => false
+  }
 }

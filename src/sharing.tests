@@ -88,3 +88,23 @@ test "adding 0 to some of the counts changes neither the map nor what's flagged"
     expect claims(respelled) == claims(file)
   }
 }
+
+test "each size is flagged if windows share a field, and it doesn't fit in them" {
+  written = each("sized[N] u16", "(sized[N] u16)[1]", `offset u8 -> match N { 1: sized[N] u16 }`)
+  source = pointing_at(written.replace("N", "size"), written.replace("N", "length"))
+  expect flagged(decoded(source, [1, 4, 1, 4, 5, 0, 0]))[..2] == ["a.size", "b.length"]
+}
+
+test "a size that two offsets use for one target is flagged once" {
+  source = "n: u8, a: offset u8 -> sized[n] u16, b: offset u8 -> sized[n] u16"
+  expect flagged(decoded(source, [1, 3, 3, 0, 0])) == ["n", "a→"]
+  expect flagged(decoded(source, [9, 3, 3, 0, 0])) == ["n", "a", "b"]
+}
+
+test "a number confirms the wild size of a window, whichever comes first" {
+  written = each("sized[N] u8[*]", "sized[N] bytes[*]", "(sized[N] u8[*])[1]")
+  (first, second, size) = each(("size", "9", "a.size"), ("9", "length", "b.length"))
+  source = pointing_at(written.replace("N", first), written.replace("N", second))
+  file = decoded_with_limit(source, [9, 4, 9, 4, 0, 0, 0, 0], 2)
+  expect flagged(file).has(size) and claims(file) == "11111111"
+}
