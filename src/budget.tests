@@ -138,3 +138,14 @@ test "the fields stay in proportion to the file, however its records hold one an
   // more target may be as deep as the limit.
   expect decoded_on_a_budget(source, bytes).fields.size <= 6 * 8 * bytes.size + 2 * 1000
 }
+
+test "the offsets in a damaged window wait for the sound ones after it" {
+  source = `
+    bad: sized[402] Table, name: offset u16 -> cstring
+    record Table { count: u16, rows: (offset u16 -> bytes[*])[count] }
+    `
+  bytes = concat([u16(999).le_bytes(), index_of_size(200), u16(404).le_bytes(), "a\0"])
+  file = decoded_on_a_budget(source, bytes)
+  expect file.problems.any(problem => problem.fault is :not_followed)
+  expect whole_leaves(file).has("cstring at 404")
+}

@@ -166,9 +166,18 @@ fn Decoder.enqueue(self, edit backlog: Backlog, first: Size, holder: FieldId) {
     backlog.has(index) == ((old backlog).has(index) or first <= index < @links.size)
   }
 
-  is_in_damage = not @file.fields[holder].is_complete()
+  // A window may keep damage from the holder, so this looks at each field up to the link's.
+  var seen = Int(holder), damage_end = 0
   for index in first..@links.size {
-    backlog.add(index, @file.fields[@links[index].field].type_id, is_in_damage)
+    id = @links[index].field
+    for field in @file.fields[seen..Int(id)] {
+      if not field.is_complete() or field.casing is :overruns {
+        damage_end = max(damage_end, field.after)
+      }
+    }
+
+    seen = Int(id)
+    backlog.add(index, @file.fields[id].type_id, is_in_damage: Int(id) < damage_end)
   }
 }
 
