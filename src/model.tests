@@ -5,25 +5,28 @@ import ./atlas { Atlas }
 import ./describe
 import ./document { Document, FieldId }
 import ./helpers { decoded, decoded_with_limit }
-import ./sketch { Count, Integer, Shape, Sketch, sketches }
+import ./sketch { Case, Count, Integer, Shape, Sketch, sketches }
 
 pub data Range { start: Int, end: Int }
 
-// A record in the file, by its number in the sketch and where it starts.
-data Scope { record: Int, start: Int }
+// A record in the file, by its number in the sketch and where it starts. `reading` has all else
+// that decides which of its members are read.
+data Scope { record: Int, start: Int, reading: (Int, Bool, Bool)? = none }
 
+// An integer, or the one byte of a text that may be a tag.
 data Number { value: i128, range: Range }
 type Value = number(Number) | record(Scope)
 type Ending = whole | past_end | bad_count
 
-// Where reading starts: at the top level, or at an offset's target.
-data Route { shape: Shape, start: Int, scope: Scope }
+// Where reading starts: at the top level, or at an offset's target. It has to stop at `limit`.
+data Route { shape: Shape, start: Int, scope: Scope, limit: Int, is_wild: Bool = false }
 data Jump { from: Range, is_circular: Bool, to: Route }
 
 // All that's read from one route, short of following offsets. `key` says which field it is.
 data Tree {
-  key: Text?,
-  end: Int = 0,
+  key: Text? = none,
+  last: Range = Range { start: 0, end: 0 },  // the field that was finished last
+  trace: List<Text> = [],                    // how each field was read
   ending: Ending = :whole,
   part_count: Int = 0,  // at any depth
   leaves: List<Range> = [],
@@ -34,7 +37,8 @@ data Tree {
 pub type Model {
   sketch: Sketch,
   wild_limit: Int,
-  stated: Set<Text>,  // the strings and lists whose counts are only numbers
+  stated: Set<Text>,       // the strings, lists and windows whose counts are only numbers
+  is_early: Bool = false,  // whether later fields of the top level count as unread
   values: Map<(Scope, Text), Value> = Map(),
   trees: List<(Route, Tree)> = [],
   fields: Set<Text> = Set(),
@@ -57,22 +61,37 @@ pub fn Model.new(sketch: Sketch, wild_limit: Int = 1_000_000) -> Model {
 
 fn read_all(sketch: Sketch, wild_limit: Int, stated: Set<Text>) -> Model {
   var model = Model { sketch, wild_limit, stated }
-  var waiting: List<Route> = [Route { shape: :record(0), start: 0, scope: top }]
+  var waiting: List<Route> = [
+    Route { shape: :record(0), start: 0, scope: top, limit: sketch.bytes.size },
+  ]
   while waiting.pop() is some(route) {
     if model.trees.any(((each, _)) => each == route) { continue }
-    var tree = Tree { key: model.key(route, all_members) }
-    (tree.end, tree.ending) = model.read(edit tree, route, all_members, "")
+    model.is_early = model.was_read_early(route)
+    tree = model.read_tree(route)
     waiting.extend(tree.jumps.map(jump => jump.to))
     model.trees.push((route, tree))
   }
 
   for jump in model.jumps() {
     target = model.tree(jump.to)
-    model.fields.add("{jump.from.text()} leads to {jump.to.start}..{target.end}")
+    model.fields.add("{jump.from.text()} leads to {jump.to.start}..{target.last.end}")
     if target.ending is :past_end { model.flag([jump.from], "past the end") }
   }
 
   model
+}
+
+fn Model.read_tree(edit self, route: Route) -> Tree {
+  var tree = Tree {}
+  tree.ending = @read(edit tree, route, all_members, "").1
+  tree
+}
+
+// A target may be a part of the top level that lacked a later field's count. It's still that part.
+fn Model.was_read_early(self, route: Route) -> Bool {
+  if not @flags.any(flag => flag.ends_with("missing")) { return false }
+  var trial = Model { ..self, is_early: true }
+  trial.read_tree(route).key is some(key) and @trees[0].1.part_keys.has(key)
 }
 
 fn Range.text(self) -> Text { "{@start}..{@end}" }
@@ -88,7 +107,8 @@ fn Model.flag(edit self, ranges: [Range], fault: Str) {
   @flagged.extend(ranges)
 }
 
-// Reads one field, when `members_read` of its record's members are known. Returns where it ends.
+// Reads one field, when `members_read` of its record's members are known. Returns where the next
+// one starts, and whether it can.
 fn Model.read(
   edit self,
   edit tree: Tree,
@@ -96,43 +116,115 @@ fn Model.read(
   members_read: Int,
   name: Str,
 ) -> (Int, Ending) {
-  (start, size, parts_before) = (here.start, @sketch.bytes.size, tree.part_count)
+  amount = @amount_of(here, members_read)
+  if amount.fault is some(fault) {
+    tree.last = Range { start: here.start, end: here.start }
+    @flag(if amount.sources.is_empty() { [tree.last] } else { amount.sources }, fault)
+    @fields.add(field_line(name, tree.last, "damaged", 0))
+    tree.trace.push(fault)
+    return (here.start, :bad_count)
+  }
+
+  if here.shape is :window(_, _) {
+    return @read_window(edit tree, here, amount, members_read, name)
+  }
+
+  if inside(here, amount) is some(case) { return @read(edit tree, case, members_read, name) }
+
+  (key, first_line) = (@key(here, members_read), tree.trace.size)
+  outcome = @read_plain(edit tree, here, members_read, name)
+  if key is some(placed) {
+    reading = "{placed} as {tree.trace[first_line..]}"
+    if name.is_empty() { tree.key = reading } else { tree.part_keys.push(reading) }
+  }
+
+  outcome
+}
+
+// The type that a window holds, or that a choice picks.
+fn inside(here: Route, amount: Amount) -> Route? {
+  if amount.fault is not none { return none }
+  match here.shape {
+    :window(_, shape) => Route { ..here, shape }
+    :choice(_, cases) => Route { ..here, shape: cases[Int(try amount.value)].shape }
+    else => none
+  }
+}
+
+fn Model.read_window(
+  edit self,
+  edit tree: Tree,
+  here: Route,
+  amount: Amount,
+  members_read: Int,
+  name: Str,
+) -> (Int, Ending) {
+  size = amount.value else panic("a size with no fault has a value")
+  inner = inside(here, amount) else panic("a window holds a type")
+  if size <= here.limit - here.start {
+    limit = here.start + Int(size)
+    (_, ending) = @read(edit tree, Route { ..inner, limit, is_wild: false }, members_read, name)
+    if ending is :past_end { @flag(amount.sources, "too small") }
+    return (limit, :whole)
+  }
+
+  var core = copy inner
+  while inside(core, @amount_of(core, members_read)) is some(next) { core = next }
+  extent = "{@placed(core)} in a window of {size}"
+  if amount.sources.is_empty() { @stated.add(extent) }
+
+  is_stated = @stated.has(extent)
+  _ = @read(
+    edit tree,
+    Route { ..inner, is_wild: here.is_wild or not is_stated },
+    members_read,
+    name,
+  )
+  @flag(amount.sources, "overruns")
+  if is_stated { @flag([tree.last], "overruns") }
+  tree.trace.push("overruns")
+  (tree.last.end, :past_end)
+}
+
+fn Model.read_plain(
+  edit self,
+  edit tree: Tree,
+  here: Route,
+  members_read: Int,
+  name: Str,
+) -> (Int, Ending) {
+  (start, size, parts_before) = (here.start, here.limit, tree.part_count)
   var end = start, ending = Ending.whole, part_count = 0, sources = List<Range>()
   var wanted: i128? = none, is_held_back = false
-  if here.shape is :string(_, count) | :list(_, count) and not count.terms.is_empty() {
-    amount = @amount(count, here.scope, members_read)
-    (wanted, sources) = (amount.value, amount.sources)
-    if amount.fault is some(fault) {
-      @flag(if sources.is_empty() { [Range { start, end }] } else { sources }, fault)
-      @fields.add(field_line(name, Range { start, end }, "damaged", 0))
-      return (start, :bad_count)
+  if here.shape is :string(_, count) | :list(_, count) {
+    amount = @amount_of(here, members_read)
+    if count.terms.is_empty() {
+      is_held_back = here.is_wild
+    } else {
+      (wanted, sources) = (amount.value, amount.sources)
     }
   }
 
-  if wanted is some(count) and count > size - start {
+  if wanted is some(count) {
     extent = "{@placed(here)} of {count}"
     if sources.is_empty() { @stated.add(extent) }
-    is_held_back = not @stated.has(extent)
+    is_held_back = count > size - start and not @stated.has(extent)
   }
 
   match here.shape {
-    :record(record) => for position, member in copy @sketch.records[record] {
-      scope = Scope { record, start }
-      part = Route { shape: member.shape, start: end, scope }
-      if member.shape is :record(inner) {
-        @values[(scope, member.name)] = :record(Scope { record: inner, start: end })
+    :record(record) => {
+      scope = if record == 0 {
+        top
+      } else {
+        Scope { record, start, reading: (size, here.is_wild, @is_early) }
       }
 
-      (end, ending) = @read_part(edit tree, part, position, member.name)
-      part_count += 1
-      if ending is not :whole { break }
-      if member.shape is :int(format) {
-        number = Number {
-          value: @integer(format, part.start),
-          range: Range { start: part.start, end },
-        }
-
-        @values[(scope, member.name)] = :number(number)
+      @values[(here.scope, name)] = :record(scope)
+      for position, member in copy @sketch.records[record] {
+        part = Route { ..here, shape: member.shape, start: end, scope }
+        (end, ending) = @read_part(edit tree, part, position, member.name)
+        part_count += 1
+        if ending is not :whole { break }
       }
     }
     :list(item, _) => while if wanted is some(count) { part_count < count } else { end < size } {
@@ -142,7 +234,7 @@ fn Model.read(
         break
       }
 
-      part = Route { shape: item, start: end, scope: here.scope }
+      part = Route { ..here, shape: item, start: end }
       (end, ending) = @read_part(edit tree, part, members_read, "[{part_count}]")
       part_count += 1
       if ending is :past_end { @flag(sources, "past the end") }
@@ -158,7 +250,7 @@ fn Model.read(
         else => wanted else (size - start)
       }
 
-      if start + length <= size {
+      if start + length <= size and not is_held_back {
         end = start + Int(length)
       } else {
         ending = :past_end
@@ -178,7 +270,12 @@ fn Model.read(
     _ if ending is not :whole => "damaged"
     :int(format) => {
       @integers.add((range, @integer(format, start)))
+      @values[(here.scope, name)] = :number(Number { value: @integer(format, start), range })
       "{@integer(format, start)}"
+    }
+    :string(_, _) if end == start + 1 => {
+      @values[(here.scope, name)] = :number(Number { value: @sketch.bytes[start], range })
+      "whole"
     }
     :offset(pointer, target) => {
       number = @integer(pointer.format, start)
@@ -189,8 +286,9 @@ fn Model.read(
         :here => number + start
       }
 
-      if pointer.is_nullable and number == 0 {} else if 0 <= address <= size {
-        to = Route { shape: target, start: Int(address), scope: here.scope }
+      limit = @sketch.bytes.size
+      if pointer.is_nullable and number == 0 {} else if 0 <= address <= limit {
+        to = Route { shape: target, start: Int(address), scope: here.scope, limit }
         tree.jumps.push(Jump { from: range, is_circular: pointer.is_circular, to })
       } else {
         @flag([range], "outside")
@@ -202,6 +300,8 @@ fn Model.read(
   }
 
   @fields.add(field_line(name, range, value, part_count))
+  tree.trace.push("{range.text()} {value}")
+  tree.last = range
   (end, ending)
 }
 
@@ -213,7 +313,6 @@ fn Model.read_part(
   name: Str,
 ) -> (Int, Ending) {
   tree.part_count += 1
-  if @key(part, members_read) is some(key) { tree.part_keys.push(key) }
   @read(edit tree, part, members_read, name)
 }
 
@@ -227,7 +326,28 @@ fn Model.integer(self, format: Integer, start: Int) -> i128 {
 
 data Amount { value: i128? = none, sources: List<Range> = [], fault: Text? = none }
 
-fn Model.amount(self, count: Count, scope: Scope, members_read: Int) -> Amount {
+// What a type's count comes to, or the position of the case that its tag picks.
+fn Model.amount_of(self, here: Route, members_read: Int) -> Amount {
+  if here.shape is :string(_, count) | :list(_, count) | :window(count, _) {
+    return @amount(count, here, members_read)
+  }
+
+  :choice(path, cases) = here.shape else return Amount {}
+  tag = @look_up(path, here, members_read) else return Amount { fault: "missing" }
+  for position, case in cases {
+    is_match = match case.label {
+      :number(number) => number == tag.value
+      :letter(byte) => byte == tag.value
+      :other => true
+    }
+
+    if is_match { return Amount { value: position } }
+  }
+
+  Amount { sources: [tag.range], fault: "unmatched" }
+}
+
+fn Model.amount(self, count: Count, here: Route, members_read: Int) -> Amount {
   var total: i128? = 0, sources = List<Range>()
   for term in count.terms {
     var product: i128? = if term.is_subtracted { -1 } else { 1 }
@@ -235,7 +355,7 @@ fn Model.amount(self, count: Count, scope: Scope, members_read: Int) -> Amount {
       value: i128 = match factor {
         :number(number) => number
         :field(path) => {
-          number = @look_up(path, scope, members_read) else return Amount { fault: "missing" }
+          number = @look_up(path, here, members_read) else return Amount { fault: "missing" }
           sources.push(number.range)
           number.value
         }
@@ -251,32 +371,45 @@ fn Model.amount(self, count: Count, scope: Scope, members_read: Int) -> Amount {
   Amount { value, sources, fault: if value < 0 { "negative" } else { none } }
 }
 
-fn Model.look_up(self, path: [Text], scope: Scope, members_read: Int) -> Number? {
-  own = @sketch.records[scope.record].find_where(member => member.name == path[0])
+fn Model.look_up(self, path: [Text], here: Route, members_read: Int) -> Number? {
+  own = @sketch.records[here.scope.record].find_where(member => member.name == path[0])
   if own is some(position) and position >= members_read { return none }
-  var found = Value.record(if own is none { top } else { scope })
+  var found = Value.record(if own is none { top } else { here.scope })
   for name in path {
     :record(owner) = found else return none
     found = try @values.get((owner, name))
   }
 
-  if found is :number(number) { number } else { none }
+  :number(number) = found else return none
+  is_unread = @is_early and members_read != all_members and number.range.end > here.start
+  if is_unread { none } else { number }
 }
 
-// A type and its place, without its counts.
+// A type and its place, without its counts and tags.
 fn Model.placed(self, route: Route) -> Text {
-  "{@sketch.spelled(route.shape.recounted(_ => Count.of(0)))} at {route.start}"
+  "{@sketch.spelled(untagged(route.shape.recounted(_ => Count.of(0))))} at {route.start}"
 }
 
-// Two fields are one if they have the same key. One whose count can't be used is like no other.
+fn untagged(shape: Shape) -> Shape {
+  match shape {
+    :list(item, count) => :list(untagged(item), count)
+    :offset(pointer, target) => :offset(pointer, untagged(target))
+    :window(size, inner) => :window(size, untagged(inner))
+    :choice(_, cases) =>
+      :choice([], cases.map(case => Case { ..case, shape: untagged(case.shape) }))
+    else => shape
+  }
+}
+
+// Two fields are one if they have the same key, and are read the same. One whose count or tag can't
+// be used is like no other.
 fn Model.key(self, route: Route, members_read: Int) -> Text? {
   var key = @placed(route), shape = route.shape
   loop {
-    if shape is :string(_, count) | :list(_, count) {
-      amount = @amount(count, route.scope, members_read)
-      if amount.fault is not none { return none }
-      key.add(" of {try amount.value}")
-    }
+    here = Route { ..route, shape }
+    amount = @amount_of(here, members_read)
+    if amount.fault is not none { return none }
+    if amount.value is some(value) { key.add(" of {value}") }
 
     if shape is :offset(pointer, _) and pointer.base is :record {
       key.add(" in {route.scope.start}")
@@ -284,7 +417,7 @@ fn Model.key(self, route: Route, members_read: Int) -> Text? {
 
     shape = match shape {
       :list(inner, _) | :offset(_, inner) => inner
-      else => return key
+      else => (inside(here, amount) else return key).shape
     }
   }
 }

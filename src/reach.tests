@@ -157,7 +157,7 @@ test "every field can be shown and followed, and no key causes a panic" (
   seed: u64,
   choices: List<u8>,
 ) {
-  sketch = sketches(seed, 1)[0]
+  sketch = sketches(seed, 1)[each(0, 1)]
   var viewer = Viewer.new(sketch.source(), sketch.bytes)
   file = viewer.app.browser.atlas.file
   for id: FieldId, _ in file.fields {

@@ -15,6 +15,12 @@ pub type Shape =
   | record(Int)
   | list(item: Shape, count: Count)
   | offset(pointer: Pointer, target: Shape)
+  | window(size: Count, inner: Shape)
+  | choice(tag: List<Text>, cases: List<Case>)
+
+// A text tag is one byte long.
+pub data Case { label: Label, shape: Shape }
+pub type Label = number(Int) | letter(u8) | other
 
 pub data Integer { width: Int, is_signed: Bool, is_big: Bool }
 pub data Pointer { format: Integer, base: Base, is_nullable: Bool, is_circular: Bool }
@@ -29,13 +35,25 @@ pub fn Count.of(number: Int) -> Count {
   Count { terms: [Term { is_subtracted: false, factors: [:number(number)] }] }
 }
 
-// Replaces each count but `[*]`.
+// Replaces each count but `[*]`, which a window's size never becomes.
 pub fn Shape.recounted(self, change: fn(Count) -> Count) -> Shape {
   match self {
     :string(keyword, count) if not count.terms.is_empty() => :string(keyword, change(count))
     :list(item, count) =>
       :list(item.recounted(change), if count.terms.is_empty() { count } else { change(count) })
     :offset(pointer, target) => :offset(pointer, target.recounted(change))
+    :window(size, inner) => {
+      changed = change(size)
+      :window(if changed.terms.is_empty() { size } else { changed }, inner.recounted(change))
+    }
+    :choice(tag, cases) => {
+      var changed = List<Case>()
+      for case in cases {
+        changed.push(Case { ..case, shape: case.shape.recounted(change) })
+      }
+
+      :choice(tag, changed)
+    }
     else => self
   }
 }
@@ -65,6 +83,19 @@ pub fn Sketch.spelled(self, shape: Shape) -> Text {
       if pointer.base is not :file { words.add(" from {pointer.base.name}") }
       "offset {words} -> {@spelled(target)}"
     }
+    :window(size, inner) => "sized[{size.spelled()}] {@spelled(inner)}"
+    :choice(tag, cases) => {
+      body = cases.map(case => "{case.label.spelled()}: {@spelled(case.shape)}").join(" ")
+      "match {tag.join(".")} \{ {body} }"
+    }
+  }
+}
+
+fn Label.spelled(self) -> Text {
+  match self {
+    :number(number) => "{number}"
+    :letter(byte) => "\"\\x{byte.hex(2)}\""
+    :other => "else"
   }
 }
 
@@ -93,29 +124,31 @@ fn Count.spelled(self) -> Text {
 }
 
 // `drawn` has the types that the current record has used so far. A tangled sketch is mostly
-// offsets.
+// offsets, and only a chunked one has windows and choices.
 type Artist {
   rng: Rng,
   is_big: Bool,
   is_tangled: Bool,
+  is_chunked: Bool,
   records: List<List<Member>> = [],
   drawn: List<Shape> = [],
 }
 
 type Place { record: Int, member: Int, is_behind_offset: Bool = false }
 
+// Draws this many with no windows or choices, and then as many with them.
 pub fn sketches(seed: u64, count: Size) -> List<Sketch> {
   var rng = random.new(seed)
-  List.filled_by(count, _ => {
-    (is_big, is_tangled) = (rng.chance(0.3), rng.chance(0.7))
-    var artist = Artist { rng: random.new(rng.next()), is_big, is_tangled }
+  List.filled_by(2 * count, index => {
+    (is_big, is_tangled, is_chunked) = (rng.chance(0.3), rng.chance(0.7), index >= count)
+    var artist = Artist { rng: random.new(rng.next()), is_big, is_tangled, is_chunked }
     artist.draw_records()
     Sketch { is_big: artist.is_big, bytes: artist.bytes(), records: artist.records }
   })
 }
 
-// Integers and nested records come first, since counts name them. Names recur between records, so
-// that some hide the top level's.
+// Integers, tags and nested records come first, since others name them. Names recur between
+// records, so that some hide the top level's.
 fn Artist.draw_records(edit self) {
   record_count = @rng.between(2, 4)
   for record in 0..record_count {
@@ -126,6 +159,12 @@ fn Artist.draw_records(edit self) {
         shape = :int(@integer())
       } else if record + 1 < record_count and @rng.chance(0.15) {
         shape = :record(@rng.between(record + 1, record_count - 1))
+      } else if @is_chunked and @rng.chance(0.1) {
+        shape = :string("text", Count.of(1))
+      }
+
+      if @is_chunked and shape is not :cstring and @rng.chance(0.2) {
+        shape = :window(Count.of(@rng.below(5)), shape)
       }
 
       members.push(Member { name, shape })
@@ -159,7 +198,7 @@ fn Artist.integer(edit self) -> Integer {
 }
 
 fn Artist.shape(edit self, place: Place, depth: Int) -> Shape {
-  shape: Shape = match @rng.below(if depth == 0 { 8 } else { 18 }) {
+  shape: Shape = match @rng.below(if depth == 0 { 8 } else if @is_chunked { 28 } else { 18 }) {
     0 => :int(@integer())
     1 => if @rng.chance(0.7) { :cstring } else { :float(4 * @rng.between(1, 2)) }
     2..=4 => :string(if @rng.chance(0.8) { "text" } else { "bytes" }, @count(place))
@@ -171,7 +210,8 @@ fn Artist.shape(edit self, place: Place, depth: Int) -> Shape {
       if first < @records.size { :record(@rng.between(first, @records.size - 1)) } else { :cstring }
     }
     8..=13 => :list(@shape(place, depth - 1), @count(place))
-    else => @offset(place, depth)
+    14..=17 => @offset(place, depth)
+    else => @wrapped(@shape(place, depth - 1), place)
   }
 
   @drawn.push(shape)
@@ -192,12 +232,35 @@ fn Artist.offset(edit self, place: Place, depth: Int) -> Shape {
   earlier = if @rng.chance(0.5) { @rng.choice(@drawn) } else { none }
   var target = earlier else @shape(behind, depth - 1)
   if @rng.chance(0.4) { target = target.recounted(_ => @count(behind)) }
+  if @is_chunked and @rng.chance(0.3) { target = @wrapped(target, behind) }
   :offset(pointer, if @rng.chance(0.25) { :list(target, @count(behind)) } else { target })
 }
 
+// Puts a shape in a window, or makes it the first case of a choice.
+fn Artist.wrapped(edit self, inner: Shape, place: Place) -> Shape {
+  is_text = @rng.chance(0.2)
+  tag = @rng.choice(@paths(place, is_text)) else return :window(@sum(place), inner)
+  if @rng.chance(0.5) { return :window(@sum(place), inner) }
+
+  var labels: List<Label> = @rng.sample([-1, 0, 1, 2, 3], @rng.between(1, 3))
+    .map(value => if is_text { Label.letter(u8.wrap(value)) } else { Label.number(value) })
+  if @rng.chance(0.6) { labels.push(:other) }
+
+  var cases = List<Case>()
+  for label in labels {
+    shape = if cases.is_empty() or @rng.chance(0.4) { inner } else { @shape(place, 0) }
+    cases.push(Case { label, shape })
+  }
+
+  :choice(tag, cases)
+}
+
 fn Artist.count(edit self, place: Place) -> Count {
-  if @rng.chance(0.1) { return Count { terms: [] } }
-  paths = @paths(place)
+  if @rng.chance(if @is_chunked { 0.25 } else { 0.1 }) { Count { terms: [] } } else { @sum(place) }
+}
+
+fn Artist.sum(edit self, place: Place) -> Count {
+  paths = @paths(place, is_text: false)
   var terms = List<Term>()
   for index in 0..if @rng.chance(0.8) { 1 } else { 2 } {
     factors: List<Factor> = List.filled_by(if @rng.chance(0.85) { 1 } else { 3 }, _ => {
@@ -214,17 +277,25 @@ fn Artist.count(edit self, place: Place) -> Count {
   Count { terms }
 }
 
-// The integers that a count in this place may name.
-fn Artist.paths(self, place: Place) -> List<List<Text>> {
+fn Shape.unwindowed(self) -> Shape {
+  if self is :window(_, inner) { inner.unwindowed() } else { self }
+}
+
+fn Shape.is_tag(self, is_text: Bool) -> Bool {
+  if is_text { @unwindowed() == :string("text", Count.of(1)) } else { @unwindowed() is :int(_) }
+}
+
+// The integers, or else the texts, that a count or a tag in this place may name.
+fn Artist.paths(self, place: Place, is_text: Bool) -> List<List<Text>> {
   own = @records[place.record]
   usable = if place.is_behind_offset { own[..] } else { own[..place.member] }
   outer = @records[0].filter(member => not own.any(each => each.name == member.name))
   var paths = List<List<Text>>()
   for member in usable + outer {
-    if member.shape is :int(_) { paths.push([member.name]) }
-    :record(record) = member.shape else continue
+    if member.shape.is_tag(is_text) { paths.push([member.name]) }
+    :record(record) = member.shape.unwindowed() else continue
     for inner in @records[record] {
-      if inner.shape is :int(_) { paths.push([member.name, inner.name]) }
+      if inner.shape.is_tag(is_text) { paths.push([member.name, inner.name]) }
     }
   }
 
@@ -257,6 +328,11 @@ test "sketches are valid layouts, and run into each kind of damage and sharing" 
   expect faults.any(fault => fault is :count_negative(_, _))
   expect faults.any(fault => fault is :count_overflows(_))
   expect faults.any(fault => fault is :count_missing(_))
+  expect faults.any(fault => fault is :tag_missing(_))
+  expect faults.any(fault => fault is :tag_unmatched(_))
+  expect faults.any(fault => fault is :window_past_end(_, _, none))
+  expect faults.any(fault => fault is :window_past_end(_, _, some(_)))
+  expect faults.any(fault => fault is :window_too_small(_, _))
   expect faults.any(fault => fault is :offset_outside(_))
   expect faults.any(fault => fault is :target_past_end(_))
 }
