@@ -107,8 +107,8 @@ pub fn problem(file: Document, flagged: Problem) -> Text {
     :count_missing(count) => "its count, {count}, hasn't been decoded"
     :window_past_end(inner, size, outer_end) =>
       "size runs past {end_name(outer_end)}{window_shortfall(file, inner, size, outer_end)}"
-    :window_too_small(inner, size) =>
-      "{name(file, inner)} runs past the end of its window of {byte_count(Int(size))}"
+    :window_too_small(_, size) =>
+      "the data runs past the end of its window of {byte_count(Int(size))}"
     :tag_missing(tag) => "its tag, {tag}, hasn't been decoded"
     :tag_unmatched(choice) => "{name(file, choice)} has no case for {value(file, flagged.field)}"
     :too_deep => "nested too deeply to decode"

@@ -8,7 +8,7 @@ test "damage inside a window that fits ends there" {
     `
   file = decoded(source, [2, 3, 5, 'a', 'b', 3, 2, 'c', 'd', 7])
   expect problems(file) == [
-    "items[0].len: body runs past the end of its window of 3 bytes",
+    "items[0].len: the data runs past the end of its window of 3 bytes",
     "items[0].body.size: count runs past the end of the window: 2 of 5 bytes fit",
   ]
   expect claims(file) == "1110011111"
@@ -70,7 +70,7 @@ test "windows nest" {
     `
   file = decoded(source, [5, 1, 4, 2, 0xaa, 3, 2, 0xbb])
   expect problems(file) == [
-    "boxes[0].len: body runs past the end of its window of 3 bytes",
+    "boxes[0].len: the data runs past the end of its window of 3 bytes",
     "boxes[0].body[0].len: size runs past the end of the window: 1 of 2 bytes fit",
   ]
   expect claims(file) == "11110111" and values(file).last() == "boxes[1].body=bb"

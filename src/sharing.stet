@@ -53,7 +53,7 @@ type Lapse = count(counted: FieldId) | window(type_id: TypeId, fault: Fault)
 // and that they don't have yet. A count may be behind an offset, so this waits until all are
 // followed.
 pub fn missed_problems(file: Document, sharers: [Sharer], breaches: [Breach]) -> List<Problem> {
-  if (sharers.is_empty() and breaches.is_empty()) or file.problems.is_empty() { return [] }
+  if breaches.is_empty() and (sharers.is_empty() or file.problems.is_empty()) { return [] }
 
   var flagged = Set.of(file.problems), missed = List<Problem>()
   for breach in breaches {

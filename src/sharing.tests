@@ -1,6 +1,6 @@
 import random
 import ./browser { Browser }
-import ./helpers { claims, decoded, decoded_with_limit, flagged }
+import ./helpers { claims, decoded, decoded_with_limit, flagged, problems }
 import ./sketch { Count, sketches }
 
 fn pointing_at(first: Str, second: Str) -> Text {
@@ -107,4 +107,12 @@ test "a number confirms the wild size of a window, whichever comes first" {
   source = pointing_at(written.replace("N", first), written.replace("N", second))
   file = decoded_with_limit(source, [9, 4, 9, 4, 0, 0, 0, 0], 2)
   expect flagged(file).has(size) and claims(file) == "11111111"
+}
+
+test "a window around a shared field is flagged, even if nothing else is wrong" {
+  file = decoded("n: u8, at: offset u8 -> sized[n] sized[2] u8", [1, 0])
+  expect problems(file) == [
+    "n: size runs past the end of the window: 1 of 2 bytes fit",
+    "n: the data runs past the end of its window of 1 byte",
+  ]
 }
