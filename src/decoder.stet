@@ -34,6 +34,7 @@ type Decoder {
   leeway: Leeway = Leeway {},  // of the field that's being read
   adopted_parts: Size = 0,     // how many fields are inside the originals that have been adopted
   target_shapes: Set<TypeId>,
+  has_windows: Bool,
   known: Map<Key, Known> = Map(),                  // the fields of those shapes that have been read
   later_readings: Map<Key, List<Leeway>> = Map(),  // by the key of the first, in order
   links: List<Link> = [],
@@ -118,9 +119,10 @@ fn read_file(
 
   max_restarts = layout.types.size * (bytes.size + 1)
   target_shapes = layout.target_shapes()
+  has_windows = layout.types.any(each => each is :window(_, _))
   var file = Document.new(layout, bytes), confirmed = Set<Extent>()
   for _ in 0..=max_restarts {
-    var decoder = Decoder { file, wild_limit, confirmed, target_shapes }
+    var decoder = Decoder { file, wild_limit, confirmed, target_shapes, has_windows }
     top = Slot { parent: none, scope: none, bound: Bound.of_file(decoder.file) }
     decoder.read_tree(decoder.file.layout.top_type(), top)
     decoder.follow_links(spare_reads)
@@ -236,10 +238,11 @@ fn Decoder.follow(edit self, link: Link) -> Size {
 
   @at = start
   frame = @frame(link.offset.target, slot)
-  if sharing.identify(@file, frame, link.scope) is some(key)
+  if sharing.identify(@file, frame.type_id, start, link.scope) is some(key)
       and @known.get(@reading(key, frame.bound)) is some(known) {
     target = known.field
-    @breaches.append(frame.breaches(@file, link.field, target))
+    @breaches.append(frame.overruns(link.field, target))
+    @breaches.append(frame.overflows(@file, link.field, target))
     @connect(link.field, target, frame.casing)
     @share(key, Sharer { field: target, type_id: frame.type_id, scope: link.scope })
     return 0
@@ -304,39 +307,51 @@ fn Decoder.read_field(edit self, written: TypeId, slot: Slot) {
       }
   }
 
+  if @file.layout.types[written] is :window(_, _) | :choice(_) {
+    return @read_wrapped(written, slot)
+  }
+
+  id = @file.open(written, slot.parent, slot.position, @at, :bare)
+  @read_or_adopt(id, slot)
+  if @file.fields[id].stop() is some(reason) { fail reason }
+}
+
+// Reads the field inside a window or a choice.
+fn Decoder.read_wrapped(edit self, written: TypeId, slot: Slot) {
   frame = @frame(written, slot)
   id = @file.open(frame.type_id, slot.parent, slot.position, @at, frame.casing)
-  scope = slot.scope else id
-  identity = if @target_shapes.has(@file.layout.shape(frame.type_id)) {
-    sharing.identify(@file, frame, scope)
-  } else {
-    none
-  }
+  @report(frame.overruns(slot.parent, id))
 
   outer_leeway = replace(edit @leeway, Leeway {})
-  is_adopted = identity is some(key) and @adopt(id, @reading(key, frame.bound), scope)
-  if not is_adopted {
-    met_before = @fields_met()
-    @read_and_close(id, scope, frame.bound)
-    if identity is some(key) {
-      parts = Size(@fields_met() - met_before)
-      @remember(
-        key,
-        Known { field: id, is_loose: slot.is_target, parts, leeway: @leeway },
-        frame.bound,
-      )
-    }
-  }
+  @read_or_adopt(id, Slot { ..slot, bound: frame.bound })
+  @leeway = outer_leeway.meet(@leeway.outside(frame))
 
-  own_leeway = replace(edit @leeway, outer_leeway)
-  @leeway.add_part(own_leeway, frame)
-  @flag_windows(frame, id)
+  @report(frame.overflows(@file, slot.parent, id))
   @at = @file.fields[id].outer_end()
   if @file.fields[id].outer_stop() is some(reason) { fail reason }
 }
 
+fn Decoder.read_or_adopt(edit self, id: FieldId, slot: Slot) {
+  (type_id, scope) = (@file.fields[id].type_id, slot.scope else id)
+  identity = if @target_shapes.has(@file.layout.shape(type_id)) {
+    sharing.identify(@file, type_id, @at, scope)
+  } else {
+    none
+  }
+
+  key = identity else return @read_and_close(id, scope, slot.bound)
+  if @adopt(id, @reading(key, slot.bound), scope) { return }
+
+  (outer_leeway, met_before) = (replace(edit @leeway, Leeway {}), @fields_met())
+  @read_and_close(id, scope, slot.bound)
+  parts = Size(@fields_met() - met_before)
+  @remember(key, Known { field: id, is_loose: slot.is_target, parts, leeway: @leeway }, slot.bound)
+  @leeway = outer_leeway.meet(@leeway)
+}
+
 // The key of the known field that would be read the same under this bound, or else an unused key.
 fn Decoder.reading(self, first: Key, bound: Bound) -> Key {
+  if not @has_windows { return first }
   known = @known.get(first) else return first
   if known.leeway.allows(bound) { return first }
 
@@ -360,8 +375,8 @@ fn Decoder.frame(self, written: TypeId, slot: Slot) -> Frame {
   }
 }
 
-fn Decoder.flag_windows(edit self, frame: Frame, inner: FieldId) {
-  for breach in frame.breaches(@file, @file.fields[inner].parent, inner) {
+fn Decoder.report(edit self, breaches: [Breach]) {
+  for breach in breaches {
     for problem in breach.problems() { @file.flag(problem.field, problem.fault) }
     @breaches.push(breach)
   }
@@ -395,8 +410,9 @@ fn Decoder.adopt(edit self, id: FieldId, key: Key, scope: FieldId) -> Bool {
 
   original = known.field
   @adopted_parts += known.parts
-  @leeway = known.leeway
+  @leeway = @leeway.meet(known.leeway)
   @file.close_as(id, original)
+  @at = @file.fields[id].end
   @share(key, Sharer { field: original, type_id: @file.fields[id].type_id, scope })
   true
 }

@@ -78,12 +78,17 @@ pub fn Frame.new(
 // offset that has the window in its type.
 pub data Breach { window: Window, holder: FieldId?, inner: FieldId }
 
-// What's wrong with the windows around a field that has been read.
-pub fn Frame.breaches(self, file: Document, holder: FieldId?, inner: FieldId) -> List<Breach> {
+// The windows around a field that don't fit.
+pub fn Frame.overruns(self, holder: FieldId?, inner: FieldId) -> List<Breach> {
+  @windows.filter(window => not window.fits).map(window => Breach { window, holder, inner })
+}
+
+// The windows around a field that fit, but are too small for it or for the next window in.
+pub fn Frame.overflows(self, file: Document, holder: FieldId?, inner: FieldId) -> List<Breach> {
   var breaches = List<Breach>()
   var runs_past = file.fields[inner].stop() is some(:past_end | :shortened)
   for window in reverse @windows {
-    if runs_past or not window.fits { breaches.push(Breach { window, holder, inner }) }
+    if runs_past and window.fits { breaches.push(Breach { window, holder, inner }) }
     runs_past = not window.fits
   }
 

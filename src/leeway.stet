@@ -21,16 +21,23 @@ pub fn Leeway.depend_on(edit self, start: Size, size: i128, bound: Bound) {
 // Notes that a field took all the bytes up to the bound, and would have taken more.
 pub fn Leeway.end_at(edit self, bound: Bound) { (@first_end, @last_end) = (bound.end, bound.end) }
 
-// Adds the leeway of a part. What's inside a window that fits doesn't depend on the bound outside.
-pub fn Leeway.add_part(edit self, inside: Leeway, frame: Frame) {
-  var part = inside
+// The bounds that both allow.
+pub fn Leeway.meet(self, other: Leeway) -> Leeway {
+  Leeway {
+    first_end: max(@first_end, other.first_end),
+    last_end: min(@last_end, other.last_end),
+    is_wild: @is_wild else other.is_wild,
+  }
+}
+
+// A field's leeway as it's seen from outside its windows. One that fits hides what's in it.
+pub fn Leeway.outside(self, frame: Frame) -> Leeway {
+  var seen = self
   for window in reverse frame.windows {
-    if window.fits { part = Leeway {} }
-    if window.is_wild { part.is_wild = none }
-    part.depend_on(frame.start, window.size.value, window.outer)
+    if window.fits { seen = Leeway {} }
+    if window.is_wild { seen.is_wild = none }
+    seen.depend_on(frame.start, window.size.value, window.outer)
   }
 
-  @first_end = max(@first_end, part.first_end)
-  @last_end = min(@last_end, part.last_end)
-  @is_wild = @is_wild else part.is_wild
+  seen
 }

@@ -3,7 +3,7 @@
 import ./choices
 import ./counts
 import ./document { Document, Fault, FieldId, Problem }
-import ./framing { Breach, Frame }
+import ./framing { Breach }
 import ./layout { Layout, TypeId }
 
 // `context` is every number from outside the field that decides how it's read. The ends of windows
@@ -14,13 +14,12 @@ pub data Key { shape: TypeId, start: Size, context: List<i128> = [], reading: u3
 pub data Sharer { field: FieldId, type_id: TypeId, scope: FieldId }
 
 // Returns none if a count or a tag can't be used, so that the field is read by itself, and flagged.
-pub fn identify(file: Document, frame: Frame, scope: FieldId) -> Key? {
+pub fn identify(file: Document, type_id: TypeId, start: Size, scope: FieldId) -> Key? {
   claim if result is some(key) {
-    file.layout.shapes.get(Int(frame.type_id)) == key.shape and key.start == frame.start
+    file.layout.shapes.get(Int(type_id)) == key.shape and key.start == start
   }
 
-  var key = Key { shape: file.layout.shape(frame.type_id), start: frame.start }
-  var current = frame.type_id
+  var key = Key { shape: file.layout.shape(type_id), start }, current = type_id
 
   // A type can hold itself only through a record, so this meets no type twice.
   for _ in file.layout.types {
