@@ -94,7 +94,7 @@ pub fn Atlas.new(take file: Document) -> Atlas {
       leaves.count(leaf => claims_byte(file, Int(leaf), at)) == claimant_count(file, Int(id), at)
     }
 
-    holds_parts = file.type_of(id) is :record(_) | :list(_, _)
+    holds_parts = file.type_of(id) is :record(_) | :list(_, _) | :window(_, _) | :choice(_)
     if not holds_parts and field.end > field.start and not file.originals.has(id) {
       leaves.push(id)
     }

@@ -42,11 +42,7 @@ type Decoder {
   breaches: List<Breach> = [],
 }
   claim @at <= @file.bytes.size
-  claim every key, known in @known {
-    @file.is_closed(known.field)
-      and @file.fields[known.field].start == key.start
-      and @has_shape(known.field, key.shape)
-  }
+  claim every key, known in @known { @is_known_as(known, key) }
   claim every link in @links { @file.is_offset(link.field, link.offset) }
   claim every id: FieldId, _ in @file.fields {
     if @file.is_whole_offset(id) {
@@ -291,35 +287,39 @@ fn Decoder.read_tree(edit self, type_id: TypeId, slot: Slot) {
 fn Decoder.read_field(edit self, written: TypeId, slot: Slot) {
   max_depth 1000  // A record may hold a list of its own kind, so the file sets the depth.
   proved require @is_ready_for(written, slot)
-  claim @goes_on_from(old self, slot.parent)
-  claim if succeeds { @file.problems == old @file.problems }
-  claim @ends_inside(old @file.fields.size)
   claim if fails TooDeep(_) {
     identical(self, old self)
   } else {
-    @file.fields.get(old @file.fields.size) is some(field)
-      and (field.type_id, field.parent, field.position) == (written, slot.parent, slot.position)
-      and (field.start, field.end, field.after) == (old @at, @at, @file.fields.size)
-      and field.state is not :open
-      and field.is_complete() == succeeds
-      and if slot.parent is some(parent) and (old @file).is_open(parent) {
-        @file.fields[parent].part_count == (old @file).fields[parent].part_count + 1
-      }
+    @has_added(old self, written, slot, succeeds)
   }
 
   if @file.layout.types[written] is :window(_, _) | :choice(_) {
     return @read_wrapped(written, slot)
   }
 
-  id = @file.open(written, slot.parent, slot.position, @at, :bare)
+  id = @file.open(written, slot.parent, slot.position, @at, :bare, slot.bound.is_window)
   @read_or_adopt(id, slot)
   if @file.fields[id].stop() is some(reason) { fail reason }
 }
 
 // Reads the field inside a window or a choice.
 fn Decoder.read_wrapped(edit self, written: TypeId, slot: Slot) {
+  proved require @is_ready_for(written, slot) and placement.is_wrapper(@file.layout, written)
+  claim @has_added(old self, written, slot, succeeds)
+
+  // A window that fits takes exactly its size, so by `has_added` nothing in it takes another byte.
+  // Only nesting too deep keeps the next field from being read.
+  claim if slot.scope is some(scope)
+      and framing.window_size(old @file, written, scope) is some(size)
+      and old @at + size.value <= slot.bound.end {
+    @at == old @at + size.value
+      and succeeds == (@file.fields[old @file.fields.size].stop() != :too_deep)
+  }
+
   frame = @frame(written, slot)
-  id = @file.open(frame.type_id, slot.parent, slot.position, @at, frame.casing)
+  id = @file.open(
+    frame.type_id, slot.parent, slot.position, @at, frame.casing, frame.bound.is_window,
+  )
   @report(frame.overruns(slot.parent, id))
 
   outer_leeway = replace(edit @leeway, Leeway {})
@@ -332,6 +332,11 @@ fn Decoder.read_wrapped(edit self, written: TypeId, slot: Slot) {
 }
 
 fn Decoder.read_or_adopt(edit self, id: FieldId, slot: Slot) {
+  proved require @has_just_opened(id) and @is_within(slot.bound)
+  proved require every _, known in @known { @file.fields[known.field].after <= Int(id) }
+  proved require @file.fields[id].is_in_window == slot.bound.is_window
+  claim @has_read(old self, id, slot.bound)
+
   (type_id, scope) = (@file.fields[id].type_id, slot.scope else id)
   identity = if @target_shapes.has(@file.layout.shape(type_id)) {
     sharing.identify(@file, type_id, @at, scope)
@@ -340,7 +345,7 @@ fn Decoder.read_or_adopt(edit self, id: FieldId, slot: Slot) {
   }
 
   key = identity else return @read_and_close(id, scope, slot.bound)
-  if @adopt(id, @reading(key, slot.bound), scope) { return }
+  if @adopt(id, @reading(key, slot.bound), scope, slot.bound) { return }
 
   (outer_leeway, met_before) = (replace(edit @leeway, Leeway {}), @fields_met())
   @read_and_close(id, scope, slot.bound)
@@ -360,6 +365,8 @@ fn Decoder.reading(self, first: Key, bound: Bound) -> Key {
 }
 
 fn Decoder.remember(edit self, first: Key, known: Known, bound: Bound) {
+  proved require @is_known_as(known, first)
+
   key = @reading(first, bound)
   if @known.has(key) { return }
   if key.reading > 0 { @later_readings.get_or_insert(first, []).push(known.leeway) }
@@ -368,6 +375,8 @@ fn Decoder.remember(edit self, first: Key, known: Known, bound: Bound) {
 
 // How a field of this written type is read, if it starts here.
 fn Decoder.frame(self, written: TypeId, slot: Slot) -> Frame {
+  proved require @at <= slot.bound.end
+
   if slot.scope is some(scope) and @file.layout.types[written] is :window(_, _) | :choice(_) {
     Frame.new(@file, framing.unwrap(@file, written, scope), @at, slot.bound, @confirmed)
   } else {
@@ -376,6 +385,10 @@ fn Decoder.frame(self, written: TypeId, slot: Slot) -> Frame {
 }
 
 fn Decoder.report(edit self, breaches: [Breach]) {
+  claim (old @file.problems).is_prefix_of(@file.problems)
+  claim if breaches.is_empty() { @file.problems == old @file.problems }
+  claim if any breach in breaches { not breach.window.fits } { @file.problems.size > 0 }
+
   for breach in breaches {
     for problem in breach.problems() { @file.flag(problem.field, problem.fault) }
     @breaches.push(breach)
@@ -383,6 +396,10 @@ fn Decoder.report(edit self, breaches: [Breach]) {
 }
 
 fn Decoder.read_and_close(edit self, id: FieldId, scope: FieldId, bound: Bound) {
+  proved require @has_just_opened(id) and @is_within(bound)
+  proved require @file.fields[id].is_in_window == bound.is_window
+  claim @has_read(old self, id, bound) and @suits(@file.fields[id], @leeway)
+
   var stop: Stop? = none
   @read_contents(id, scope, bound) catch e {
     stop = match e {
@@ -399,13 +416,13 @@ fn Decoder.read_and_close(edit self, id: FieldId, scope: FieldId, bound: Bound) 
 }
 
 // Makes a new field stand for a loose one that has the same key, if there is one.
-fn Decoder.adopt(edit self, id: FieldId, key: Key, scope: FieldId) -> Bool {
+fn Decoder.adopt(edit self, id: FieldId, key: Key, scope: FieldId, bound: Bound) -> Bool {
   proved require @file.is_open(id) and @file.fields[id].start == key.start
   proved require @has_shape(id, key.shape)
   proved require every _, known in @known { @file.fields[known.field].after <= Int(id) }
 
   edit known = @known.get(key) else return false
-  if not known.is_loose { return false }
+  if not known.is_loose or not known.leeway.allows(bound) { return false }
   known.is_loose = false
 
   original = known.field
@@ -423,16 +440,21 @@ fn Decoder.room(self, bound: Bound) -> Int { bound.end - @at }
 fn Decoder.fields_met(self) -> Int { @file.fields.size + @adopted_parts }
 
 fn Decoder.read_contents(edit self, id: FieldId, scope: FieldId, bound: Bound) {
-  proved require @has_just_opened(id)
+  proved require @has_just_opened(id) and @is_within(bound)
   claim @goes_on_from(old self, id)
-  claim if succeeds { @file.problems == old @file.problems }
-  claim @ends_inside(Int(id))
+  claim if succeeds { @adds_no_flag(old self) }
+  claim @ends_inside(Int(id)) and @takes_only(Int(id), old @at) and @at <= bound.end
   claim if succeeds and @file.declared_type(id) is some(:offset(_)) {
     any link in @links { link.field == id }
   }
 
   claim if fails Stop(_) { not @file.problems.is_empty() }
-  claim placement.has_width(@file.layout, @file.bytes.size, @file.fields[id], @at, succeeds)
+  claim if placement.fixed_width(@file.layout, @file.fields[id].type_id) is some(width) {
+    @at == min(old @at + width, bound.end)
+      and succeeds == (old @at + width <= bound.end)
+      and (succeeds or @leeway.last_end <= @at)
+  }
+
   claim placement.holds_parts(@file.layout, @file.fields, Int(id), @file.fields.size, @at, succeeds)
 
   match @file.type_of(id) {
@@ -467,7 +489,7 @@ fn Decoder.stop_choice(edit self, id: FieldId, choice: Choice, scope: FieldId) {
 
 // A field that's cut off still claims the bytes that it has.
 fn Decoder.read_fixed(edit self, id: FieldId, size: i128, bound: Bound) {
-  proved require size >= 0
+  proved require size >= 0 and @is_within(bound)
 
   if size > @room(bound) {
     @leeway.end_at(bound)
@@ -481,8 +503,9 @@ fn Decoder.read_fixed(edit self, id: FieldId, size: i128, bound: Bound) {
 
 fn Decoder.read_string(edit self, id: FieldId, amount: Amount?, bound: Bound) {
   proved require if amount is some(count) { count.value >= 0 }
+  proved require @is_within(bound)
   claim if amount is some(count) {
-    if old @at + count.value > @file.bytes.size {
+    if old @at + count.value > bound.end {
       fails and every source in count.sources { @file.is_flagged(source) }
     } else {
       succeeds and @at == old @at + count.value and @file.problems == old @file.problems
@@ -513,9 +536,10 @@ fn Decoder.is_confirmed(self, id: FieldId, count: Amount) -> Bool {
 
 fn Decoder.read_record(edit self, id: FieldId, record: RecordId, bound: Bound) {
   proved require @has_just_opened(id) and @file.declared_type(id) == :record(record)
+  proved require @is_within(bound)
   claim @goes_on_from(old self, id) and @is_after_parts_of(id)
-  claim @ends_inside(Int(id))
-  claim if succeeds { @file.problems == old @file.problems }
+  claim @ends_inside(Int(id)) and @takes_only(Int(id), old @at) and @at <= bound.end
+  claim if succeeds { @adds_no_flag(old self) }
   claim if fails Stop(_) { not @file.problems.is_empty() }
   claim if succeeds {
     @file.layout.records.get(Int(record))?.members.size == @file.fields[id].part_count
@@ -523,8 +547,8 @@ fn Decoder.read_record(edit self, id: FieldId, record: RecordId, bound: Bound) {
 
   for position in 0..@file.layout.records[record].members.size {
     invariant @goes_on_from(old self, id) and @is_after_parts_of(id)
-    invariant @ends_inside(Int(id))
-    invariant @file.fields[id].part_count == position and @file.problems == old @file.problems
+    invariant @ends_inside(Int(id)) and @takes_only(Int(id), old @at) and @at <= bound.end
+    invariant @file.fields[id].part_count == position and @adds_no_flag(old self)
 
     type_id = @file.layout.records[record].members[position].type_id
     @read_field(type_id, Slot { parent: id, position, scope: id, bound })
@@ -542,39 +566,43 @@ fn Decoder.read_list(
   proved require @has_just_opened(id)
     and @file.declared_type(id) is some(:list(declared, _))
     and declared == item
+  proved require @is_within(bound)
   proved require if amount is some(count) { count.value >= 0 }
   claim @goes_on_from(old self, id) and @is_after_parts_of(id)
-  claim @ends_inside(Int(id))
+  claim @ends_inside(Int(id)) and @takes_only(Int(id), old @at) and @at <= bound.end
+  claim if fails Stop(_) { not @file.problems.is_empty() }
 
-  // A list that isn't stopped adds no flag, and has every item. It skips only items with no bytes.
+  // A list that isn't stopped has every item, and adds no flag unless it holds a window. It skips
+  // only items with no bytes.
   claim if succeeds {
-    @file.problems == old @file.problems
+    @adds_no_flag(old self)
       and @has_whole_items(id)
-      and (@is_list_done(amount, @file.fields[id].part_count) or @last_item_is_empty(id))
+      and (@is_list_done(amount, @file.fields[id].part_count, bound) or @last_item_is_empty(id))
   }
 
   // It never reads more items than its count. One that's stopped flags its count, and that happens
   // only if one of those items is damaged, or if the count is wild and the limit has been reached.
   claim if amount is some(count) { @file.fields[id].part_count <= count.value }
   claim if fails Stop(_) and @has_whole_items(id) {
-    (old self).has_wild_count(amount) and @fields_met() - (old self).fields_met() >= @wild_limit
+    (old self).has_wild_count(amount, bound)
+      and @fields_met() - (old self).fields_met() >= @wild_limit
   }
 
   claim if fails Stop and amount is some(count) {
     every source in count.sources { @file.is_flagged(source) }
   }
 
-  // So a count of numbers or offsets is flagged exactly if they'd run past the end of the file.
+  // So a count of numbers or offsets is flagged exactly if they'd run past the bound.
   claim if amount is some(count)
       and placement.fixed_width(@file.layout, item) is some(width)
       and not fails TooDeep(_) {
-    succeeds == (old @at + count.value * width <= @file.bytes.size)
+    succeeds == (old @at + count.value * width <= bound.end)
       and if succeeds { @file.fields[id].part_count == count.value }
   }
 
   // With a wild count, no item is begun once the list holds as many fields as the limit.
-  claim if (old self).has_wild_count(amount) and amount is some(count) {
-    (old self).is_confirmed(id, count) or @items_begin_within_limit(id)
+  claim if (old self).has_wild_count(amount, bound) {
+    (amount is some(count) and (old self).is_confirmed(id, count)) or @items_begin_within_limit(id)
   }
 
   met_before = @fields_met()
@@ -584,14 +612,20 @@ fn Decoder.read_list(
   for position in 0..=@room(bound) {
     invariant @goes_on_from(old self, id) and @is_after_parts_of(id)
     invariant @file.fields[id].part_count == position and old @at + position <= @at
+    invariant @ends_inside(Int(id)) and @takes_only(Int(id), old @at) and @at <= bound.end
 
     // A damaged item ends the list, so all that have been read so far are whole.
-    invariant @file.problems == old @file.problems and @has_whole_items(id)
+    invariant @adds_no_flag(old self) and @has_whole_items(id)
     invariant if placement.fixed_width(@file.layout, item) is some(width) {
       @at == old @at + position * width
     }
 
-    invariant has_reached_limit or @items_begin_within_limit(id)
+    invariant if has_reached_limit {
+      not (old self).has_wild_count(amount, bound)
+        or (amount is some(count) and (old self).is_confirmed(id, count))
+    } else {
+      @items_begin_within_limit(id)
+    }
 
     if not @has_item_at(position, amount, bound) { return }
 

@@ -45,7 +45,7 @@ pub fn value(file: Document, id: FieldId) -> Text {
     :list(_, _) if not field.is_complete() =>
       file.whole_items(id).with_noun("whole item", "whole items")
     :list(_, _) if bytes.is_empty() => "empty"
-    :list(_, _) => field.part_count.with_noun("item", "items")
+    :list(_, _) => Int(field.part_count).with_noun("item", "items")
     :choice(_) | :window(_, _) => "(unreadable)"
     _ if not field.is_complete() => "(unreadable)"
     :int(format) => "{format.read(bytes)}"

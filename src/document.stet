@@ -34,7 +34,8 @@ pub type Document {
   // Each field has the type, the place and the size that the layout gives it.
   claim every index, field in @fields {
     placement.belongs(
-      @layout, @fields, index, field.type_id, field.parent, field.position, field.start,
+      @layout, @fields, index, field.type_id, field.casing, field.parent, field.position,
+      field.start,
     )
   }
   claim every field in @fields {
@@ -65,13 +66,14 @@ pub type Document {
 pub data Field {
   type_id: TypeId,
   parent: FieldId?,
-  position: Size,  // which of its parent's members or items it is
+  position: u32,  // which of its parent's members or items it is
   start: Size,
   end: Size,
   after: Size,  // the index of the first later field that isn't inside this one
-  part_count: Size = 0,
+  part_count: u32 = 0,
   state: State = :open,
   casing: Casing,
+  is_in_window: Bool,  // whether one bounded it, at any depth
 }
 
 // The outermost window in a field's written type, if there is one.
@@ -166,7 +168,8 @@ pub spec fn Document.is_whole_offset(self, id: FieldId) -> Bool {
 }
 
 // An offset is settled if it's flagged, or null, or leads to a field of its declared shape that's
-// where it points, and that the end of the file didn't cut off.
+// where it points, and that the end of the file didn't cut off. Of a field inside a window or a
+// choice, this says only where it is.
 pub spec fn Document.is_settled(self, id: FieldId) -> Bool {
   some(:offset(offset)) = @declared_type(id) else return false
   value = @stored_integer(id) else return false
@@ -181,8 +184,10 @@ pub spec fn Document.is_settled(self, id: FieldId) -> Bool {
   }
 
   is_in_place
-    and have_one_shape(@layout.shapes, target.type_id, offset.target)
-    and target.state is not :open | :stopped(:past_end | :shortened)
+    and target.state is not :open
+    and (placement.is_wrapper(@layout, offset.target)
+      or (have_one_shape(@layout.shapes, target.type_id, offset.target)
+        and target.state is not :stopped(:past_end | :shortened)))
 }
 
 pub spec fn Document.is_flagged(self, id: FieldId) -> Bool {
@@ -190,11 +195,12 @@ pub spec fn Document.is_flagged(self, id: FieldId) -> Bool {
 }
 
 // The integer that the file has where a field starts, in the format that the layout declares. It's
-// none if the field isn't an integer or an offset, or if the file ends too soon.
+// none if the field isn't an integer or an offset, or if the file or its window ends too soon.
 pub spec fn Document.stored_integer(self, id: FieldId) -> Int? {
   field = try @fields.get(Int(id))
   format = try placement.integer_format(@layout, field.type_id)
   if field.start + format.width > @bytes.size { return none }
+  if field.is_in_window and field.start + format.width > field.end { return none }
   format.value_of(@bytes[field.start..field.start + format.width])
 }
 
@@ -210,12 +216,25 @@ pub fn Document.open(
   position: Size,
   start: Size,
   casing: Casing,
+  is_in_window: Bool,
 ) -> FieldId {
   proved require start <= @bytes.size
-  proved require placement.belongs(@layout, @fields, @fields.size, type_id, parent, position, start)
+  proved require placement.belongs(
+    @layout, @fields, @fields.size, type_id, casing, parent, position, start,
+  )
 
   index = @fields.size
-  @fields.push(Field { type_id, parent, position, start, end: start, after: index + 1, casing })
+  @fields.push(Field {
+    type_id,
+    parent,
+    position: u32(position),
+    start,
+    end: start,
+    after: index + 1,
+    casing,
+    is_in_window,
+  })
+
   if parent is some(id) and @fields[id].state is :open { @fields[id].part_count += 1 }
   FieldId.at(@fields, index)
 }
@@ -236,8 +255,8 @@ pub fn Document.close_as(edit self, id: FieldId, original: FieldId) {
   proved require @fields[original].start == @fields[id].start
   proved require have_one_shape(@layout.shapes, @fields[original].type_id, @fields[id].type_id)
 
-  Field { end, part_count, state, .. } = @fields[original]
-  @fields[id] = Field { ..@fields[id], end, part_count, state }
+  Field { end, part_count, state, is_in_window, .. } = @fields[original]
+  @fields[id] = Field { ..@fields[id], end, part_count, state, is_in_window }
   @originals[id] = original
 }
 

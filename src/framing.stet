@@ -14,6 +14,7 @@ pub fn Bound.of_file(file: Document) -> Bound { Bound { end: file.bytes.size } }
 
 // It's wild if it doesn't fit, and its size names a field and isn't confirmed.
 pub data Window { type_id: TypeId, size: Amount, fits: Bool, is_wild: Bool, outer: Bound }
+  where not is_wild or size.sources.size > 0
 
 // The outermost of the windows is first.
 pub data Frame {
@@ -24,26 +25,76 @@ pub data Frame {
   windows: List<Window> = [],
 }
 
+// Whether its bound is inside its casing, and that's inside the bound around it.
+spec fn Frame.narrows(self, start: Int, outer: Bound) -> Bool {
+  has_overrun = any window in @windows { not window.fits }
+  is_cased = match @casing {
+    :bare => @bound == outer and @windows.size == 0
+    :fits(end) => @bound.end <= end <= outer.end
+    :overruns => has_overrun
+  }
+
+  is_cased
+    and start <= @bound.end <= outer.end
+    and (@bound.is_window or (@bound.end == outer.end and not outer.is_window))
+    and (not @bound.is_wild or outer.is_wild or has_overrun)
+}
+
 // `sizes` has each window that's around the type, from the outside in.
 pub data Unwrapped { type_id: TypeId, sizes: List<(TypeId, Amount)> = [] }
+
+// Returns none if the type isn't a window, or its size can't be used.
+pub fn window_size(file: Document, type_id: TypeId, scope: FieldId) -> Amount? {
+  claim if result is some(size) { size.value >= 0 }
+
+  :window(_, :sum(terms)) = file.layout.types[type_id] else return none
+  counts.usable(file, terms, scope)
+}
 
 // Goes in as far as it can. It stops at a choice that has no case to read, and at a window whose
 // size can't be used.
 pub fn unwrap(file: Document, written: TypeId, scope: FieldId) -> Unwrapped {
+  claim if window_size(file, written, scope) is some(size) {
+    result.sizes.first() == (written, size)
+  }
+
+  claim every entry in result.sizes { entry.1.value >= 0 }
+
   var found = Unwrapped { type_id: written }
-  for _ in file.layout.types {
-    match file.layout.types[found.type_id] {
-      :choice(choice) =>
-        found.type_id = choice.cases[choices.pick(file, choice, scope) else break].type_id
-      :window(inner, :sum(terms)) => {
-        found.sizes.push((found.type_id, counts.usable(file, terms, scope) else break))
-        found.type_id = inner
-      }
-      else => break
+  for round, _ in file.layout.types {
+    invariant if round == 0 {
+      found.type_id == written and found.sizes.is_empty()
+    } else if window_size(file, written, scope) is some(size) {
+      found.sizes.first() == (written, size)
     }
+
+    if not found.step_in(file, scope) { break }
   }
 
   found
+}
+
+fn Unwrapped.step_in(edit self, file: Document, scope: FieldId) -> Bool {
+  // A choice gives way to the case that its tag picks, and stays if there's none.
+  claim if file.layout.types[old @type_id] is :choice(choice) {
+    if choices.pick(file, choice, scope) is some(position) {
+      result and @type_id == choice.cases[position].type_id
+    } else {
+      not result and @type_id == old @type_id
+    }
+  }
+
+  match file.layout.types[@type_id] {
+    :choice(choice) =>
+      @type_id = choice.cases[choices.pick(file, choice, scope) else return false].type_id
+    :window(inner, _) => {
+      @sizes.push((@type_id, window_size(file, @type_id, scope) else return false))
+      @type_id = inner
+    }
+    else => return false
+  }
+
+  true
 }
 
 pub fn Frame.new(
@@ -53,8 +104,21 @@ pub fn Frame.new(
   bound: Bound,
   confirmed: Set<Extent>,
 ) -> Frame {
+  proved require start <= bound.end and every entry in inner.sizes { entry.1.value >= 0 }
+  claim result.type_id == inner.type_id and result.narrows(start, bound)
+  claim if inner.sizes.first() is some((_, size)) and start + size.value <= bound.end {
+    result.casing is :fits(end) and end == start + size.value
+  }
+
   var frame = Frame { type_id: inner.type_id, start, bound }
-  for (type_id, size) in inner.sizes {
+  for depth, (type_id, size) in inner.sizes {
+    invariant frame.type_id == inner.type_id and frame.narrows(start, bound)
+    invariant if depth == 0 {
+      frame.casing is :bare
+    } else if start + inner.sizes[0].1.value <= bound.end {
+      frame.casing is :fits(end) and end == start + inner.sizes[0].1.value
+    }
+
     (outer, room) = (frame.bound, frame.bound.end - start)
     fits = size.value <= room
     is_wild = size.is_wild(room)
@@ -80,6 +144,11 @@ pub data Breach { window: Window, holder: FieldId?, inner: FieldId }
 
 // The windows around a field that don't fit.
 pub fn Frame.overruns(self, holder: FieldId?, inner: FieldId) -> List<Breach> {
+  claim result.size <= @windows.size
+  claim if any window in @windows { not window.fits } {
+    any breach in result { not breach.window.fits }
+  }
+
   @windows.filter(window => not window.fits).map(window => Breach { window, holder, inner })
 }
 

@@ -1,5 +1,5 @@
 // For claims only: which type each field must have, and which bytes it must take.
-import ./document { Field, FieldId }
+import ./document { Casing, Field, FieldId }
 import ./layout { Layout, Type, TypeId }
 import ./numbers { IntFormat }
 
@@ -30,7 +30,7 @@ pub spec fn parts_reach(fields: [Field], holder: Int, count: Int, next: Int, at:
   }
 
   any part in fields {
-    is_part(part, holder, count - 1) and part.after == next and part.end == at
+    is_part(part, holder, count - 1) and part.after == next and part.outer_end() == at
   }
 }
 
@@ -42,14 +42,24 @@ pub spec fn is_part(field: Field, holder: Int, position: Int) -> Bool {
     and field.state is not :open
 }
 
+pub spec fn is_wrapper(layout: Layout, id: TypeId) -> Bool {
+  type_at(layout, id) is some(:window(_, _) | :choice(_))
+}
+
+// What's inside a window or a choice depends on the file, and is claimed in framing.stet.
+pub spec fn is_read_as(layout: Layout, written: TypeId, type_id: TypeId, casing: Casing) -> Bool {
+  is_wrapper(layout, written) or (type_id == written and casing is :bare)
+}
+
 // Whether a field of this type may be at `index` and start at `start`. A part has the type that its
-// parent declares, and starts where the one before it ended. A target's start is claimed by
-// `decode`.
+// parent declares, and starts where the one before it or its window ended. A target's start is
+// claimed by `decode`.
 pub spec fn belongs(
   layout: Layout,
   fields: [Field],
   index: Int,
   type_id: TypeId,
+  casing: Casing,
   parent: FieldId?,
   position: Int,
   start: Int,
@@ -59,15 +69,17 @@ pub spec fn belongs(
   follows_on = parts_reach(fields, Int(holder), position, index, start)
   declared = type_at(layout, outer.type_id) else return false
   match declared {
-    :record(record) =>
-      follows_on and layout.records.get(Int(record))?.members.get(position)?.type_id == type_id
-    :list(item, _) => follows_on and item == type_id
-    :offset(offset) => offset.target == type_id
+    :record(record) => follows_on
+      and layout.records.get(Int(record))?.members.get(position) is some(member)
+      and is_read_as(layout, member.type_id, type_id, casing)
+    :list(item, _) => follows_on and is_read_as(layout, item, type_id, casing)
+    :offset(offset) => is_read_as(layout, offset.target, type_id, casing)
     else => false
   }
 }
 
 // A number takes its declared size, and is complete exactly if the file has that many bytes left.
+// In a window it may be cut off sooner, and `read_field` claims where.
 pub spec fn has_width(
   layout: Layout,
   file_size: Int,
@@ -76,7 +88,8 @@ pub spec fn has_width(
   is_complete: Bool,
 ) -> Bool {
   width = fixed_width(layout, field.type_id) else return true
-  end == min(field.start + width, file_size) and is_complete == (field.start + width <= file_size)
+  limit = if field.is_in_window { end } else { file_size }
+  end == min(field.start + width, limit) and is_complete == (field.start + width <= limit)
 }
 
 // A record or a list ends where its last part does, and a complete record has all of its members.
