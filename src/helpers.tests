@@ -42,3 +42,7 @@ const save_layout_bytes: [u8] = embed "../examples/save.layout"
 pub const save_layout: Text = save_layout_bytes.utf8_lossy()
 pub const good_save: [u8] = embed "../examples/good.sav"
 pub const broken_save: [u8] = embed "../examples/broken.sav"
+
+const png_layout_bytes: [u8] = embed "../examples/png.layout"
+pub const png_layout: Text = png_layout_bytes.utf8_lossy()
+pub const tiny_png: [u8] = embed "../examples/tiny.png"

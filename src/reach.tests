@@ -4,7 +4,7 @@ import extra/tui { Frame }
 import ./app { App }
 import ./details
 import ./document { FieldId }
-import ./helpers { decoded }
+import ./helpers { decoded, png_layout, tiny_png }
 import ./model { Model, Range }
 import ./outline
 import ./search { Direction }
@@ -273,4 +273,26 @@ test "the flag of a wild count fits in 80 columns" {
   var viewer = Viewer.new("n: u32, items: u8[n]", bytes, (80, 24))
   screen = viewer.render().text()
   expect screen.contains("only the first 1000000 items are shown") and screen.contains(" 1 problem")
+}
+
+fn chunk(tag: Str, body: [u8]) -> List<u8> {
+  concat([u32(body.size).be_bytes(), tag, body, u32(0).be_bytes()])
+}
+
+test "a chunk's body is shown and searched as the type that its tag picks" {
+  header = chunk("IHDR", [0, 0, 0, 2, 0, 0, 0, 3, 8, 2, 0, 0, 0])
+  bare = concat([tiny_png[..8], header, chunk("tEXt", "Title\0Hello"), chunk("IEND", [])])
+  (bytes, explained) = each((bare, 63), (copy tiny_png, tiny_png.size - 5))
+  var viewer = Viewer.new(png_layout, bytes, (120, 24))
+  screen = viewer.press("/.height\r")
+  expect screen.contains(" 0 problems") and screen.contains("Value 3 ")
+  expect screen.contains("Field chunks[0].body.height  u32be, 4 bytes at 0x14")
+  expect screen.contains("In    Header at 0x10 ‹ Chunk at 0x8 ‹ file")
+  expect viewer.press("u").contains("at 0x18 in")
+  expect viewer.press("g1d\r").contains("Field chunks[0].crc  u32be, 4 bytes at 0x1d")
+  expect viewer.press("/.body\r").contains("Field chunks[1].body  Note, 11 bytes at 0x29")
+
+  note = viewer.press("g2f\r")
+  expect note.contains("Field chunks[1].body.value ") and note.contains(`Value "Hello"`)
+  expect viewer.press("m").contains("█ {explained} explained   · 5 unexplained")
 }
