@@ -34,9 +34,10 @@ type Decoder {
   leeway: Leeway = Leeway {},  // of the field that's being read
   adopted_parts: Size = 0,     // how many fields are inside the originals that have been adopted
   target_shapes: Set<TypeId>,
-  has_windows: Bool,
-  known: Map<Key, Known> = Map(),                  // the fields of those shapes that have been read
-  later_readings: Map<Key, List<Leeway>> = Map(),  // by the key of the first, in order
+  known: Map<Key, Known> = Map(),  // the fields of those shapes that have been read
+  // The other readings of a key. Those that need one exact end are kept apart by that end, since
+  // there may be one for each of thousands of windows.
+  later_readings: Map<(Key, Int?), List<(u32, Leeway)>> = Map(),
   links: List<Link> = [],
   sharers: List<Sharer> = [],
   breaches: List<Breach> = [],
@@ -115,10 +116,9 @@ fn read_file(
 
   max_restarts = layout.types.size * (bytes.size + 1)
   target_shapes = layout.target_shapes()
-  has_windows = layout.types.any(each => each is :window(_, _))
   var file = Document.new(layout, bytes), confirmed = Set<Extent>()
   for _ in 0..=max_restarts {
-    var decoder = Decoder { file, wild_limit, confirmed, target_shapes, has_windows }
+    var decoder = Decoder { file, wild_limit, confirmed, target_shapes }
     top = Slot { parent: none, scope: none, bound: Bound.of_file(decoder.file) }
     decoder.read_tree(decoder.file.layout.top_type(), top)
     decoder.follow_links(spare_reads)
@@ -235,7 +235,8 @@ fn Decoder.follow(edit self, link: Link) -> Size {
   @at = start
   frame = @frame(link.offset.target, slot)
   if sharing.identify(@file, frame.type_id, start, link.scope) is some(key)
-      and @known.get(@reading(key, frame.bound)) is some(known) {
+      and @known.get(@reading(key, frame.bound)) is some(known)
+      and known.leeway.allows(frame.bound) {
     target = known.field
     @breaches.append(frame.overruns(link.field, target))
     @breaches.append(frame.overflows(@file, link.field, target))
@@ -354,22 +355,33 @@ fn Decoder.read_or_adopt(edit self, id: FieldId, slot: Slot) {
   @leeway = outer_leeway.meet(@leeway)
 }
 
-// The key of the known field that would be read the same under this bound, or else an unused key.
+// The key of the known field that would be read the same under this bound, or else `first`.
 fn Decoder.reading(self, first: Key, bound: Bound) -> Key {
-  if not @has_windows { return first }
-  known = @known.get(first) else return first
-  if known.leeway.allows(bound) { return first }
+  if @later_readings.is_empty() or @is_known(first, bound) { return first }
 
-  later = @later_readings.get(first) else return Key { ..first, reading: 1 }
-  Key { ..first, reading: u32(1 + (later.find_where(each => each.allows(bound)) else later.size)) }
+  for only_end in [some(Int(bound.end)), none] {
+    for (reading, leeway) in @later_readings.get((first, only_end)) else continue {
+      if leeway.allows(bound) { return Key { ..first, reading } }
+    }
+  }
+
+  first
 }
 
-fn Decoder.remember(edit self, first: Key, known: Known, bound: Bound) {
-  proved require @is_known_as(known, first)
+fn Decoder.is_known(self, key: Key, bound: Bound) -> Bool {
+  @known.get(key) is some(known) and known.leeway.allows(bound)
+}
 
-  key = @reading(first, bound)
-  if @known.has(key) { return }
-  if key.reading > 0 { @later_readings.get_or_insert(first, []).push(known.leeway) }
+fn Decoder.remember(edit self, take key: Key, known: Known, bound: Bound) {
+  proved require @is_known_as(known, key)
+
+  if @known.has(key) {
+    if @is_known(@reading(key, bound), bound) { return }
+    reading = u32(Int(known.field))
+    @later_readings.get_or_insert((key, known.leeway.only_end()), []).push((reading, known.leeway))
+    key.reading = reading
+  }
+
   @known[key] = known
 }
 
@@ -415,7 +427,7 @@ fn Decoder.read_and_close(edit self, id: FieldId, scope: FieldId, bound: Bound) 
   @leeway.depend_on(@at, 0, bound)
 }
 
-// Makes a new field stand for a loose one that has the same key, if there is one.
+// Makes a new field stand for a loose one that has the same key and would be read the same.
 fn Decoder.adopt(edit self, id: FieldId, key: Key, scope: FieldId, bound: Bound) -> Bool {
   proved require @file.is_open(id) and @file.fields[id].start == key.start
   proved require @has_shape(id, key.shape)

@@ -9,6 +9,10 @@ pub fn Leeway.allows(self, bound: Bound) -> Bool {
   @first_end <= bound.end <= @last_end and (@is_wild is none or @is_wild == bound.is_wild)
 }
 
+pub fn Leeway.only_end(self) -> Int? {
+  if @first_end == @last_end { @last_end } else { none }
+}
+
 // Notes that it mattered whether this many bytes fit after `start`.
 pub fn Leeway.depend_on(edit self, start: Size, size: i128, bound: Bound) {
   if size <= bound.end - start {

@@ -7,7 +7,7 @@ import ./framing { Breach }
 import ./layout { Layout, TypeId }
 
 // `context` is every number from outside the field that decides how it's read. The ends of windows
-// may still make several fields of it, and `reading` numbers those.
+// may still make several fields of it, and `reading` is the id of each but the first.
 pub data Key { shape: TypeId, start: Size, context: List<i128> = [], reading: u32 = 0 }
 
 // The record `scope` uses a field that was read already, perhaps by other counts than its type has.
