@@ -332,7 +332,7 @@ fn Decoder.read_wrapped(edit self, written: TypeId, slot: Slot) {
   if @file.fields[id].outer_stop() is some(reason) { fail reason }
 }
 
-fn Decoder.read_or_adopt(edit self, id: FieldId, slot: Slot) {
+inline fn Decoder.read_or_adopt(edit self, id: FieldId, slot: Slot) {
   proved require @has_just_opened(id) and @is_within(slot.bound)
   proved require every _, known in @known { @file.fields[known.field].after <= Int(id) }
   proved require @file.fields[id].is_in_window == slot.bound.is_window
@@ -350,13 +350,14 @@ fn Decoder.read_or_adopt(edit self, id: FieldId, slot: Slot) {
 
   (outer_leeway, met_before) = (replace(edit @leeway, Leeway {}), @fields_met())
   @read_and_close(id, scope, slot.bound)
+  @leeway.depend_on(@at, 0, slot.bound)
   parts = Size(@fields_met() - met_before)
   @remember(key, Known { field: id, is_loose: slot.is_target, parts, leeway: @leeway }, slot.bound)
   @leeway = outer_leeway.meet(@leeway)
 }
 
 // The key of the known field that would be read the same under this bound, or else `first`.
-fn Decoder.reading(self, first: Key, bound: Bound) -> Key {
+inline fn Decoder.reading(self, first: Key, bound: Bound) -> Key {
   if @later_readings.is_empty() or @is_known(first, bound) { return first }
 
   for only_end in [some(Int(bound.end)), none] {
@@ -372,7 +373,7 @@ fn Decoder.is_known(self, key: Key, bound: Bound) -> Bool {
   @known.get(key) is some(known) and known.leeway.allows(bound)
 }
 
-fn Decoder.remember(edit self, take key: Key, known: Known, bound: Bound) {
+inline fn Decoder.remember(edit self, take key: Key, known: Known, bound: Bound) {
   proved require @is_known_as(known, key)
 
   if @known.has(key) {
@@ -407,10 +408,13 @@ fn Decoder.report(edit self, breaches: [Breach]) {
   }
 }
 
-fn Decoder.read_and_close(edit self, id: FieldId, scope: FieldId, bound: Bound) {
+inline fn Decoder.read_and_close(edit self, id: FieldId, scope: FieldId, bound: Bound) {
   proved require @has_just_opened(id) and @is_within(bound)
   proved require @file.fields[id].is_in_window == bound.is_window
-  claim @has_read(old self, id, bound) and @suits(@file.fields[id], @leeway)
+  claim @has_read(old self, id, bound)
+  claim if placement.fixed_width(@file.layout, @file.fields[id].type_id) is not none {
+    @file.fields[id].is_complete() or @leeway.last_end <= @at
+  }
 
   var stop: Stop? = none
   @read_contents(id, scope, bound) catch e {
@@ -424,7 +428,6 @@ fn Decoder.read_and_close(edit self, id: FieldId, scope: FieldId, bound: Bound) 
   }
 
   @file.close(id, @at, stop)
-  @leeway.depend_on(@at, 0, bound)
 }
 
 // Makes a new field stand for a loose one that has the same key and would be read the same.
@@ -657,7 +660,7 @@ fn Decoder.read_list(
   }
 }
 
-fn Decoder.has_item_at(edit self, position: Int, amount: Amount?, bound: Bound) -> Bool {
+inline fn Decoder.has_item_at(edit self, position: Int, amount: Amount?, bound: Bound) -> Bool {
   if amount is some(count) { return position != count.value }
   @leeway.depend_on(@at, 1, bound)
   @room(bound) > 0

@@ -209,7 +209,7 @@ pub fn Document.new(take layout: Layout, take bytes: List<u8>) -> Document {
 }
 
 // Begins a field. Its parent is the record or the list that's being read, or else an offset.
-pub fn Document.open(
+pub inline fn Document.open(
   edit self,
   type_id: TypeId,
   parent: FieldId?,
@@ -240,7 +240,7 @@ pub fn Document.open(
 }
 
 // Ends a field, whose parts are all that has been opened since.
-pub fn Document.close(edit self, id: FieldId, end: Size, stop: Stop?) {
+pub inline fn Document.close(edit self, id: FieldId, end: Size, stop: Stop?) {
   proved require @is_open(id) and @fields[id].start <= end <= @bytes.size
   proved require placement.has_width(@layout, @bytes.size, @fields[id], end, stop is none)
   proved require placement.holds_parts(@layout, @fields, Int(id), @fields.size, end, stop is none)
