@@ -55,6 +55,8 @@
   depth of nesting. One that can't be read is shown as a field with no bytes.
 - In a window that runs past the end, a flag names the end that was really met: the file's, or that
   of the window around it.
+- If a window is flagged itself and holds a record or a list, the `!` is at its first byte and `p`
+  leads to the flag. The fields inside keep their own colors and values.
 - A tag or a window's size is flagged once for each field that it fails, as a count is.
 - A label that its tag could never equal, such as 300 for a `u8`, is allowed. In a quoted label, a
   backslash that doesn't begin `\xNN` is a mistake.

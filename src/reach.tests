@@ -184,11 +184,34 @@ test "a flagged field shows its flag when Tab reaches it" (seed: u64) {
     }
 
     seen = tour(sketch.source(), sketch.bytes)
+    holders = flagged_holders(sketch.source(), sketch.bytes)
     for range in Model.new(sketch).flagged {
       expect range.start == range.end
-        or seen.any(shown => shown.range == range and shown.is_flagged)
+        or (seen + holders).any(shown => shown.range == range and shown.is_flagged)
     }
   }
+}
+
+// Tab stops at no record or list. One that's flagged for its window is reached by the problems.
+fn flagged_holders(source: Str, bytes: [u8]) -> List<Shown> {
+  var viewer = Viewer.new(source, bytes), seen = List<Shown>()
+  file = viewer.app.browser.atlas.file
+  for problem in file.problems {
+    if problem.fault is :window_past_end(_, _, _)
+        and file.type_of(problem.field) is :record(_) | :list(_, _) {
+      viewer.app.browser.jump_to_field(problem.field)
+      if shown_on(viewer.render().text()) is some(shown) { seen.push(shown) }
+    }
+  }
+
+  seen
+}
+
+test "the viewer opens at a record whose window runs past the end" {
+  var viewer = Viewer.new(`a: u8, p: sized[4] P  record P { x: u8, y: u8 }`, [1, 2, 3])
+  screen = viewer.render().text()
+  expect screen.contains("01!02 03") and screen.contains("Field p  P, 2 bytes at 0x1")
+  expect screen.contains("Flag  size runs past the end of the file: 2 of 4 bytes fit")
 }
 
 // `a` reaches the first member of R before `b` reaches R.
