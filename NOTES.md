@@ -1,16 +1,9 @@
 # Notes
 
 ## Open questions
-- **When does a window's end change how a field is read?** Decided: when its parts, their bytes or
-  their damage would differ. So a record whose string is too long for both the window and the file
-  is one field, and its flag names the end that was met first.
-- **Is a list of windows or choices the same type as a plain list?** Decided no: `(sized[2] u16)[3]`
-  and `u16[3]` at one place are doubly claimed, like any two lists that differ. So are two offsets at
-  one place, if only one leads to a window or a choice. Their targets are still one field.
-- **What if `sized[n] u8[*]` and `sized[1500000] u8[*]` are one list, and run past the end?** The
-  limit would shorten only the first, and they'd be doubly claimed, against rule 8. Decided that the
-  number confirms `n`, as it would a list's count, so that `[*]` isn't wild.
-- **Is `match t { else: u8 }` a choice with no cases?** Decided no: it's allowed.
+- **Where is the cursor if a reload leaves its address beyond the end?** Rule 6 outranks "stays at
+  its address", so it goes to the last byte. So does `b`, but an earlier jump keeps its address until
+  then, in case the file grows again.
 
 ## Rules that must always hold
 1. An integer is shown exactly, in the size, sign and byte order that I declared.
@@ -31,6 +24,9 @@
     unless they nest too deeply.
 12. A choice is read as the case that equals its tag, or as `else` if none does. Otherwise there's a
     flag.
+13. After a reload, the bytes, fields, flags and map are exactly those of a fresh start on the same
+    two files.
+14. A reload that fails changes nothing but the message.
 
 ## Other rules
 - The same type at the same place is one field, however many offsets lead to it. Any other overlap
@@ -57,6 +53,15 @@
   of the window around it.
 - If a window is flagged itself and holds a record or a list, the `!` is at its first byte and `p`
   leads to the flag. The fields inside keep their own colors and values.
+- A window's end changes how a field is read if its parts, their bytes or their damage would differ.
+  So a record whose string is too long for both the window and the file is one field, and its flag
+  names the end that was met first.
+- A list of windows or choices isn't the same type as a plain list: `(sized[2] u16)[3]` and `u16[3]`
+  at one place are doubly claimed. So are two offsets at one place, if only one leads to a window or
+  a choice. Their targets are still one field.
+- If `sized[n] u8[*]` and an equal `sized[1500000] u8[*]` are one list, and run past the end, the
+  number confirms `n`, as it would a list's count, so that `[*]` isn't wild.
+- A choice may have only an `else`, as in `match t { else: u8 }`.
 - A tag or a window's size is flagged once for each field that it fails, as a count is.
 - A label that its tag could never equal, such as 300 for a `u8`, is allowed. In a quoted label, a
   backslash that doesn't begin `\xNN` is a mistake.
@@ -95,5 +100,10 @@
 - Negative zero is shown as `-0`. A search for `0` finds both zeros.
 - A float field matches a number that rounds to it. An integer field has to match exactly, and one
   of 2^53 or more is found only by a number with no point or exponent.
-- A mistake in the layout is reported with its line and column, and the program exits with 1, as it
-  does if a file can't be read.
+- At the start, a mistake in the layout is reported with its line and column, and the program exits
+  with 1, as it does if a file can't be read.
+- Only `r` reloads, and only on the bytes or the map. It isn't a jump. The cursor, and each place
+  that `b` goes back to from before it, is on the field that `g` would show there now.
+- After a reload, the list of problems opens at its first, since they may all be different.
+- A reload that fails says why until the next key. The reason comes before the path, which is cut to
+  fit. A reason that's wider than the screen takes more rows, from the lines about the field.
