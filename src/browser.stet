@@ -39,6 +39,20 @@ pub fn Browser.new(take file: Document) -> Browser {
   browser
 }
 
+// Shows another document at the same addresses. The old one's field ids mean nothing in it.
+pub fn Browser.reload(edit self, take file: Document) {
+  claim identical(@atlas.file, old file)
+  claim @spot.at == min(old @spot.at, max(@atlas.file.bytes.size - 1, 0))
+  claim @spot.field == @atlas.claimants(@spot.at).first()
+  claim @trail.size == old @trail.size
+    and every index, spot in @trail { spot.at == (old @trail)[index].at and spot.field is none }
+
+  (at, trail) = (@spot.at, @trail.map(spot => Spot { ..spot, field: none }))
+  self = Browser.new(file)
+  @trail = trail
+  @move_to(at)
+}
+
 // Stops at either end of the file.
 pub fn Browser.move_to(edit self, wanted: Int) {
   claim if 0 <= wanted < @atlas.file.bytes.size { @spot.at == wanted }
@@ -152,9 +166,13 @@ pub fn Browser.jump_to_field(edit self, field: FieldId) {
   @select(field)
 }
 
-// If the spot names no field, the cursor takes whichever claims that byte.
 pub fn Browser.jump_to_spot(edit self, spot: Spot) {
   @trail.push(@spot)
+  @move_to_spot(spot)
+}
+
+// If the spot names no field, the cursor takes whichever claims that byte.
+fn Browser.move_to_spot(edit self, spot: Spot) {
   @move_to(spot.at)
   if spot.field is not none { @spot.field = spot.field }
 }
@@ -174,11 +192,7 @@ pub fn Browser.follow(edit self) {
   @jump_to_field(first_leaf(@atlas.file, target_of(@atlas.file, field)))
 }
 
-pub fn Browser.go_back(edit self) {
-  earlier = @trail.pop() else fail Refusal.no_trail
-  @move_to(earlier.at)
-  @spot.field = earlier.field
-}
+pub fn Browser.go_back(edit self) { @move_to_spot(@trail.pop() else fail Refusal.no_trail) }
 
 fn target_of(file: Document, field: FieldId) -> FieldId {
   :offset(offset) = file.type_of(field) else fail Refusal.not_an_offset

@@ -71,3 +71,36 @@ test "moving by rows keeps the column where it can" {
   expect browser.spot.at == 7
   expect browser.jump_to(each(-1, 8)) fails :outside_file
 }
+
+test "a reload keeps the addresses, and finds their fields again" {
+  var browser = sample()
+  browser.move_to(6)
+  browser.next_claimant()
+  browser.jump_to(4)
+  browser.jump_to(1)
+  browser.reload(decoded("x: u32, y: u16, n: u8, t: text[n]", [0, 0, 0, 0, 0, 0, 9]))
+  expect browser.place() == "1 x"
+  for place in ["4 y", "6 n"] {
+    browser.go_back()
+    expect browser.place() == place
+  }
+
+  expect browser.go_back() fails :no_trail
+}
+
+test "the cursor stays in a file that shrinks, and earlier jumps keep their addresses" {
+  var browser = sample()
+  browser.move_to(5)
+  browser.jump_to(6)
+  browser.jump_to(7)
+  (size, last, regrown) = each((2, "1 xs[1]", "1 xs[1]"), (0, "0 -", "0 xs[0]"))
+  browser.reload(decoded("xs: u8[*]", List.filled(size, u8(0))))
+  expect browser.place() == last
+  browser.go_back()
+  expect browser.place() == last
+
+  browser.reload(decoded("xs: u8[*]", List.filled(8, u8(0))))
+  expect browser.place() == regrown
+  browser.go_back()
+  expect browser.place() == "5 xs[5]"
+}
