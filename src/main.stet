@@ -3,15 +3,12 @@
 // Loads a file and its layout, and shows them on the terminal until the user quits.
 import cli
 import io
-import scan
 import screen_io { ScreenIo }
 import system
 import terminal
 import extra/term_ui as ui
 import ./app { App }
-import ./decoder
-import ./document { Document }
-import ./parser
+import ./loader { Sources }
 import ./view
 
 // Shows a binary file in hexadecimal, colored by a description of its fields.
@@ -22,25 +19,8 @@ data Options {
 
 Options is cli.Cli { file as "FILE", layout as "LAYOUT" }
 
-type LoadError { message: Text }
-
 // How long the program has to finish after a signal such as SIGTERM.
 const time_to_stop = 5s
-
-fn load(options: Options) -> Document {
-  decoder.decode(
-    parser.parse(io.read_text(options.layout.path())),
-    io.read(options.file.path()),
-  ) catch e {
-    message = match e {
-      io.Error(cause) => "{cause.unquoted()}"
-      scan.ParseError(cause) =>
-        "{options.layout.text()}:{cause.line}:{cause.column}: {cause.message}"
-    }
-
-    fail LoadError { message }
-  }
-}
 
 // Takes over the terminal, runs the view until it ends, and then puts the terminal back.
 fn run_on_screen(edit app: App) -> ui.Ending {
@@ -59,8 +39,14 @@ fn run_on_screen(edit app: App) -> ui.Ending {
 
 fn main() -> u8 {
   options = cli.read<Options>("hexplain") catch e { return cli.report(e) }
-  file = load(options) catch e {
-    return io.report(1, "hexplain: {system.unquoted_line(e.message)}")
+  sources = Sources { file: options.file.path(), layout: options.layout.path() }
+  file = sources.load() catch e {
+    message = match e {
+      :unreadable_file(cause) | :unreadable_layout(cause) => cause.unquoted()
+      :mistake(cause) => "{options.layout.text()}:{cause.line}:{cause.column}: {cause.message}"
+    }
+
+    return io.report(1, "hexplain: {system.unquoted_line(message)}")
   }
 
   var app = App.new(options.file.text(), file)
