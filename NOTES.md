@@ -105,5 +105,5 @@
 - Only `r` reloads, and only on the bytes or the map. It isn't a jump. The cursor, and each place
   that `b` goes back to from before it, is on the field that `g` would show there now.
 - After a reload, the list of problems opens at its first, since they may all be different.
-- A reload that fails says why until the next key. The reason comes before the path, which is cut to
-  fit. A reason that's wider than the screen takes more rows, from the lines about the field.
+- A reload that fails says why until the next key. The path follows the reason only if both fit on
+  the bottom line. A reason that's wider than the screen wraps over the lines about the field.

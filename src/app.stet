@@ -1,6 +1,7 @@
 // Everything that the screen remembers between keys.
 import ./browser { Browser }
 import ./document { Document }
+import ./loader { LoadError, Sources }
 import ./numbers
 import ./search { Direction }
 
@@ -14,9 +15,10 @@ pub data App {
   popup: Popup? = none,
   typed: Text = "",
   chosen_problem: Size = 0,
-  searches: List<Text> = [],  // the oldest first
-  top_row: Int = 0,           // the first row of bytes that's in view
-  notice: Text = "",          // shown until the next key
+  searches: List<Text> = [],      // the oldest first
+  top_row: Int = 0,               // the first row of bytes that's in view
+  notice: Text = "",              // shown until the next key
+  load_error: LoadError? = none,  // why a reload failed, also until the next key
 }
 
 pub fn App.new(title: Str, take file: Document) -> App { App { title, browser: Browser.new(file) } }
@@ -24,6 +26,17 @@ pub fn App.new(title: Str, take file: Document) -> App { App { title, browser: B
 pub fn App.open(edit self, popup: Popup) {
   @popup = popup
   @typed.clear()
+}
+
+pub fn App.reload(edit self, sources: Sources) {
+  file = sources.load() catch e {
+    @load_error = e
+    return
+  }
+
+  @browser.reload(file)
+  @chosen_problem = 0
+  @notice = "Reloaded."
 }
 
 // An address is hexadecimal, as it is on the screen.

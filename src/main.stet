@@ -23,12 +23,12 @@ Options is cli.Cli { file as "FILE", layout as "LAYOUT" }
 const time_to_stop = 5s
 
 // Takes over the terminal, runs the view until it ends, and then puts the terminal back.
-fn run_on_screen(edit app: App) -> ui.Ending {
+fn run_on_screen(edit app: App, sources: Sources) -> ui.Ending {
   (ending, received) = terminal.full_screen(time_to_stop, screen => with ScreenIo = screen.io() {
     // Without the mouse, the terminal lets the user select and copy a value.
     screen_options = ui.Options { uses_mouse: false, uses_alt: false }
     ui.run(edit app, screen_options, (edit draft, edit provider) => with ui.View = edit provider {
-      view.show(edit draft)
+      view.show(edit draft, sources)
     })
   })
 
@@ -50,7 +50,7 @@ fn main() -> u8 {
   }
 
   var app = App.new(options.file.text(), file)
-  ending = run_on_screen(edit app) catch e {
+  ending = run_on_screen(edit app, sources) catch e {
     return io.report(1, "hexplain: can't use the terminal: {e}")
   }
 

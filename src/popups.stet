@@ -17,6 +17,7 @@ const key_guide: List<(Text, Text)> = [
   ("u, d", "next unexplained or doubly claimed bytes"),
   ("o", "another field that claims this byte"),
   ("m", "zoom out to the map, and back"),
+  ("r", "reload the file and the layout"),
   ("q", "quit"),
 ]
 

@@ -1,10 +1,11 @@
 // What a user can reach with the keys and read on the screen, for drawn layouts and damaged files.
+import system { FakeDisk }
 import extra/term_ui as ui
 import extra/tui { Frame }
 import ./app { App }
 import ./details
 import ./document { FieldId }
-import ./helpers { decoded, png_layout, tiny_png }
+import ./helpers { decoded, png_layout, save_sources, tiny_png }
 import ./model { Model, Range }
 import ./outline
 import ./search { Direction }
@@ -20,7 +21,9 @@ fn Viewer.new(source: Str, bytes: [u8], size: (Int, Int) = (160, 14)) -> Viewer 
 }
 
 fn Viewer.render(edit self) -> Frame {
-  @session.render((edit provider) => with ui.View = edit provider { view.show(edit @app) })
+  @session.render((edit provider) => with ui.View = edit provider {
+    view.show(edit @app, save_sources())
+  })
 }
 
 fn Viewer.press(edit self, keys: Str) -> Text {
@@ -156,8 +159,11 @@ test "a row of the map is marked exactly if it holds a flag" (
 test "every field can be shown and followed, and no key causes a panic" (
   seed: u64,
   choices: List<u8>,
-) {
-  sketch = sketches(seed, 1)[each(0, 1)]
+) with Fs, Disk = FakeDisk.new() {
+  (drawn, index) = (sketches(seed, 1), each(0, 1))
+  (sketch, reloaded) = (drawn[index], drawn[1 - index])
+  Fs.write_file("game.sav", reloaded.bytes)
+  Fs.write_file("save.layout", reloaded.source())
   var viewer = Viewer.new(sketch.source(), sketch.bytes)
   file = viewer.app.browser.atlas.file
   for id: FieldId, _ in file.fields {

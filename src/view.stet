@@ -6,6 +6,7 @@ import ./browser { Browser }
 import ./describe
 import ./details
 import ./hex_pane { Grid }
+import ./loader { LoadError, Sources }
 import ./map_pane { Scale }
 import ./outline
 import ./palette
@@ -15,9 +16,10 @@ const hints = "Tab field  Enter follow  b back  / search  p problems  m map  ? h
 const map_hints = "Arrows move  Enter zoom in  u unexplained  d doubly claimed  ? help  q quit"
 
 // This runs several times for each key, so the state changes only inside a key's handler.
-pub fn show(edit app: App) {
+pub fn show(edit app: App, sources: Sources) {
   ui.intercept_keys(_ => {
     app.notice.clear()
+    app.load_error = none
     false
   })
 
@@ -28,6 +30,8 @@ pub fn show(edit app: App) {
     } else {
       byte_pane(edit app, columns, rows)
     }
+
+    if app.load_error is some(error) { load_error_lines(error, sources, columns) }
   })
 
   ui.separator()
@@ -36,11 +40,11 @@ pub fn show(edit app: App) {
   })
 
   status_line(app)
-  command_keys(edit app)
+  command_keys(edit app, sources)
   if app.popup is some(popup) { popups.show(edit app, popup) }
 }
 
-fn command_keys(edit app: App) {
+fn command_keys(edit app: App, sources: Sources) {
   jump_keys(edit app.browser) catch refusal { app.notice = refusal.message }
   if ui.is_pressed(:char('/')) { app.open(:search) }
   if ui.is_pressed(:char('g')) { app.open(:go_to) }
@@ -49,6 +53,7 @@ fn command_keys(edit app: App) {
   if ui.is_pressed(:char('n')) { app.search_again(:forward) }
   if ui.is_pressed(:char('N')) { app.search_again(:backward) }
   if ui.is_pressed(:char('m')) { app.shows_map = not app.shows_map }
+  if ui.is_pressed(:char('r')) { app.reload(sources) }
   if ui.is_pressed(:char('q')) { ui.quit() }
 }
 
@@ -65,6 +70,21 @@ fn title_line(app: App) {
 fn status_line(app: App) {
   if not app.notice.is_empty() { return ui.label(app.notice, style: palette.warning_text) }
   ui.label(if app.shows_map { map_hints } else { hints }, style: palette.muted)
+}
+
+// This covers the status line. It floats, so that a reason that wraps doesn't scroll the bytes or
+// rescale the map. The path is left out unless there's room for it.
+fn load_error_lines(error: LoadError, sources: Sources, columns: Size) {
+  (reason, path) = match error {
+    :unreadable_file(cause) => ("The file can't be read: {cause.reason}", sources.file)
+    :unreadable_layout(cause) => ("The layout can't be read: {cause.reason}", sources.layout)
+    :mistake(cause) => ("{cause.line}:{cause.column}: {cause.message}", sources.layout)
+  }
+
+  with_path = "{reason} ({path.display()})"
+  ui.overlay(:bottom_left, width: :fill, () => {
+    ui.text(if with_path.size <= columns { with_path } else { reason }, style: palette.problem_text)
+  })
 }
 
 fn byte_pane(edit app: App, columns: Size, rows: Size) {

@@ -1,13 +1,14 @@
 // A Session runs the view with no terminal.
+import system { FakeDisk }
 import extra/tui { Frame, Style }
 import ./document { FieldId }
-import ./helpers { broken_save, decoded, good_save, save_layout }
+import ./helpers { broken_save, decoded, good_save, save_layout, save_sources }
 
 const end_key = "\x1b[F"
 const shift_tab = "\x1b[Z"
 
 fn render(edit session: ui.Session, edit app: App) -> Frame {
-  session.render((edit provider) => with ui.View = edit provider { show(edit app) })
+  session.render((edit provider) => with ui.View = edit provider { show(edit app, save_sources()) })
 }
 
 fn frame_after(bytes: [u8], keys: Str, size: (Int, Int) = (80, 24)) -> Frame {
@@ -90,10 +91,12 @@ test "no damage, screen or keys cause a panic" (
   columns: u8,
   rows: u8,
   choices: List<u8>,
-) {
+) with Fs, Disk = FakeDisk.new() {
   var bytes = copy good_save
   for (at, byte) in damage.first_items(4) { bytes[Int(at) % bytes.size] = byte }
   bytes.truncate(255 - size)
+  Fs.write_file("game.sav", bytes)
+  Fs.write_file("save.layout", save_layout)
 
   var app = App.new("game.sav", decoded(save_layout, bytes))
   var session = ui.Session.new((Int(columns), Int(rows) % 50))

@@ -1,0 +1,123 @@
+// Reloading, as the user sees it on a screen of 80 by 24.
+import system { FakeDisk }
+import extra/term_ui as ui
+import extra/tui { Frame }
+import ./helpers { broken_save, save_layout, save_sources }
+import ./view
+
+with Fs, Disk = FakeDisk.new()
+
+type Viewer { app: App, sources: Sources, session: ui.Session = ui.Session.new((80, 24)) }
+
+fn Viewer.new(source: Str, bytes: [u8], sources: Sources = save_sources()) -> Viewer {
+  Fs.write_file(sources.layout.display(), source)
+  Fs.write_file(sources.file.display(), bytes)
+  var viewer = Viewer { app: App.new("x", sources.load()), sources }
+  _ = viewer.render()
+  viewer
+}
+
+fn Viewer.render(edit self) -> Frame {
+  @session.render((edit provider) => with ui.View = edit provider {
+    view.show(edit @app, @sources)
+  })
+}
+
+fn Viewer.press(edit self, keys: Str) -> Text {
+  @session.send_keys(keys, uses_alt: false)
+  @render().text()
+}
+
+fn Viewer.expect_after(edit self, keys: Str, parts: [Str]) {
+  screen = @press(keys)
+  for part in parts { expect screen.contains(part) }
+}
+
+fn Viewer.write_file(self, bytes: [u8]) { Fs.write_file(@sources.file.display(), bytes) }
+fn Viewer.write_layout(self, source: [u8]) { Fs.write_file(@sources.layout.display(), source) }
+
+fn bottom_line(screen: Str) -> Text { screen.lines()[23].trim() }
+
+test "r reads the layout again, and isn't a jump" {
+  var viewer = Viewer.new("n: u8, s: text[2]", "\x03abc")
+  viewer.expect_after("g3\r", ["nothing explains this byte"])
+  viewer.write_layout("n: u8, s: text[n]")
+  viewer.expect_after("hl", ["nothing explains this byte"])
+
+  expect bottom_line(viewer.press("r")) == "Reloaded."
+  viewer.expect_after("m", ["at 0x3 in", "Field s ", `Value "abc"`, "█ 4 explained"])
+  viewer.expect_after("b", ["at 0x0 in"])
+  viewer.expect_after("b", ["nowhere to go back to"])
+}
+
+test "r reads the file again, and doesn't go to its first problem" {
+  var viewer = Viewer.new("n: u8, s: text[n]", "\x09abc")
+  viewer.expect_after("", [" 1 problem"])
+  viewer.write_file("\x04abcd")
+  viewer.expect_after("r", ["in 5 bytes  0 problems"])
+  viewer.expect_after("\x1b[F", ["at 0x4 in", "Field s ", `Value "abcd"`])
+  viewer.write_file("\x09abcd")
+  viewer.expect_after("r", ["at 0x4 in 5 bytes  1 problem", "nothing explains this byte"])
+}
+
+test "b shows what's at an earlier jump's address now" {
+  var viewer = Viewer.new("at: offset u8 -> u16", [2, 0, 0x34, 0x12])
+  viewer.expect_after("\r", ["at 0x2 in", "Value 4660 "])
+  viewer.write_layout("x: u16, y: u16be")
+  viewer.expect_after("r", ["at 0x2 in", "Field y ", "Value 13330 "])
+  viewer.expect_after("b", ["at 0x0 in", "Field x ", "Value 2 "])
+}
+
+fn long_sources() -> Sources { Sources { file: "game.sav", layout: "./{"l".repeat(98)}" } }
+
+test "a reload that fails says why, and keeps the old file and layout" {
+  var viewer = Viewer.new("x: u8\ny: u8", [1, 2], long_sources())
+  viewer.write_file([5, 6])
+  viewer.write_layout("x: u8\ny: Nope")
+  viewer.expect_after("r", ["2:4: there's no type named Nope", "Value 1 "])
+  viewer.write_layout([0xff])
+  viewer.expect_after("r", ["The layout can't be read: it isn't UTF-8 text", "Value 1 "])
+  viewer.write_layout("x: u8\ny: u8")
+  viewer.expect_after("r", ["Reloaded.", "Value 5 "])
+
+  _ = Fs.files.swap_remove("game.sav")
+  screen = viewer.press("r")
+  expect bottom_line(screen) == "The file can't be read: no such file or folder (game.sav)"
+  expect screen.contains("Value 5 ")
+  expect bottom_line(viewer.press("h")).ends_with("q quit")
+}
+
+test "a reason of any length can be read, and moves nothing above it" {
+  var viewer = Viewer.new("xs: u8[*]", List.filled(800, u8(0)), long_sources())
+  before = viewer.press(each("\x1b[F", "m"))
+  name = "N".repeat(each(1, 52, 53, 54, 55, 80, 200))
+  viewer.write_layout("x: {name}")
+  lines = viewer.press("r").lines().map(line => "{line}")
+  expect lines[20..].join("").replace(" ", "").contains("1:4:there'snotypenamed{name}")
+  expect before.starts_with(lines[..20].join("\n")) and viewer.press("z") == before
+}
+
+test "the map stays open, and n and N repeat the last search" {
+  var viewer = Viewer.new("xs: u8[*]", [7, 0, 0, 0])
+  _ = viewer.press("/7\rm")
+  viewer.write_file([7, 0, 0, 7])
+  viewer.expect_after("r", ["to a cell", "Reloaded."])
+  viewer.expect_after(each("n", "N"), ["at 0x3 in", "Field xs[3] "])
+}
+
+test "r is a letter in a prompt, and does nothing in the help or the list of problems" {
+  var viewer = Viewer.new("x: u8", [1])
+  viewer.write_file([5])
+  viewer.expect_after("/r\r", ["Not found: r", "Value 1 "])
+  viewer.expect_after("gr\r", ["isn't a hexadecimal address", "Value 1 "])
+  (key, line) = each(("?", "reload the file and the layout"), ("p", "Nothing is flagged."))
+  opened = viewer.press(key)
+  expect opened.contains(line) and viewer.press("r") == opened
+  viewer.expect_after(key, ["Value 1 "])
+}
+
+test "after a reload, the list of problems opens at its first" {
+  var viewer = Viewer.new(save_layout, broken_save)
+  viewer.expect_after("pjj\r", ["Field player→name_size"])
+  viewer.expect_after("rp\r", ["Field player "])
+}
