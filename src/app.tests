@@ -3,6 +3,7 @@ import system { FakeDisk }
 import extra/term_ui as ui
 import extra/tui { Frame }
 import ./helpers { broken_save, save_layout, save_sources }
+import ./sketch { sketches }
 import ./view
 
 with Fs, Disk = FakeDisk.new()
@@ -120,4 +121,61 @@ test "after a reload, the list of problems opens at its first" {
   var viewer = Viewer.new(save_layout, broken_save)
   viewer.expect_after("pjj\r", ["Field player→name_size"])
   viewer.expect_after("rp\r", ["Field player "])
+}
+
+// Keys that move, jump and switch panes, and leave no dialog open.
+fn wandering(choices: [u8]) -> Text {
+  keys = ["l", "\t", "\r", "b", "u", "d", "o", "m", "\x1b[F", "g3\r", "/.a\r", "n", "pj\r"]
+  choices.first_items(12).map(choice => keys[choice % keys.size]).join("")
+}
+
+test "after a reload, the screen is that of a fresh start and g, and so is each step back" (
+  seed: u64,
+  choices: List<u8>,
+) {
+  drawn = sketches(seed, 2)
+  (earlier, later) = (drawn[0], drawn[each(0..drawn.size)])
+  var viewer = Viewer.new(earlier.source(), earlier.bytes)
+  _ = viewer.press(wandering(choices))
+
+  var browser = copy viewer.app.browser, addresses = List<Size>()
+  loop {
+    addresses.push(min(browser.spot.at, max(later.bytes.size - 1, 0)))
+    browser.go_back() catch _ { break }
+  }
+
+  var fresh = Viewer.new(later.source(), later.bytes)
+  if viewer.app.shows_map { _ = fresh.press("m") }
+  viewer.expect_after("r", ["Reloaded."])
+  for index, at in addresses {
+    // Home stands in for g in an empty file.
+    _ = fresh.press("\x1b[Hg{at.hex(1)}\r")
+    for key in ["m", "m", "p", "p"] {
+      expect viewer.press(key) == fresh.press(key)
+      expect viewer.render().runs() == fresh.render().runs()
+    }
+
+    expect viewer.press("b").contains("nowhere to go") == (index == addresses.size - 1)
+  }
+}
+
+test "after a reload that fails, every key does what it would have" (
+  seed: u64,
+  before: List<u8>,
+  after: List<u8>,
+) {
+  sketch = sketches(seed, 1)[0]
+  var viewer = Viewer.new(sketch.source(), sketch.bytes)
+  var untouched = Viewer.new(sketch.source(), sketch.bytes)
+  _ = viewer.press(wandering(before))
+  screen = untouched.press(wandering(before))
+
+  viewer.write_file([1, 2, 3])
+  viewer.write_layout("other: u8")
+  missing: Str? = each(none, "game.sav", "save.layout")
+  if missing is some(name) { _ = Fs.files.swap_remove(name) } else { viewer.write_layout("x:") }
+  expect viewer.press("r").lines()[..23] == screen.lines()[..23]
+  for choice in after.first_items(12) {
+    expect viewer.press(wandering([choice])) == untouched.press(wandering([choice]))
+  }
 }

@@ -1,4 +1,5 @@
 // Types into the built program, PROGRAM, on a terminal of its own, and checks what it draws.
+import error
 import exec
 import io
 import net
@@ -18,6 +19,17 @@ fn wait_for(terminal: net.Conn, edit screen: tui.Pane, text: Str) {
 
 // Views a file, and then quits. Each step has keys to type, and what the screen then has to show.
 pub fn view(bytes: [u8], layout: Str, steps: [(Str, Str)]) {
+  drive(bytes, layout, press => {
+    for (keys, shown) in steps { press(keys, shown) }
+  })
+}
+
+// The same, for a test that changes data.bin or data.layout between its steps.
+pub fn drive(
+  bytes: [u8],
+  layout: Str,
+  steps: fn(fn(Str, Str) fails error.Error) fails error.Error | io.Error,
+) {
   io.save("data.bin", bytes, durable: false)
   io.save("data.layout", layout, durable: false)
   program = settings.program("PROGRAM") else panic("PROGRAM isn't set")
@@ -34,10 +46,10 @@ pub fn view(bytes: [u8], layout: Str, steps: [(Str, Str)]) {
   terminal = Exec.stream(child, :input) else panic("it has no terminal")
   var screen = tui.Pane.new(120, 30, 0)
   wait_for(terminal, edit screen, "q quit")
-  for (keys, shown) in steps {
+  steps((keys, shown) => {
     terminal.add(keys.bytes)
     wait_for(terminal, edit screen, shown)
-  }
+  })
 
   // Read to the end, since it can't end while the terminal's buffer is full.
   terminal.add("q".bytes)

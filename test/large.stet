@@ -18,6 +18,8 @@ fn circle_of_a_million_nodes() {
       ("\r", "Value 100000000"),
       ("/100777777\r", "Value 100777777"),
       ("m", "8,000,004 explained"),
+      ("r", "Reloaded."),
+      ("b", "Value 100000000"),
     ],
   )
 }
@@ -36,6 +38,8 @@ fn largest_count_in_a_large_file() {
     ("/needle\r", "cut off by the end of the file"),
     ("u", "No bytes are unexplained."),
     ("m", "67,108,878 explained"),
+    ("r", "Reloaded."),
+    ("", "67,108,878 explained"),
   ])
 }
 
