@@ -4,6 +4,8 @@
 - **Where is the cursor if a reload leaves its address beyond the end?** Rule 6 outranks "stays at
   its address", so it goes to the last byte. So does `b`, but an earlier jump keeps its address until
   then, in case the file grows again.
+- **What does `r` do if the file or the layout is a pipe,** as in `<(gunzip -c save.gz)`? Decided
+  that it can't be read again, so the reload fails. Otherwise it would show an empty file, or freeze.
 
 ## Rules that must always hold
 1. An integer is shown exactly, in the size, sign and byte order that I declared.

@@ -29,7 +29,7 @@ pub fn App.open(edit self, popup: Popup) {
 }
 
 pub fn App.reload(edit self, sources: Sources) {
-  file = sources.load() catch e {
+  file = sources.load_again() catch e {
     @load_error = e
     return
   }

@@ -6,7 +6,7 @@ import ./helpers { broken_save, save_layout, save_sources }
 import ./sketch { sketches }
 import ./view
 
-with Fs, Disk = FakeDisk.new()
+with Fs, Disk, FileInfo = FakeDisk.new()
 
 type Viewer { app: App, sources: Sources, session: ui.Session = ui.Session.new((80, 24)) }
 

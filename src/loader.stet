@@ -19,3 +19,15 @@ pub fn Sources.load(self) -> Document {
   bytes = io.read(@file) catch e { fail LoadError.unreadable_file(e) }
   decoder.decode(layout, bytes)
 }
+
+// A pipe's bytes are gone once they're read. A second read would find none, or wait for a writer
+// with the screen frozen.
+pub fn Sources.load_again(self) -> Document {
+  refuse_pipe(@layout) catch e { fail LoadError.unreadable_layout(e) }
+  refuse_pipe(@file) catch e { fail LoadError.unreadable_file(e) }
+  @load()
+}
+
+fn refuse_pipe(path: Path) {
+  if io.stat(path)?.kind == :pipe { fail io.error(path, :not_file) }
+}

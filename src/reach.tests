@@ -159,7 +159,7 @@ test "a row of the map is marked exactly if it holds a flag" (
 test "every field can be shown and followed, and no key causes a panic" (
   seed: u64,
   choices: List<u8>,
-) with Fs, Disk = FakeDisk.new() {
+) with Fs, Disk, FileInfo = FakeDisk.new() {
   (drawn, index) = (sketches(seed, 1), each(0, 1))
   (sketch, reloaded) = (drawn[index], drawn[1 - index])
   Fs.write_file("game.sav", reloaded.bytes)

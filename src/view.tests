@@ -91,7 +91,7 @@ test "no damage, screen or keys cause a panic" (
   columns: u8,
   rows: u8,
   choices: List<u8>,
-) with Fs, Disk = FakeDisk.new() {
+) with Fs, Disk, FileInfo = FakeDisk.new() {
   var bytes = copy good_save
   for (at, byte) in damage.first_items(4) { bytes[Int(at) % bytes.size] = byte }
   bytes.truncate(255 - size)

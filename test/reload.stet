@@ -1,4 +1,5 @@
 // Changes the files on a real disk while the built program shows them.
+import file_details
 import io
 import ./driver
 
@@ -34,7 +35,20 @@ fn deepest_nesting() {
   })
 }
 
+fn pipes_with_no_writer() {
+  driver.drive([7], "x: u8", press => {
+    io.remove("data.bin", durable: false)
+    file_details.make_pipe("data.bin", 0o600)
+    press("r", "The file can't be read")
+    io.remove("data.layout", durable: false)
+    file_details.make_pipe("data.layout", 0o600)
+    press("r", "The layout can't be read")
+    press("", "Value 7 ")
+  })
+}
+
 fn main() {
   files_that_are_replaced_changed_and_removed()
   deepest_nesting()
+  pipes_with_no_writer()
 }
