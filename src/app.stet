@@ -29,6 +29,15 @@ pub fn App.open(edit self, popup: Popup) {
 }
 
 pub fn App.reload(edit self, sources: Sources) {
+  // It shows what was loaded, in the same pane. If nothing was, only the message changes.
+  claim Sources.load_again called
+  claim if Sources.load_again returned _ {
+    (any Sources.load_again(_) returned loaded { identical(@browser.atlas.file, loaded) })
+      and (@shows_map, @searches) == (old @shows_map, old @searches)
+  } else {
+    @load_error is not none and identical(self, App { ..old self, load_error: @load_error })
+  }
+
   file = sources.load_again() catch e {
     @load_error = e
     return
