@@ -223,6 +223,12 @@ fn Decoder.follow(edit self, link: Link) -> Size {
     if (old @file).is_settled(id) { @file.is_settled(id) }
   }
 
+  // The casing that `is_settled` goes by is the one that the offset's own type, tags and size give.
+  claim if (old self).address(link) is some(address) and not @file.is_flagged(link.field) {
+    @file.target_casings.get(link.field) is some(casing)
+      and framing.is_casing_of(old @file, link.offset.target, link.scope, address, casing)
+  }
+
   address = @address(link) else return 0
   start = @check_address(link.field, address) else return 0
   slot = Slot {
@@ -264,7 +270,7 @@ fn Decoder.share(edit self, key: Key, sharer: Sharer) {
 }
 
 fn Decoder.connect(edit self, offset: FieldId, target: FieldId, casing: Casing) {
-  @file.set_target(offset, target)
+  @file.set_target(offset, target, casing)
   if casing.passes_on(@file.fields[target].stop()) is some(:past_end | :shortened) {
     @file.flag(offset, :target_past_end(target))
   }
@@ -389,6 +395,9 @@ inline fn Decoder.remember(edit self, take key: Key, known: Known, bound: Bound)
 // How a field of this written type is read, if it starts here.
 fn Decoder.frame(self, written: TypeId, slot: Slot) -> Frame {
   proved require @at <= slot.bound.end
+  claim if slot.scope is some(scope) and slot.bound.end == @file.bytes.size {
+    framing.is_casing_of(@file, written, scope, @at, result.casing)
+  }
 
   if slot.scope is some(scope) and @file.layout.types[written] is :window(_, _) | :choice(_) {
     Frame.new(@file, framing.unwrap(@file, written, scope), @at, slot.bound, @confirmed)

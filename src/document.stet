@@ -19,6 +19,10 @@ pub type Document {
   pub readonly originals: Map<FieldId, FieldId> = Map(),
   // For each field that stopped inside a window, where that window ends.
   pub readonly window_ends: Map<FieldId, Size> = Map(),
+  // The window that each offset's own type puts around its target. The target's casing may differ,
+  // since an offset with a window can share it with one that has none.
+  pub readonly target_casings: ProofOnly<SpecMap<FieldId, Casing>> =
+    proof_only(SpecMap<FieldId, Casing>()),
 }
   // Every field is inside the file.
   claim every field in @fields { field.start <= field.end <= @bytes.size }
@@ -168,8 +172,8 @@ pub spec fn Document.is_whole_offset(self, id: FieldId) -> Bool {
 }
 
 // An offset is settled if it's flagged, or null, or leads to a field of its declared shape that's
-// where it points, and that the end of the file didn't cut off. Of a field inside a window or a
-// choice, this says only where it is.
+// where it points, and that the end of the file didn't cut off. Nor did it cut off the field's
+// window, unless nesting too deep came first. The shape inside a window or a choice is left out.
 pub spec fn Document.is_settled(self, id: FieldId) -> Bool {
   some(:offset(offset)) = @declared_type(id) else return false
   value = @stored_integer(id) else return false
@@ -183,11 +187,18 @@ pub spec fn Document.is_settled(self, id: FieldId) -> Bool {
     :record => true  // Where its record starts is only tested.
   }
 
+  casing = @target_casings.get(id) else return false
+  is_cut_off_by_file = match casing {
+    :bare => target.state is :stopped(:past_end | :shortened)
+    :overruns => target.state is not :stopped(:too_deep)
+    :fits(_) => false
+  }
+
   is_in_place
     and target.state is not :open
+    and not is_cut_off_by_file
     and (placement.is_wrapper(@layout, offset.target)
-      or (have_one_shape(@layout.shapes, target.type_id, offset.target)
-        and target.state is not :stopped(:past_end | :shortened)))
+      or (casing is :bare and have_one_shape(@layout.shapes, target.type_id, offset.target)))
 }
 
 pub spec fn Document.is_flagged(self, id: FieldId) -> Bool {
@@ -260,8 +271,9 @@ pub fn Document.close_as(edit self, id: FieldId, original: FieldId) {
   @originals[id] = original
 }
 
-pub fn Document.set_target(edit self, offset: FieldId, target: FieldId) {
+pub fn Document.set_target(edit self, offset: FieldId, target: FieldId, casing: Casing) {
   @targets[offset] = target
+  @target_casings = proof_only(@target_casings.with_entry(offset, casing))
 }
 
 pub fn Document.set_window_end(edit self, id: FieldId, end: Size) { @window_ends[id] = end }

@@ -51,6 +51,34 @@ pub fn window_size(file: Document, type_id: TypeId, scope: FieldId) -> Amount? {
   counts.usable(file, terms, scope)
 }
 
+// The size of the outermost window in a type, looking through at most `depth` choices. It's none if
+// the cases that the tags pick lead to no window, or its size can't be used.
+spec fn outer_size(file: Document, type_id: TypeId, scope: FieldId, depth: Int) -> i128? {
+  decreases depth
+
+  if depth <= 0 { return none }
+  match try file.layout.types.get(Int(type_id)) {
+    :window(_, _) => window_size(file, type_id, scope)?.value
+    :choice(choice) => {
+      case = try choice.cases.get(try choices.pick(file, choice, scope))
+      outer_size(file, case.type_id, scope, depth - 1)
+    }
+    else => none
+  }
+}
+
+// Whether this is the casing of a type that starts here, with only the file's end for a bound.
+pub spec fn is_casing_of(
+  file: Document,
+  written: TypeId,
+  scope: FieldId,
+  start: Int,
+  casing: Casing,
+) -> Bool {
+  size = outer_size(file, written, scope, file.layout.types.size) else return casing is :bare
+  if start + size <= file.bytes.size { casing is :fits(_) } else { casing is :overruns }
+}
+
 // Goes in as far as it can. It stops at a choice that has no case to read, and at a window whose
 // size can't be used.
 pub fn unwrap(file: Document, written: TypeId, scope: FieldId) -> Unwrapped {
@@ -59,6 +87,8 @@ pub fn unwrap(file: Document, written: TypeId, scope: FieldId) -> Unwrapped {
   }
 
   claim every entry in result.sizes { entry.1.value >= 0 }
+  claim outer_size(file, written, scope, file.layout.types.size)
+    == result.sizes.first().map(((_, size)) => size.value)
 
   var found = Unwrapped { type_id: written }
   for round, _ in file.layout.types {
@@ -67,6 +97,13 @@ pub fn unwrap(file: Document, written: TypeId, scope: FieldId) -> Unwrapped {
     } else if window_size(file, written, scope) is some(size) {
       found.sizes.first() == (written, size)
     }
+
+    invariant outer_size(file, written, scope, file.layout.types.size)
+      == if found.sizes.first() is some((_, size)) {
+        some(size.value)
+      } else {
+        outer_size(file, found.type_id, scope, file.layout.types.size - round)
+      }
 
     if not found.step_in(file, scope) { break }
   }
@@ -108,6 +145,8 @@ pub fn Frame.new(
   claim result.type_id == inner.type_id and result.narrows(start, bound)
   claim if inner.sizes.first() is some((_, size)) and start + size.value <= bound.end {
     result.casing is :fits(end) and end == start + size.value
+  } else {
+    result.casing is not :fits(_)
   }
 
   var frame = Frame { type_id: inner.type_id, start, bound }
@@ -117,6 +156,8 @@ pub fn Frame.new(
       frame.casing is :bare
     } else if start + inner.sizes[0].1.value <= bound.end {
       frame.casing is :fits(end) and end == start + inner.sizes[0].1.value
+    } else {
+      frame.casing is :overruns
     }
 
     (outer, room) = (frame.bound, frame.bound.end - start)

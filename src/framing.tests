@@ -94,6 +94,18 @@ test "an offset is flagged for a window that doesn't fit, and not for damage in 
   expect flagged(decoded(source, [3, 2, 0, 0])) == ["n", "at"]
 }
 
+test "an offset to a choice is flagged if the end of the file cuts off its case" {
+  source = `t: u8, at: offset u8 -> match t { 0: u32, 1: sized[2] u32, 2: sized[3] u8, 3: u16 }`
+  (tag, is_flagged) = each((0, true), (1, false), (2, true), (3, false))
+  expect flagged(decoded(source, [u8(tag), 2, 0, 0])).has("at") == is_flagged
+}
+
+test "a window that fits doesn't excuse another offset that shares its field" {
+  (cased, bare) = ("cased: offset u8 -> sized[2] u32", `bare: offset u8 -> match t { else: u32 }`)
+  file = decoded(each("t: u8, {cased}, {bare}", "t: u8, {bare}, {cased}"), [0, 3, 3, 0, 0])
+  expect flagged(file).has("bare") and not flagged(file).has("cased") and claims(file) == "11111"
+}
+
 test "nesting too deep ends what's around a window, which adds no depth itself" {
   file = decoded(`a: A, end: u8  record A { a: sized[0] A, b: sized[0] A }`, [7])
   expect file.problems.map(each => each.fault) == [:too_deep] and values(file).is_empty()
