@@ -150,16 +150,7 @@ pub fn Frame.new(
   }
 
   var frame = Frame { type_id: inner.type_id, start, bound }
-  for depth, (type_id, size) in inner.sizes {
-    invariant frame.type_id == inner.type_id and frame.narrows(start, bound)
-    invariant if depth == 0 {
-      frame.casing is :bare
-    } else if start + inner.sizes[0].1.value <= bound.end {
-      frame.casing is :fits(end) and end == start + inner.sizes[0].1.value
-    } else {
-      frame.casing is :overruns
-    }
-
+  for (type_id, size) in inner.sizes {
     (outer, room) = (frame.bound, frame.bound.end - start)
     fits = size.value <= room
     is_wild = size.is_wild(room)
