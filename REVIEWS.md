@@ -69,3 +69,98 @@ The first three are gaps that NOTES.md or README.md names.
 5. **A search for `0` is slow where the explained bytes are zeros,** as in a disk image under
    `bytes[*]`. The screen is frozen for 22 s with 1 GiB, and for 70 s with 4 GiB. That file opens in
    5 s, and a search for text crosses it in under 1 s.
+
+## 2027-01-07, a second review, at 89d88c9
+
+I read the code, and drove the built program in a terminal, looking where the first review didn't:
+- Real formats, against totals worked out separately: an ELF program, and a ZIP that holds ZIPs,
+  cut short at every byte. I also searched for 400 random integers and floats as they're shown.
+- Odd labels, encodings and file names, pasted text, and 120 runs of keys sent singly and all at once.
+- One wild count among offsets, nesting at its limit, the time for a key, and memory over 25 reloads.
+
+There are three bugs. The first two come from one flipped bit in a count, and the third is slight.
+
+### Bugs
+
+**1. One wild count of offsets takes 170 times the file's size in memory, and seconds for each key.**
+
+    audio: offset u32 -> bytes[*]
+    n: u32
+    tracks: (offset u32 -> Track)[n]
+    record Track { len: u16, points: Point[len] }
+    record Point { x: i16, y: i16 }
+
+This Python writes the file, which is sound with 1 for `n`. Random bytes stand for compressed audio.
+
+    from random import Random
+    from struct import pack
+    n = 0x40000001
+    open("song.bin", "wb").write(pack("<3IHhh", 18, n, 12, 1, 3, 4) + Random(1).randbytes(32 << 20))
+
+- Right: `n` is flagged, in a few hundred MB, and the cursor moves at once. The owner called 2.5 GB
+  for a wild count in a 32 MiB save a fault, and asked for under 300 MB there (the ticket in
+  fb47b8f). That ticket's limit leaves out what's behind an offset, so the program keeps to its
+  letter, but the harm is the same, and larger. Unlike the first review's count, this one is wild.
+- Seen: `n` is flagged, at the costs below. At that rate 256 MiB would need 44 GB, which I didn't run.
+
+  | File | Peak memory | To open | Each `h`, after End |
+  |-|-|-|-|
+  | 32 MiB, sound | 69 MB | 0.1 s | 0.01 s |
+  | 32 MiB | 5,622 MB | 10 s | 2.2 s |
+  | 64 MiB | 11,060 MB | 19 s | 4.6 s |
+
+- Keys can be slow without damage too. With `all: offset u32 -> bytes[*], xs: u16[*]`, on
+  `04 00 00 00` and 20 MiB of zeros, each takes 0.5 s near the end. With `all: u32`, it's 0.01 s.
+
+**2. One count that runs past the end hides sound data, even behind offsets that come before it.**
+
+    width: u32
+    rows: (offset u32 -> Row)[100]
+    record Row { name: offset u32 -> cstring, pixels: u8[width] }
+
+This file of 41,504 bytes is sound with 400 for `width`:
+
+    from struct import pack
+    width = 0x40000190
+    head = pack("<101I", width, *(404 + 404 * i for i in range(100)))
+    rows = b"".join(pack("<I", 40804 + 7 * i) + bytes(400) for i in range(100))
+    open("rows.bin", "wb").write(head + rows + b"".join(b"row %02d\0" % i for i in range(100)))
+
+- Right: Enter on `rows[0]→name`, at 0x194, goes to "row 00". It's read before the first damaged
+  list. NOTES.md says that "offsets that were read before it are still followed", and lets sound data
+  go unfollowed only if the file is damaged in several places, or the wrong number fits in the file.
+  Neither is so here. README.md says that "one count, raised past the end, hides no sound data".
+- Seen: it's flagged "not followed", and Enter says "This offset is flagged, and can't be followed."
+- It also happens where two tables share a count. With the records of bug 1, use this layout:
+
+      n: u32
+      tracks: offset u32 -> (offset u32 -> Track)[n]
+      titles: offset u32 -> (offset u32 -> cstring)[n]
+      audio: offset u32 -> bytes[*]
+
+  The file is `pack("<6IHhh", n, 16, 20, 36, 24, 30, 1, 3, 4) + b"Intro\0"`, and then
+  `Random(1).randbytes(1 << 20)`. With 1 for `n`, Enter on `titles→[0]`, at 0x14, goes to "Intro".
+  With 0x40000001, press `o` there to reach it. It's "not followed", though it's the one real title.
+
+**3. A reload takes three times the memory.** The layout is `r: bytes[*]`, on 512 MiB of zeros.
+Press `r`.
+
+- Right: a peak of about 2,100 MB. README.md says "about twice the memory".
+- Seen: the peak (VmHWM) goes from 1,062 MB to 3,176 MB. The memory is given back afterwards.
+
+### For the owner to decide
+
+1. **A sound ZIP has its whole directory doubly claimed,** if it's described as a run of parts whose
+   last has an offset to a list of the directory's parts. In small, that's
+   `last: offset u8 -> P[1], ps: P[2]` with `record P { x: u8 }`, on `02 0a 0b`, which has 1 such
+   byte. With `-> P` for the offset's list, the ZIP has none. NOTES.md says that "any other overlap
+   is doubly claimed", but also that the same type at the same place is one field. Should a list
+   that's a slice of another share its items?
+2. **An offset doesn't always start the count of nesting again,** as NOTES.md says it does. The layout
+   is `a: offset u16 -> N, b: offset u16 -> N`, with
+   `record N { more: u8, next: match more { 0: text[0], else: N } }`. The file is the offsets 4 and
+   904, then 1,200 ones and a zero. `b` leads to only 301 levels, but it shares the field that `a`
+   found too deep, and 202 bytes are unexplained. With the two offsets swapped, all are explained,
+   and nothing is flagged.
+3. **A search doesn't find the hexadecimal that's shown beside a negative integer.** With `a: i32` on
+   `ff ff ff ff`, the Value line is `-1  (0xffffffff)`, and a search for `0xffffffff` says "Not found".
