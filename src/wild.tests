@@ -1,4 +1,5 @@
-// The limit on the fields of a list whose count is wild.
+// The limits on the fields in a list whose count is wild, and on those behind its offsets.
+import ./atlas { Atlas }
 import ./decoder
 import ./describe
 import ./document { Document }
@@ -69,4 +70,16 @@ test "a wild count that many targets use doesn't make the limit's worth of field
   bytes.grow_by(10_000, 0)
   layout = parser.parse("width: u32, rows: (offset u8 -> u8[width])[100]")
   expect decoder.decode(layout, bytes, spare_reads: 0, wild_limit: 100).targets.size == 5
+}
+
+test "a wild list's offsets are followed until a million fields are behind them" {
+  (count, followed, unexplained) = each((100, 2, 600_000), (4, 3, 0), (3, 3, 0))
+  var bytes = count_and_zeros(1_800_004, 1_800_000)
+  for number in [count, 4, 600_004, 1_200_004] { bytes.put_le32(u32(number)) }
+  source = `at: offset u32 -> Index  record Index { n: u32, xs: (offset u32 -> u8[600000])[n] }`
+  file = decoded(source, bytes)
+  expect file.targets.size == 1 + followed and file.problems.is_empty() == (count == 3)
+  expect problems(file).has("at→xs[2]: not followed: reached the limit for the wild count of at→xs")
+    == (count == 100)
+  expect Atlas.new(file).coverage.total(:unexplained) == unexplained
 }

@@ -1,4 +1,5 @@
 // Views long lists in the built program, with counts that are wild and counts that aren't.
+import random
 import ./driver
 
 fn save_with_a_wild_count() {
@@ -44,7 +45,31 @@ fn truncated_list_whose_count_is_not_wild() {
   ])
 }
 
+// The song has one track. The wild count reads its audio as a million more offsets, the last
+// of which is made to point into the file.
+fn song_with_a_wild_count() {
+  var rng = random.new(1), bytes = List<u8>()
+  for number in [18, 0x4000_0001, 12] { bytes.put_le32(u32(number)) }
+  bytes.extend([1, 0, 3, 0, 4, 0])
+  for _ in 0..(4 << 20) { bytes.put_le64(rng.next()) }
+  for index, byte in u32(12).le_bytes() { bytes[0x3d0904 + index] = byte }
+  layout = `
+    audio: offset u32 -> bytes[*], n: u32, tracks: (offset u32 -> Track)[n]
+    record Track { len: u16, points: Point[len] }
+    record Point { x: i16, y: i16 }
+    `
+  driver.view(bytes, layout, [
+    ("", "Field n "),
+    ("", "Flag  count runs past the end of the file"),
+    ("g8\r\r", "Field tracks[0]→len  u16le, 2 bytes at 0xc"),
+    ("", "Value 1 "),
+    ("g3d0904\r", "Field tracks[999999] "),
+    ("", "Flag  not followed: reached the limit for the wild count of tracks"),
+  ])
+}
+
 fn main() {
+  song_with_a_wild_count()
   save_with_a_wild_count()
   one_byte_makes_a_count_wild()
   truncated_list_whose_count_is_not_wild()
