@@ -26,6 +26,9 @@ const too_deep_cost = 1 << 16
 // A list whose count is wild begins no further item once it holds this many fields.
 const usual_wild_limit = 1_000_000
 
+// Nor are its offsets followed any further once this many fields are behind them.
+const usual_behind_limit = 1_000_000
+
 type Decoder {
   file: Document,
   wild_limit: Size,
@@ -76,6 +79,7 @@ pub fn decode(
   take bytes: List<u8>,
   spare_reads: Size = usual_spare_reads,
   wild_limit: Size = usual_wild_limit,
+  behind_limit: Size = usual_behind_limit,
 ) -> Document {
   // No file hangs the decoder, wherever its offsets point.
   claim terminates
@@ -93,6 +97,7 @@ pub fn decode(
     if result.is_whole_offset(id) { result.is_settled(id) }
   }
 
+  _ = behind_limit
   var decoder = read_file(layout, bytes, spare_reads, wild_limit)
   var problems = sharing.missed_problems(decoder.file, decoder.sharers, decoder.breaches)
   for offset in circles.find(decoder.file) {

@@ -16,6 +16,11 @@ pub fn decoded_with_limit(source: Str, bytes: [u8], wild_limit: Size) -> Documen
   decoder.decode(parser.parse(source), copy bytes, wild_limit: wild_limit)
 }
 
+// The same, for the limit on the fields behind such a list's offsets.
+pub fn decoded_with_limit_behind(source: Str, bytes: [u8], behind_limit: Size) -> Document {
+  decoder.decode(parser.parse(source), copy bytes, behind_limit: behind_limit)
+}
+
 // Lists the numbers and strings that were read in full, as in "items[0].id=7".
 pub fn values(file: Document) -> List<Text> {
   var found = List<Text>()

@@ -4,7 +4,7 @@
 import ./atlas { Atlas }
 import ./describe
 import ./document { Document, FieldId }
-import ./helpers { decoded, decoded_with_limit }
+import ./helpers { decoded, decoded_with_limit, decoded_with_limit_behind }
 import ./sketch { Case, Count, Integer, Shape, Sketch, sketches }
 
 pub data Range { start: Int, end: Int }
@@ -43,6 +43,7 @@ pub type Model {
   trees: List<(Route, Tree)> = [],
   fields: Set<Text> = Set(),
   flags: Set<Text> = Set(),
+  lists: Set<(Range, Bool)> = Set(),  // each reading of a list, and whether it was wild
   pub flagged: Set<Range> = Set(),
   pub integers: Set<(Range, i128)> = Set(),
 }
@@ -266,6 +267,7 @@ fn Model.read_plain(
   }
 
   range = Range { start, end }
+  if here.shape is :list(_, _) { @lists.add((range, is_held_back)) }
   value = match here.shape {
     _ if ending is not :whole => "damaged"
     :int(format) => {
@@ -551,6 +553,46 @@ test "a list is shortened just where the model's is, whatever the limit" (seed: 
     expect differences(sketch, real_fields(file), model.fields) == ""
     expect differences(sketch, real_flags(file), model.flags) == ""
     expect List.filled_by(sketch.bytes.size, at => atlas.claimants(at).size) == model.claims()
+  }
+}
+
+// The fields that are behind a list's offsets, at any depth, in the order that they were read.
+fn fields_behind(file: Document, list: FieldId) -> List<FieldId> {
+  var behind = List<FieldId>()
+  for id: FieldId, field in file.fields {
+    parent = field.parent else continue
+    is_inside = list < parent and Int(parent) < file.fields[list].after
+    if behind.has(parent) or (is_inside and file.type_of(parent) is :offset(_)) { behind.push(id) }
+  }
+
+  behind
+}
+
+// The model reads in no order, so it says which lists are wild, and not which offsets are left.
+test "no target is begun beyond a wild list's limit, and none is left short of it" (seed: u64) {
+  for index, sketch in sketches(seed, sketches_per_seed) {
+    limit = 1 + index % 6
+    file = decoded_with_limit_behind(sketch.source(), sketch.bytes, limit)
+    var excused = Set<FieldId>()
+    model = Model.new(sketch)
+    for id: FieldId, field in file.fields {
+      range = range_of(file, id)
+      if file.type_of(id) is not :list(_, _) or not model.lists.has((range, true)) { continue }
+      behind = fields_behind(file, id)
+      if behind.size < limit { continue }
+
+      excused.extend(
+        behind + List.filled_by(field.after - Int(id), at => FieldId.at(file.fields, Int(id) + at))
+      )
+      begins_late = behind[limit..].any(each => {
+        file.fields[each].parent is some(parent) and file.type_of(parent) is :offset(_)
+      })
+
+      expect not begins_late or model.lists.has((range, false))
+    }
+
+    left = file.problems.filter(each => describe.problem(file, each).starts_with("not followed"))
+    expect left.all(problem => excused.has(problem.field))
   }
 }
 

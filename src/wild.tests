@@ -1,9 +1,10 @@
 // The limits on the fields in a list whose count is wild, and on those behind its offsets.
+import random
 import ./atlas { Atlas }
 import ./decoder
 import ./describe
-import ./document { Document }
-import ./helpers { decoded, decoded_with_limit, problems, values }
+import ./document { Document, FieldId }
+import ./helpers { decoded, decoded_with_limit, decoded_with_limit_behind, problems, values }
 import ./parser
 
 fn count_and_zeros(count: u32, zeros: Size) -> List<u8> {
@@ -82,4 +83,98 @@ test "a wild list's offsets are followed until a million fields are behind them"
   expect problems(file).has("at→xs[2]: not followed: reached the limit for the wild count of at→xs")
     == (count == 100)
   expect Atlas.new(file).coverage.total(:unexplained) == unexplained
+}
+
+// What became of each offset that was read in full, by where it is.
+fn outcomes(file: Document) -> Map<Int, Text> {
+  var found = Map<Int, Text>()
+  for id: FieldId, field in file.fields {
+    if file.type_of(id) is not :offset(_) or not field.is_complete() { continue }
+    flags = file.problems_at(id).map(problem => describe.problem(file, problem)).join("")
+    found[field.start] = if file.targets.has(id) {
+      "followed"
+    } else if flags.starts_with("not followed") and flags.contains("wild count") {
+      "left"
+    } else if flags.starts_with("offset points past the end") {
+      "outside"
+    } else {
+      "null{flags}"
+    }
+  }
+
+  found
+}
+
+// Ways to write a table of links, and whether its count is wild. `big` is 999, and `n` is one more
+// than the links that there are.
+const tables: List<(Text, Bool)> = [
+  ("all: offset u16 -> (LINK)[big]", true),
+  ("all: offset u16 -> Entry[big]", true),
+  ("all: offset u16 -> (sized[2] LINK)[big]", true),
+  ("all: offset u16 -> (LINK)[1][big]", true),
+  ("all: offset u16 -> (LINK)[big][2]", true),
+  ("all: offset u16 -> sized[big] (LINK)[*]", true),
+  ("all: offset u16 -> (LINK)[n]", false),
+  ("all: offset u16 -> (LINK)[*]", false),
+  ("all: offset u16 -> (LINK)[999]", false),
+  ("all: offset u16 -> sized[999] (LINK)[*]", false),
+  ("all: offset u16 -> (LINK)[big], same: offset u16 -> (LINK)[999]", false),
+  ("same: offset u16 -> (LINK)[999], all: offset u16 -> (LINK)[big]", false),
+  ("all: offset u16 -> sized[big] (LINK)[*], same: offset u16 -> sized[999] (LINK)[*]", false),
+]
+
+// Each link in the table is null, or points outside the file, or starts a chain of nodes.
+test "a wild list's offsets are followed in order, as far as the limit" (seed: u64) {
+  (written, is_wild) = each(tables)
+  var rng = random.new(seed), bytes = List.filled(8, u8(0)), links = List<u8>()
+  (count, limit) = (rng.between(1, 8), rng.between(1, 40))
+
+  var expected = Map<Int, Text>(), in_table = List<Text>(), behind = 0
+  for _ in 0..count {
+    if rng.chance(0.3) {
+      is_null = rng.chance(0.5)
+      links.put_le16(if is_null { 0 } else { 0xffff })
+      in_table.push(if is_null { "null" } else { "outside" })
+      continue
+    }
+
+    links.put_le16(u16(bytes.size))
+    var is_read = not is_wild or behind < limit
+    in_table.push(if is_read { "followed" } else { "left" })
+    for nodes_left in reverse 0..rng.between(1, 3) {
+      len = rng.below(6)
+      bytes.push(u8(len))
+      bytes.grow_by(len, 0)
+      if is_read {
+        behind += 4 + len
+        is_read = not is_wild or behind < limit
+        expected[bytes.size] = if nodes_left == 0 {
+          "null"
+        } else if is_read {
+          "followed"
+        } else {
+          "left"
+        }
+      }
+
+      bytes.put_le16(u16(if nodes_left == 0 { 0 } else { bytes.size + 2 }))
+    }
+  }
+
+  for index, outcome in in_table { expected[bytes.size + 2 * index] = outcome }
+  header = [999, count + 1, bytes.size, bytes.size].flat_map(each => copy u16(each).le_bytes()[..])
+  source = """
+    big: u16, n: u16, {written}
+    record Entry \{ link: LINK }
+    record Node \{ len: u8, data: u8[len], next: LINK }
+    """
+  file = decoded_with_limit_behind(
+    source.replace("LINK", "offset u16 nullable -> Node"),
+    concat([header, bytes[8..], links]),
+    limit,
+  )
+
+  var found = outcomes(file)
+  found.retain((at, _) => at >= 8)
+  expect found == expected
 }
