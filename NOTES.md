@@ -39,6 +39,10 @@
 - A list that stops at that limit is damaged, like any that runs past the end. Its count's flag says
   how many items are shown, and no item is flagged for being the last. The flags of the lists around
   it say how many of their own items fit.
+- The limit behind a wild list's offsets also stops the offsets in their targets. Their flag names the
+  outermost wild list that they're in or behind. One that's null isn't flagged, and one that points
+  outside the file is flagged for that. Sharing a wild list or its items doesn't lift this limit,
+  unless the count is confirmed.
 - A count that's only numbers *confirms* an equal, wild count for that kind of list at that place,
   which is then read to the end of the file or its window. A confirmed string is likewise cut off,
   and claims the bytes that it has. The wild count is still flagged.

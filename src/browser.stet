@@ -33,8 +33,9 @@ pub fn Browser.new(take file: Document) -> Browser {
   var browser = Browser { atlas: Frozen.of(Atlas.new(file)), spot: Spot { at: 0, field: none } }
   browser.move_to(0)
   problems = browser.atlas.file.problems
-  cause = problems.first_where(each => each.fault is not :target_past_end(_) | :not_followed)
-    else problems.first()
+  cause = problems.first_where(
+    each => each.fault is not :target_past_end(_) | :not_followed | :behind_wild_count(_)
+  ) else problems.first()
   if cause?.field is some(field) { browser.select(field) }
   browser
 }

@@ -24,9 +24,14 @@ fn Extent.of_breach(file: Document, breach: Breach) -> Extent {
 }
 
 // The strings, lists and windows that were held back, though their counts are confirmed.
-pub fn find(file: Document, sharers: [Sharer], breaches: [Breach]) -> Set<Extent> {
+pub fn find(
+  file: Document,
+  wild_lists: Map<FieldId, i128?>,
+  sharers: [Sharer],
+  breaches: [Breach],
+) -> Set<Extent> {
   overruns = breaches.filter(breach => not breach.window.fits)
-  var wild = Set.of(file.problems.filter_map(problem => held_back(file, problem.fault)))
+  var wild = Set.of(file.problems.filter_map(problem => held_back(file, wild_lists, problem.fault)))
   for overrun in overruns {
     if overrun.window.is_wild { wild.add(Extent.of_breach(file, overrun)) }
   }
@@ -41,7 +46,12 @@ pub fn find(file: Document, sharers: [Sharer], breaches: [Breach]) -> Set<Extent
   confirmed
 }
 
-fn held_back(file: Document, fault: Fault) -> Extent? {
+fn held_back(file: Document, wild_lists: Map<FieldId, i128?>, fault: Fault) -> Extent? {
+  if fault is :behind_wild_count(list) {
+    some(some(count)) = wild_lists.get(list) else return none  // Only its window confirms a `[*]`.
+    return Extent.new(file, list, count)
+  }
+
   :count_past_end(id, count) = fault else return none
   field = file.fields[id]
   is_held_back = if file.type_of(id) is :list(_, _) {

@@ -3,7 +3,8 @@
 // A window does say that, so damage ends there.
 part decoder_terms
 
-import ./backlog { Backlog }
+import ./backlog { Backlog, Entry, Surroundings }
+import ./budget { Budget }
 import ./choices
 import ./circles
 import ./confirmation { Extent }
@@ -15,9 +16,7 @@ import ./leeway { Leeway }
 import ./placement
 import ./sharing { Key, Sharer }
 
-// Wild offsets can lay a different long list over each byte, which would take time in proportion
-// to the square of the file's size. So they're followed only until this much has been read.
-const max_reads_per_byte = 4
+// What the budget for following offsets allows, beyond its share for each byte of the file.
 const usual_spare_reads = 1 << 20
 
 // A record that holds itself makes a thousand fields out of no bytes. This is about their memory.
@@ -42,6 +41,7 @@ type Decoder {
   // there may be one for each of thousands of windows.
   later_readings: Map<(Key, Int?), List<(u32, Leeway)>> = Map(),
   links: List<Link> = [],
+  wild_lists: Map<FieldId, i128?> = Map(),  // with their counts, or none for `[*]`
   sharers: List<Sharer> = [],
   breaches: List<Breach> = [],
 }
@@ -97,8 +97,8 @@ pub fn decode(
     if result.is_whole_offset(id) { result.is_settled(id) }
   }
 
-  _ = behind_limit
-  var decoder = read_file(layout, bytes, spare_reads, wild_limit)
+  allowance = Budget.new(bytes.size, spare_reads, behind_limit)
+  var decoder = read_file(layout, bytes, allowance, wild_limit)
   var problems = sharing.missed_problems(decoder.file, decoder.sharers, decoder.breaches)
   for offset in circles.find(decoder.file) {
     problems.push(Problem { field: offset, fault: :circular })
@@ -113,7 +113,7 @@ pub fn decode(
 fn read_file(
   take layout: Layout,
   take bytes: List<u8>,
-  spare_reads: Size,
+  allowance: Budget,
   wild_limit: Size,
 ) -> Decoder {
   claim result.file.bytes == old bytes and identical(result.file.layout, old layout)
@@ -126,8 +126,8 @@ fn read_file(
     var decoder = Decoder { file, wild_limit, confirmed, target_shapes }
     top = Slot { parent: none, scope: none, bound: Bound.of_file(decoder.file) }
     decoder.read_tree(decoder.file.layout.top_type(), top)
-    decoder.follow_links(spare_reads)
-    found = confirmation.find(decoder.file, decoder.sharers, decoder.breaches)
+    decoder.follow_links(allowance)
+    found = confirmation.find(decoder.file, decoder.wild_lists, decoder.sharers, decoder.breaches)
     if confirmed.has_all(found) { return decoder }
 
     confirmed.add_all(found)
@@ -137,54 +137,57 @@ fn read_file(
   panic("each restart confirms another count")
 }
 
-fn Decoder.follow_links(edit self, spare_reads: Size) {
+fn Decoder.follow_links(edit self, take allowance: Budget) {
   proved require @is_idle()
   claim @is_idle() and @keeps(old self) and every link in @links { @file.is_settled(link.field) }
 
-  var reads_left = max_reads_per_byte * @file.bytes.size + spare_reads, backlog = Backlog.new()
-  @enqueue(edit backlog, 0, @file.top())
+  var backlog = Backlog.new()
+  @enqueue(edit backlog, 0, @file.top(), none)
   loop {
     // The offsets that have left the backlog stay settled, while later ones join it.
     invariant @is_idle() and @keeps(old self)
     invariant every index, link in @links { backlog.has(index) or @file.is_settled(link.field) }
-    decreases (max(reads_left, 0), backlog.size())
+    decreases (max(allowance.reads_left, 0), backlog.size())
 
-    link = @links[backlog.next() else return]
-    if reads_left <= 0 {
-      @give_up(link)
+    entry = backlog.next() else return
+    link = @links[entry.link]
+    if allowance.refusal(entry) is some(reason) {
+      @give_up(link, reason)
       continue
     }
 
-    first_new = @links.size
-    reads_left -= 1 + @follow(link)
+    (first_link, first_field) = (@links.size, @file.fields.size)
+    reads = @follow(link)
+    allowance.spend(entry, reads, Size(@file.fields.size - first_field))
     target = @file.targets.get(link.field) else continue
-    if not @file.fields[target].is_complete() { backlog.doubt(@file.fields[link.field].type_id) }
-    @enqueue(edit backlog, first_new, target)
+    if not @file.fields[target].is_complete() { backlog.doubt(entry.type_id) }
+    @enqueue(edit backlog, first_link, target, entry.wild_list)
   }
 }
 
-// Queues the links from `first` on, which were read as parts of `holder`.
-fn Decoder.enqueue(self, edit backlog: Backlog, first: Size, holder: FieldId) {
+// Queues the links from `first` on, which were read as parts of `holder`. That may itself be behind
+// a wild list.
+fn Decoder.enqueue(self, edit backlog: Backlog, first: Size, holder: FieldId, behind: FieldId?) {
   claim every index: Int {
     backlog.has(index) == ((old backlog).has(index) or first <= index < @links.size)
   }
 
   // A window may keep damage from the holder, so this looks at each field up to the link's.
-  var seen = Int(holder), damage_end = 0
+  var seen = Int(holder), around = Surroundings.new()
   for index in first..@links.size {
     id = @links[index].field
-    for field in @file.fields[seen..Int(id)] {
-      if not field.is_complete() or field.casing is :overruns {
-        damage_end = max(damage_end, field.after)
-      }
+    for at in seen..=Int(id) {
+      each = FieldId.at(@file.fields, at)
+      around.move_to(@file, each, is_wild: @wild_lists.has(each))
     }
 
-    seen = Int(id)
-    backlog.add(index, @file.fields[id].type_id, is_in_damage: Int(id) < damage_end)
+    seen = Int(id) + 1
+    wild_list = behind else around.wild_list
+    backlog.add(Entry { link: index, type_id: @file.fields[id].type_id, wild_list }, around)
   }
 }
 
-fn Decoder.give_up(edit self, link: Link) {
+fn Decoder.give_up(edit self, link: Link, take reason: Fault) {
   proved require @file.is_offset(link.field, link.offset) and @is_idle()
   claim @is_idle() and @keeps(old self) and @links == old @links and @file.is_settled(link.field)
   claim every id: FieldId, _ in old @file.fields {
@@ -192,7 +195,7 @@ fn Decoder.give_up(edit self, link: Link) {
   }
 
   if @address(link) is some(address) and @check_address(link.field, address) is not none {
-    @file.flag(link.field, :not_followed)
+    @file.flag(link.field, reason)
   }
 }
 
@@ -495,7 +498,11 @@ fn Decoder.read_contents(edit self, id: FieldId, scope: FieldId, bound: Bound) {
     }
     :cstring => @read_fixed(id, @file.bytes[@at..bound.end].find_or_end(0) + 1, bound)
     :text(count) | :bytes(count) => @read_string(id, @amount(id, count, scope), bound)
-    :list(item, count) => @read_list(id, item, @amount(id, count, scope), scope, bound)
+    :list(item, count) => {
+      amount = @amount(id, count, scope)
+      if @is_wild(id, amount, bound) { @wild_lists[id] = amount?.value }
+      @read_list(id, item, amount, scope, bound)
+    }
     :record(record) => @read_record(id, record, bound)
     :choice(choice) => @stop_choice(id, choice, scope)
     :window(_, size) => {
@@ -680,17 +687,20 @@ inline fn Decoder.has_item_at(edit self, position: Int, amount: Amount?, bound: 
   @room(bound) > 0
 }
 
+// Whether a list's count is wild, and nothing has confirmed it.
+fn Decoder.is_wild(self, id: FieldId, amount: Amount?, bound: Bound) -> Bool {
+  count = amount else return bound.is_wild
+  count.is_wild(bound.end - @file.fields[id].start) and not @is_confirmed(id, count)
+}
+
 // Whether a list that has reached the limit stops there.
 fn Decoder.is_limited(edit self, id: FieldId, amount: Amount?, bound: Bound) -> Bool {
-  count = amount else {
-    @leeway.is_wild = bound.is_wild
-    return bound.is_wild
+  if amount is none { @leeway.is_wild = bound.is_wild }
+  if amount is some(count) and not count.sources.is_empty() and not @is_confirmed(id, count) {
+    @leeway.depend_on(@file.fields[id].start, count.value, bound)
   }
 
-  if count.sources.is_empty() or @is_confirmed(id, count) { return false }
-  start = @file.fields[id].start
-  @leeway.depend_on(start, count.value, bound)
-  count.is_wild(bound.end - start)
+  @is_wild(id, amount, bound)
 }
 
 fn Decoder.stop_list(edit self, id: FieldId, amount: Amount?, stop: Stop) {

@@ -132,6 +132,7 @@ pub type Fault =
   | offset_outside(address: i128)
   | target_past_end(target: FieldId)
   | not_followed
+  | behind_wild_count(list: FieldId)
   | circular
 
 // What's wrong with the count of a list or a string that stopped for this reason.

@@ -530,7 +530,7 @@ fn real_flags(file: Document) -> Set<Text> {
       :window_too_small(_, _) => "too small"
       :tag_unmatched(_) => "unmatched"
       :offset_outside(_) => "outside"
-      :too_deep | :not_followed => "beyond a limit"
+      :too_deep | :not_followed | :behind_wild_count(_) => "beyond a limit"
       :circular => return none
     }
 
