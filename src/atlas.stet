@@ -3,11 +3,15 @@
 import ./coverage { Coverage, Span, status_for }
 import ./document { Document, FieldId }
 
+// A search skips each block of this many leaves that has nothing for it. So one long leaf doesn't
+// make it look at all the short ones that it lies over.
+const block_size = 256
+
 pub type Atlas {
   pub readonly file: Document,
   pub readonly coverage: Coverage,
   pub readonly leaves: List<FieldId>,  // by where they start, and then by id
-  reach: List<Size>,                   // the furthest end of each leaf and those before it
+  reach: List<Size>,                   // the furthest end in each block of leaves
   flagged_starts: List<Size>,          // sorted
 }
   // The map tells the truth about every byte.
@@ -25,12 +29,8 @@ pub type Atlas {
       comes_after(@file, leaf, start_of(@file, @leaves[earlier]), Int(@leaves[earlier]))
     }
   }
-  claim @reach.size == @leaves.size
-  claim every later, furthest in @reach {
-    every earlier in 0..=later {
-      @reach[earlier] <= furthest and end_of(@file, @leaves[earlier]) <= furthest
-    }
-  }
+  claim @reach.size == @leaves.size / block_size + 1
+  claim every rank, leaf in @leaves { end_of(@file, leaf) <= @reach[rank / block_size] }
   // It has the place of every flag.
   claim @flagged_starts.is_sorted()
   claim every problem in @file.problems {
@@ -102,21 +102,22 @@ pub fn Atlas.new(take file: Document) -> Atlas {
 
   leaves.sort_by_int(id => file.fields[id].start)
   spans = leaves.map(id => Span { start: file.fields[id].start, end: file.fields[id].end })
-  var reach = List<Size>()
-  for rank, span in spans {
-    invariant reach.size == rank
-    invariant every later, furthest in reach {
-      every earlier in 0..=later {
-        reach[earlier] <= furthest and spans[earlier].end <= furthest
-      }
-    }
-
-    reach.push(max(span.end, reach.last() else 0))
-  }
-
+  reach = furthest_ends(spans)
   coverage = Coverage.new(file.bytes.size, spans)
   flagged_starts = file.problems.map(problem => file.first_byte(problem.field)).sorted()
   Atlas { file, coverage, leaves, reach, flagged_starts }
+}
+
+fn furthest_ends(spans: [Span]) -> List<Size> {
+  claim result.size == spans.size / block_size + 1
+  claim every rank, span in spans { span.end <= result[rank / block_size] }
+
+  var ends = List.filled(spans.size / block_size + 1, Size(0))
+  for rank, span in spans {
+    ends[rank / block_size] = max(ends[rank / block_size], span.end)
+  }
+
+  ends
 }
 
 // Returns the positions in `leaves` of those that claim any byte from `start` up to `end`.
@@ -126,11 +127,22 @@ pub fn Atlas.leaves_within(self, start: Int, end: Int) -> List<Size> {
     result.has(rank) == (start_of(@file, leaf) < end and end_of(@file, leaf) > start)
   }
 
-  first = @reach.partition_point(furthest => furthest <= start)
   last = @leaves.partition_point(id => @file.fields[id].start < end)
-  var found = List<Size>()
-  for rank in first..last {
+  var found = List<Size>(), rank = 0
+  while rank < last {
+    invariant every each in found { each < min(rank, last) }
+    invariant every earlier in 0..min(rank, last) {
+      found.has(earlier) == (end_of(@file, @leaves[earlier]) > start)
+    }
+
+    block = rank / block_size
+    if @reach[block] <= start {
+      rank = (block + 1) * block_size
+      continue
+    }
+
     if @file.fields[@leaves[rank]].end > start { found.push(rank) }
+    rank += 1
   }
 
   found

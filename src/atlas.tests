@@ -44,6 +44,17 @@ test "the index finds the same claimants as a scan of every field" (steps: List<
   }
 }
 
+test "the index finds long leaves among many blocks of short ones" (starts: List<u16>, at: u16) {
+  source = "all: (offset u16 -> bytes[700])[{starts.size}], xs: u8[*]"
+  table_size = 2 * starts.size
+  bytes = starts.flat_map(start => copy (start % 1500).le_bytes()[..]) + List.filled(2200, u8(0))
+  atlas = Atlas.new(decoded(source, bytes))
+  place = table_size + at % 2200
+  over =
+    Set.of(starts.map(start => Int(start % 1500)).filter(start => start <= place < start + 700))
+  expect atlas.claimants(place).size == 1 + over.size
+}
+
 test "an index into a list that's cut off doesn't claim its last item twice" {
   expect claims(`one: offset u8 -> R all: offset u8 -> R[2] record R { x: u16 }`, [4, 2, 0, 0, 0])
     == "11111"
