@@ -3,7 +3,9 @@
 import random { Rng }
 import ./browser { Browser }
 import ./decoder
-import ./document { Document, Fault }
+import ./describe
+import ./document { Document, Fault, FieldId }
+import ./helpers { decoded }
 import ./parser
 
 fn decoded_on_a_budget(source: Str, bytes: [u8]) -> Document {
@@ -148,4 +150,56 @@ test "the offsets in a damaged window wait for the sound ones after it" {
   file = decoded_on_a_budget(source, bytes)
   expect file.problems.any(problem => problem.fault is :not_followed)
   expect whole_leaves(file).has("cstring at 404")
+}
+
+// The path and the value of the field under the cursor.
+fn Browser.shown(self) -> Text {
+  id = @spot.field else return "nothing"
+  "{describe.path(@atlas.file, id)}={describe.value(@atlas.file, id)}"
+}
+
+test "each row that's shown has its name, though its width is wild" {
+  var bytes = List<u8>()
+  bytes.put_le32(0x4000_0190)
+  for row in 0..100 { bytes.put_le32(u32(404 + 404 * row)) }
+  for row in 0..100 {
+    bytes.put_le32(u32(40_804 + 7 * row))
+    bytes.grow_by(400, 0)
+  }
+
+  for row in 0..100 { bytes.extend("row {row.zero_pad(2)}\0") }
+  source = `
+    width: u32, rows: (offset u32 -> Row)[100]
+    record Row { name: offset u32 -> cstring, pixels: u8[width] }
+    `
+  var browser = Browser.new(decoded(source, bytes))
+  expect browser.shown() == "width=1073742224"
+  browser.move_to(0x194)
+  browser.follow()
+  expect browser.shown() == `rows[0]→name→="row 00"` and browser.spot.at == 0x9f64
+
+  file = browser.atlas.file
+  for id: FieldId, _ in file.fields {
+    if file.member_of(id)?.name == "name" { expect file.targets.has(id) }
+  }
+}
+
+test "the one real title is followed, though its table shares a wild count with another" {
+  var rng = random.new(1), bytes = List<u8>()
+  for number in [0x4000_0001, 16, 20, 36, 24, 30] { bytes.put_le32(u32(number)) }
+  bytes.extend(concat([[u8(1), 0, 3, 0, 4, 0], "Intro\0"]))
+  for _ in 0..(1 << 17) { bytes.put_le64(rng.next()) }
+  source = """
+    n: u32, tracks: offset u32 -> (offset u32 -> Track)[n]
+    titles: offset u32 -> (offset u32 -> cstring)[n], audio: offset u32 -> bytes[*]
+    record Track \{ len: u16, points: {each("Point[len]", "bytes[4 * len]")} }
+    record Point \{ x: i16, y: i16 }
+    """
+  var browser = Browser.new(decoded(source, bytes))
+  expect browser.shown() == "n=1073741825"
+  browser.move_to(0x14)
+  browser.next_claimant()
+  expect browser.shown() == "titles→[0]=30"
+  browser.follow()
+  expect browser.shown() == `titles→[0]→="Intro"` and browser.spot.at == 0x1e
 }
