@@ -13,7 +13,7 @@
 3. Whatever was decoded before the damage stays viewable. With a wild count the damage is at the
    count, and the items beyond the limit come after it. A list whose count isn't wild is never
    shortened by the limit.
-4. Circular offsets never hang the viewer.
+4. No offsets, circular or overlapping, hang the viewer.
 5. The map tells the truth: a byte is unexplained if no field claims it, explained if one does, and
    doubly claimed if more do. Zooming out never hides a bad byte.
 6. No file and no key crashes the viewer, or moves the cursor off the file.
@@ -29,6 +29,8 @@
 13. After a reload, the bytes, fields, flags and map are exactly those of a fresh start on the same
     two files.
 14. A reload that fails changes nothing but the message.
+15. One count raised past the end hides no sound data that doesn't depend on it, short of a limit
+    that README.md gives.
 
 ## Other rules
 - The same type at the same place is one field, however many offsets lead to it. Any other overlap
@@ -51,7 +53,7 @@
   offset that points at `at` itself claims it twice. The text is shared as usual. Spelling can also
   decide which offsets go unfollowed, in a damaged file that spends their budget.
 - Damage ends the records and lists that it's in, as far as the nearest window that fits. Offsets
-  that were read before it are still followed, and damage behind an offset doesn't stop the record
+  that were read before it are still followed, within README.md's limits, and damage behind an offset doesn't stop the record
   that holds the offset.
 - A window or a choice isn't a field of its own, so it adds nothing to a wild list's tally or to the
   depth of nesting. One that can't be read is shown as a field with no bytes.
@@ -83,14 +85,13 @@
   arithmetic. `[*]` matches only `[*]`, and a count that's negative, too large or not yet read is
   the same as no other. All else has to agree, so `text` isn't `bytes`, and records with different
   names differ. If a shared one runs past the end, every count and offset involved is flagged.
-- Offsets are followed until their targets add up to four times the file's size, plus 1 MiB. The
-  rest are flagged as not followed. Only heavy overlaps reach that, and they could otherwise take
-  hours. A target that's nested too deeply counts as 64 KiB more than its size. One that stops at
-  the limit for a wild count counts as reaching the end of the file, or of its window.
-- Damage makes such overlaps, so the offsets that it touches are followed last: first those of a
-  written type that has led to damage, and then those in a damaged record or list, in their order and each
-  with all that's behind it. Sound data can still go unfollowed if the file is damaged in several
-  places, or if the wrong number fits in the file, so that nothing marks it as wrong.
+- In README.md's budgets, a target that's nested too deeply counts as 64 KiB more than its size. One
+  that stops at the limit for a wild count counts as reaching the end of the file, or of its window.
+- Offsets of a written type that has led to damage wait for the sound ones, and come before those in
+  a damaged record or list. Each of those is followed with all that's sound behind it. Where damaged
+  lists nest, an offset's turn goes by the furthest item that any of them has reached.
+- Sound data can go unfollowed if the file is damaged in several places, or if the wrong number fits
+  in the file, so that nothing marks it as wrong.
 - A field may be inside 999 records and lists, with the top level as one. The next one in is flagged
   as nested too deeply. Each offset starts the count again, so a chain may be of any length.
 - Circles that run through the same fields may share one flag.

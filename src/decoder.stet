@@ -147,20 +147,20 @@ fn Decoder.follow_links(edit self, take allowance: Budget) {
     // The offsets that have left the backlog stay settled, while later ones join it.
     invariant @is_idle() and @keeps(old self)
     invariant every index, link in @links { backlog.has(index) or @file.is_settled(link.field) }
-    decreases (max(allowance.reads_left, 0), backlog.size())
+    decreases (allowance.total_left(), backlog.size())
 
     entry = backlog.next() else return
     link = @links[entry.link]
-    if allowance.refusal(entry) is some(reason) {
+    if allowance.admit(entry, backlog.is_doubtful(entry)) is some(reason) {
       @give_up(link, reason)
       continue
     }
 
     (first_link, first_field) = (@links.size, @file.fields.size)
     reads = @follow(link)
-    allowance.spend(entry, reads, Size(@file.fields.size - first_field))
     target = @file.targets.get(link.field) else continue
-    if not @file.fields[target].is_complete() { backlog.doubt(entry.type_id) }
+    if @file.fields[target].is_damaged() { backlog.doubt(entry.type_id) }
+    allowance.spend(entry, backlog.is_doubtful(entry), reads, Size(@file.fields.size - first_field))
     @enqueue(edit backlog, first_link, target, entry.wild_list)
   }
 }

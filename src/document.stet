@@ -93,6 +93,9 @@ pub type Stop = past_end | shortened | bad_count | too_deep
 
 pub fn Field.is_complete(self) -> Bool { @state is :complete }
 
+// A field may be complete in a window that runs past the end.
+pub fn Field.is_damaged(self) -> Bool { not @is_complete() or @casing is :overruns }
+
 pub fn Field.stop(self) -> Stop? {
   if @state is :stopped(stop) { stop } else { none }
 }
