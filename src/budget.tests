@@ -1,11 +1,12 @@
 // What the budget for following offsets may cost the user. These tests allow no spare reads, so
 // that a small file reaches it.
 import random { Rng }
+import ./atlas { Atlas }
 import ./browser { Browser }
 import ./decoder
 import ./describe
 import ./document { Document, Fault, FieldId }
-import ./helpers { decoded }
+import ./helpers { decoded, problems }
 import ./parser
 
 fn decoded_on_a_budget(source: Str, bytes: [u8]) -> Document {
@@ -202,4 +203,35 @@ test "the one real title is followed, though its table shares a wild count with 
   expect browser.shown() == "titles→[0]=30"
   browser.follow()
   expect browser.shown() == `titles→[0]→="Intro"` and browser.spot.at == 0x1e
+}
+
+const boxes = `
+  n: u32, index: (offset u32 -> Box)[n], names: (offset u32 -> cstring)[3]
+  record Box { len: u32, kind: u8, body: sized[len] match kind { 1: Box[*], else: bytes[*] } }
+  `
+
+// Each box but the last holds only the next. The index lists them in this order.
+fn nested_boxes(order: [Int], innermost_size: Size) -> List<u8> {
+  first = 16 + 4 * order.size
+  names = first + 5 * order.size + innermost_size
+  var bytes = List<u8>()
+  for number in [order.size]
+      + order.map(depth => first + 5 * depth)
+      + [names, names + 2, names + 4] {
+    bytes.put_le32(u32(number))
+  }
+
+  for inside in reverse 0..order.size {
+    bytes.put_le32(u32(innermost_size + 5 * inside))
+    bytes.push(if inside > 0 { 1 } else { 0 })
+  }
+
+  bytes.grow_by(innermost_size, 0)
+  bytes.extend("a\0b\0c\0")
+  bytes
+}
+
+test "nested boxes are sound, whichever way round they're indexed" {
+  file = decoded(boxes, nested_boxes(each([5, 4, 3, 2, 1, 0], [0, 1, 2, 3, 4, 5]), 2 << 20))
+  expect problems(file) == [] and Atlas.new(file).coverage.total(:explained) == 2_097_228
 }
