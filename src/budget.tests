@@ -8,6 +8,7 @@ import ./describe
 import ./document { Document, Fault, FieldId }
 import ./helpers { decoded, problems }
 import ./parser
+import ./sketch { sketches }
 
 fn decoded_on_a_budget(source: Str, bytes: [u8]) -> Document {
   decoder.decode(parser.parse(source), copy bytes, spare_reads: 0)
@@ -234,4 +235,37 @@ fn nested_boxes(order: [Int], innermost_size: Size) -> List<u8> {
 test "nested boxes are sound, whichever way round they're indexed" {
   file = decoded(boxes, nested_boxes(each([5, 4, 3, 2, 1, 0], [0, 1, 2, 3, 4, 5]), 2 << 20))
   expect problems(file) == [] and Atlas.new(file).coverage.total(:explained) == 2_097_228
+}
+
+// The columns of a table, each of which steps over all the others. The index has them in this
+// order.
+fn interleaved(order: [Int], rows: Int) -> (Text, List<u8>) {
+  column = "(sized[{order.size}] u8)[{rows}]"
+  bytes = order.map(place => u8(order.size + place)) + List.filled((rows + 1) * order.size, u8(0))
+  ("index: (offset u8 -> {column})[{order.size}]", bytes)
+}
+
+test "a sound file with no doubly claimed byte has every offset followed, in any order" (
+  seed: u64,
+) {
+  var rng = random.new(seed), order = List.filled_by(rng.between(1, 40), index => index)
+  rng.shuffle(edit order)
+  size = rng.below(200)
+  var files: List<(Text, List<u8>)> = [(boxes, nested_boxes(order, size)), interleaved(order, size)]
+  for sketch in sketches(seed, 50) {
+    atlas = Atlas.new(decoded(sketch.source(), sketch.bytes))
+    if atlas.file.problems.is_empty() and atlas.coverage.total(:doubled) == 0 {
+      files.push((sketch.source(), sketch.bytes))
+    }
+  }
+
+  for (source, bytes) in files { expect problems(decoded_on_a_budget(source, bytes)) == [] }
+}
+
+test "lists of windows that lie over one another can't make fields without limit" {
+  (list, fields_per_byte) =
+    each(("(sized[1] text[0])[*]", 6), ("(sized[1] u8)[*]", 6), ("(sized[8] u8)[9999]", 1))
+  bytes = index_of_size(500)
+  file = decoded_on_a_budget("index: (offset u16 -> {list})[*]", bytes)
+  expect file.fields.size <= (1 + fields_per_byte) * bytes.size
 }
