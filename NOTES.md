@@ -1,6 +1,11 @@
 # Notes
 
 ## Open questions
+- **What if lists of windows that hold nothing lie over one another,** as in
+  `(offset u32 -> (sized[1] text[0])[*])[*]`? They claim no byte, so rule 16 would have them all read,
+  but that could take hours. Decided that rule 4 outranks it, so they can spend the budget.
+- **Does a field that was read already count as behind a wild list's offset?** Decided that it
+  doesn't, since it takes no more memory.
 - **Where is the cursor if a reload leaves its address beyond the end?** Rule 6 outranks "stays at
   its address", so it goes to the last byte. So does `b`, but an earlier jump keeps its address until
   then, in case the file grows again.
@@ -31,6 +36,7 @@
 14. A reload that fails changes nothing but the message.
 15. One count raised past the end hides no sound data that doesn't depend on it, short of a limit
     that README.md gives.
+16. A sound file with no doubly claimed byte has every offset followed, in whatever order they come.
 
 ## Other rules
 - The same type at the same place is one field, however many offsets lead to it. Any other overlap
@@ -85,8 +91,9 @@
   arithmetic. `[*]` matches only `[*]`, and a count that's negative, too large or not yet read is
   the same as no other. All else has to agree, so `text` isn't `bytes`, and records with different
   names differ. If a shared one runs past the end, every count and offset involved is flagged.
-- In README.md's budgets, a target that's nested too deeply counts as 64 KiB more than its size. One
-  that stops at the limit for a wild count counts as reaching the end of the file, or of its window.
+- In README.md's budgets, each offset counts as one byte, as does a window that holds nothing. A
+  damaged field counts as all the bytes that it spans, and as 64 KiB more if it's nested too deeply.
+  One that stops at the limit for a wild count counts as reaching the end of the file or its window.
 - Offsets of a written type that has led to damage wait for the sound ones, and come before those in
   a damaged record or list. Each of those is followed with all that's sound behind it. Where damaged
   lists nest, an offset's turn goes by the furthest item that any of them has reached.

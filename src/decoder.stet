@@ -19,9 +19,6 @@ import ./sharing { Key, Sharer }
 // What the budget for following offsets allows, beyond its share for each byte of the file.
 const usual_spare_reads = 1 << 20
 
-// A record that holds itself makes a thousand fields out of no bytes. This is about their memory.
-const too_deep_cost = 1 << 16
-
 // A list whose count is wild begins no further item once it holds this many fields.
 const usual_wild_limit = 1_000_000
 
@@ -157,10 +154,10 @@ fn Decoder.follow_links(edit self, take allowance: Budget) {
     }
 
     (first_link, first_field) = (@links.size, @file.fields.size)
-    reads = @follow(link)
+    @follow(link)
     target = @file.targets.get(link.field) else continue
     if @file.fields[target].is_damaged() { backlog.doubt(entry.type_id) }
-    allowance.spend(entry, backlog.is_doubtful(entry), reads, Size(@file.fields.size - first_field))
+    allowance.spend(entry, backlog.is_doubtful(entry), @file, first_field)
     @enqueue(edit backlog, first_link, target, entry.wild_list)
   }
 }
@@ -223,8 +220,7 @@ fn Decoder.check_address(edit self, offset: FieldId, address: i128) -> Size? {
   none
 }
 
-// Returns what it cost, which is usually how many bytes it read.
-fn Decoder.follow(edit self, link: Link) -> Size {
+fn Decoder.follow(edit self, link: Link) {
   proved require @file.is_offset(link.field, link.offset) and @is_idle()
   claim @is_idle() and @keeps(old self) and @file.is_settled(link.field)
   claim every id: FieldId, _ in old @file.fields {
@@ -237,8 +233,8 @@ fn Decoder.follow(edit self, link: Link) -> Size {
       and framing.is_casing_of(old @file, link.offset.target, link.scope, address, casing)
   }
 
-  address = @address(link) else return 0
-  start = @check_address(link.field, address) else return 0
+  address = @address(link) else return
+  start = @check_address(link.field, address) else return
   slot = Slot {
     parent: link.field,
     scope: link.scope,
@@ -256,20 +252,12 @@ fn Decoder.follow(edit self, link: Link) -> Size {
     @breaches.append(frame.overflows(@file, link.field, target))
     @connect(link.field, target, frame.casing)
     @share(key, Sharer { field: target, type_id: frame.type_id, scope: link.scope })
-    return 0
+    return
   }
 
   index = @file.fields.size
   @read_tree(link.offset.target, slot)
-  added = FieldId.at(@file.fields, index)
-  @connect(link.field, added, frame.casing)
-  size = @file.fields[added].end - start
-  match @file.fields[added].stop() {
-    some(:too_deep) => Size(size + too_deep_cost)
-    // Otherwise the budget would pay for a million fields in each target that uses one wild count.
-    some(:shortened) => Size(frame.bound.end - start)
-    else => Size(size)
-  }
+  @connect(link.field, FieldId.at(@file.fields, index), frame.casing)
 }
 
 // Only a field with a context has counts that may need flags of their own.
