@@ -325,3 +325,17 @@ test "a chunk's body is shown and searched as the type that its tag picks" {
   expect note.contains("Field chunks[1].body.value ") and note.contains(`Value "Hello"`)
   expect viewer.press("m").contains("█ {explained} explained   · 5 unexplained")
 }
+
+test "a search finds NaN and the infinities, in floats and as text" {
+  bytes: List<u8> = [
+    1, 0, 0, 0xc0, 0x7f, 0xff, 0xf8, 0, 0, 0, 0, 0, 1, 0, 0, 0x80, 0x7f, 0, 0, 0x80, 0xff, 'N', 'a',
+    'N',
+  ]
+  (typed, names) = each(("NaN", "absa"), (`"NaN"`, "ss"), ("Infinity", "cc"), ("-Infinity", "dd"))
+  var viewer = Viewer.new("pad: u8, a: f32, b: f64be, c: f32, d: f32, s: text[3]", bytes)
+  for index, name in names.char_list() {
+    screen = viewer.press(if index == 0 { "/{typed}\r" } else { "n" })
+    expect screen.contains("Field {name} ")
+    expect screen.contains("only match") == (index > 0 and names.size == 2)
+  }
+}
