@@ -1,3 +1,5 @@
+import random
+import ./describe
 import ./helpers { decoded }
 
 // Lists where a search stops, from the start of the file until it comes round again.
@@ -46,6 +48,49 @@ test "every way to write a whole number finds every kind of field that holds it"
   source = "a: i16 b: i64be c: f32 d: f64be"
   expect stops(source, bytes, "{sign}{digits}") == [0, 2, 10, 14]
   expect stops(source, bytes, "{sign}{size}.5") == []
+}
+
+// Half of the floats have every bit of the exponent set, and many have no fraction.
+fn drawn_float(edit rng: random.Rng, width: Int) -> List<u8> {
+  fraction_bits = if width == 4 { 23 } else { 52 }
+  fraction = (u64(1) << fraction_bits) - 1
+  var bits = rng.next()
+  if rng.chance(0.5) { bits |= (u64.max_value() >> (65 - 8 * width)) & ~fraction }
+  if rng.chance(0.4) { bits &= ~fraction | u64(rng.below(2)) }
+  copy bits.le_bytes()[..width]
+}
+
+test "a search for a float as it's shown finds each that's shown that way" (seed: u64) {
+  var rng = random.new(seed), source = "", bytes = List<u8>()
+  for index in 0..12 {
+    (width, is_big) = (4 * rng.between(1, 2), rng.chance(0.5))
+    source.add(" x{index}: f{8 * width}{if is_big { "be" } else { "le" }}")
+    stored = drawn_float(edit rng, width)
+    bytes.append(if is_big { stored.reversed() } else { stored })
+  }
+
+  atlas = Atlas.new(decoded(source, bytes))
+  shown = atlas.leaves.map(id => (Int(atlas.file.fields[id].start), describe.value(atlas.file, id)))
+  for (_, value) in shown {
+    alike = shown.filter(((_, each)) => each == value).map(((at, _)) => at)
+    found = stops(source, bytes, value)
+
+    // A number also finds the floats of the other size that it rounds to.
+    expect if value is "NaN" | "Infinity" | "-Infinity" {
+      found == alike and stops(source, bytes, "\"{value}\"") == []
+    } else {
+      alike.all(at => found.has(at))
+    }
+  }
+}
+
+test "other spellings of NaN and the infinities are only text" {
+  bytes = concat([u32(0x7fc0_0000).le_bytes(), u32(0x7f80_0000).le_bytes()])
+  expect stops(
+    "a: f32, b: f32",
+    bytes,
+    each("nan", "-NaN", "inf", "infinity", "+Infinity", "1e999"),
+  ) == []
 }
 
 test "an integer is also found where nothing is explained" {
