@@ -5,7 +5,8 @@ import ./browser { Spot }
 import ./document { Document, FieldId }
 import ./numbers
 
-pub type Query = number(Number) | bytes(List<u8>) | field_named(Text)
+// A float that isn't finite is shown as a word, which is also sought as text.
+pub type Query = number(Number) | float_word(Text) | bytes(List<u8>) | field_named(Text)
 
 // What was typed, as each kind of field would hold it. 0.1 is a different number in an f32.
 pub data Number { integer: i128?, single: F32?, double: F64? }
@@ -28,6 +29,7 @@ pub fn parse(typed: Str) -> Query {
     return :bytes(codec.from_hex(digits.replace(" ", "")) else fail BadQuery.bad_hex)
   }
 
+  if text is "NaN" | "Infinity" | "-Infinity" { return :float_word(text) }
   if parse_number(text) is some(number) { return :number(number) }
   if text.strip_prefix(".") is some(name) { :field_named(name) } else { :bytes(copy text.bytes) }
 }
@@ -62,6 +64,13 @@ pub fn find(atlas: Atlas, query: Query, cursor: Spot, direction: Direction) -> S
     :field_named(name) => for id: FieldId, _ in file.fields {
       if file.member_of(id)?.name == name { nearest.offer(file.first_byte(id), id) }
     }
+    :float_word(word) => {
+      for id in atlas.leaves {
+        if shows_word(file, id, word) { nearest.offer(file.first_byte(id), id) }
+      }
+
+      nearest.offer_bytes(file.bytes, word.bytes, _ => true)
+    }
     :number(number) => {
       for id in atlas.leaves {
         if holds(file, id, number) { nearest.offer(file.first_byte(id), id) }
@@ -86,6 +95,13 @@ fn holds(file: Document, id: FieldId, number: Number) -> Bool {
   }
 
   number.integer is some(wanted) and file.integer(id) == wanted
+}
+
+fn shows_word(file: Document, id: FieldId, word: Str) -> Bool {
+  file.type_of(id) is :float(format)
+    and file.fields[id].is_complete()
+    and not format.read(file.bytes_of(id)).is_finite()
+    and format.show(file.bytes_of(id)) == word
 }
 
 // An integer's bytes in both orders, in the smallest usual size that holds it.
