@@ -1,3 +1,5 @@
+import ./browser { Browser }
+import ./details
 import ./helpers { claims, decoded, flagged, problems, values }
 
 const signed = `tag: i8, v: match tag { -1: u16, 0x10: cstring }, end: u8`
@@ -53,4 +55,18 @@ test "lists of choices are one field only if their tags pick the same case" {
     `
   expect claims(decoded(source, [2, 3, 4, 4, 0])) == "11111"
   expect claims(decoded(source, [1, 3, 4, 4, 0])) == "11112"
+}
+
+test "a tag that fails a thousand choices in the same words is one problem" {
+  (members, at_tag) = each(
+    (`v: sized[4] match ver { 1: u32 }`, "v"),
+    (`v: sized[2] match ver { 1: u16 }, w: sized[2] match ver { 1: u16 }`, "vw"),
+  )
+  source = "ver: u8, xs: R[1000], end: offset u16 -> u8  record R \{ {members} }"
+  file = decoded(source, concat([[u8(3)], List.filled(4000, u8(0)), [u8(0xff), 0xff]]))
+  expect problems(file)
+    == at_tag.char_list().map(name => "ver: {name} has no case for 3")
+      + ["end: offset points past the end of the file, to byte 65535 of 4003"]
+  expect details.lines(Browser.new(file)).count(line => line[0].text.starts_with("Flag"))
+    == at_tag.size
 }
