@@ -1,4 +1,6 @@
+import ./describe
 import ./helpers { decoded, problems, values }
+import ./sketch { sketches }
 
 const names = `n: u8 names: Name[n] end: u8 record Name { size: u8 text: text[size] }`
 
@@ -239,4 +241,28 @@ test "a count that runs past the end doesn't keep an earlier record's offset fro
   counted = each("(offset u16 -> bytes[*])[count]", "(offset u16 -> bytes[500][count])[2000]")
   file = decoded("{player} count: u16 rest: {counted}", save_with_count(each(0, 60_000)))
   expect values(file).has(`player→name→="A"`)
+}
+
+test "no field is flagged twice in the same words" (seed: u64) {
+  for sketch in sketches(seed, 100) {
+    file = decoded(sketch.source(), sketch.bytes)
+    said = file.problems.map(each => (Int(file.original(each.field)), describe.problem(file, each)))
+    expect said == Set.of(said).keys()
+  }
+}
+
+test "flags that differ in their words or their field all stay" {
+  source = `n: u8, rs: R[3]  record R { len: u8, s: sized[len] text[n] }`
+  expect problems(decoded(source, [9, 1, 0, 2, 0, 0, 1, 0])) == [
+    "n: count runs past the end of the window: 1 of 9 bytes fit",
+    "n: count runs past the end of the window: 2 of 9 bytes fit",
+    "rs[0].len: the data runs past the end of its window of 1 byte",
+    "rs[1].len: the data runs past the end of its window of 2 bytes",
+    "rs[2].len: the data runs past the end of its window of 1 byte",
+  ]
+}
+
+test "a field that has two names is flagged once" {
+  source = `a: offset u8 -> sized[9] u8, b: offset u8 -> R  record R { x: sized[9] u8 }`
+  expect problems(decoded(source, [2, 2, 0])).count(line => line.contains("size runs past")) == 1
 }
