@@ -76,7 +76,8 @@
 - If `sized[n] u8[*]` and an equal `sized[1500000] u8[*]` are one list, and run past the end, the
   number confirms `n`, as it would a list's count, so that `[*]` isn't wild.
 - A choice may have only an `else`, as in `match t { else: u8 }`.
-- A tag or a window's size is flagged once for each field that it fails, as a count is.
+- Flags with the same words at the same field are one problem, which is shown and counted once. Those
+  that differ in their words or their field all stay.
 - A label that its tag could never equal, such as 300 for a `u8`, is allowed. In a quoted label, a
   backslash that doesn't begin `\xNN` is a mistake.
 - The viewer can't know which number is the wrong one, so it flags each that's involved: a string's

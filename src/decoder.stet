@@ -91,7 +91,7 @@ pub fn decode(
 
   // No offset is passed over in silence.
   claim every id: FieldId, _ in result.fields {
-    if result.is_whole_offset(id) { result.is_settled(id) }
+    if result.is_whole_offset(id) { result.is_settled(id) or result.shows_flag(id) }
   }
 
   allowance = Budget.new(bytes.size, spare_reads, behind_limit)
@@ -102,6 +102,7 @@ pub fn decode(
   }
 
   decoder.file.finish(problems)
+  decoder.file.drop_repeats()
   take decoder.file
 }
 

@@ -1,4 +1,5 @@
 // A file, and the fields that its layout finds in it.
+import ./describe
 import ./layout { Layout, Member, Offset, Type, TypeId, have_one_shape }
 import ./placement
 
@@ -58,12 +59,15 @@ pub type Document {
         field.is_complete(),
       )
   }
-  // Nothing that comes later, damage included, changes a field that has been read or drops a flag.
+  // Nothing that comes later, damage included, changes a field that has been read, or drops a flag
+  // that doesn't repeat another.
   claim every method {
     @bytes == old @bytes
       and @fields.size >= old @fields.size
       and (every index, field in old @fields { field.state is :open or @fields[index] == field })
-      and every problem in old @problems { @problems.has(problem) }
+      and every problem in old @problems {
+        @problems.has(problem) or (old self).is_said_in(@problems, problem)
+      }
   }
 
 // A field in a window or a choice has the type inside them.
@@ -209,6 +213,19 @@ pub spec fn Document.is_flagged(self, id: FieldId) -> Bool {
   any problem in @problems { problem.field == id }
 }
 
+// A field and the one that stands for it show the same flags.
+pub spec fn Document.shows_flag(self, id: FieldId) -> Bool {
+  any problem in @problems { @original(problem.field) == @original(id) }
+}
+
+// Whether one of these is at the same field as `problem`, and has the same words.
+pub spec fn Document.is_said_in(self, problems: [Problem], problem: Problem) -> Bool {
+  any other in problems {
+    @original(other.field) == @original(problem.field)
+      and describe.problem(self, other) == describe.problem(self, problem)
+  }
+}
+
 // The integer that the file has where a field starts, in the format that the layout declares. It's
 // none if the field isn't an integer or an offset, or if the file or its window ends too soon.
 pub spec fn Document.stored_integer(self, id: FieldId) -> Int? {
@@ -292,6 +309,26 @@ pub fn Document.finish(edit self, take last: List<Problem>) {
 
   @problems.append(last)
   @problems.sort_by_int(problem => Int(@originals.get(problem.field) else problem.field))
+}
+
+// Keeps just the first of the flags that have the same words at the same field.
+pub fn Document.drop_repeats(edit self) {
+  proved require @has_sorted_problems()
+  claim @has_sorted_problems()
+  claim every problem in old @problems { @shows_flag(problem.field) }
+
+  var kept = List<Problem>(), said = Set<Text>()
+  for index, problem in @problems {
+    field = @original(problem.field)
+    is_first = not (kept.last() is some(last) and @original(last.field) == field)
+    is_last = not (@problems.get(index + 1) is some(next) and @original(next.field) == field)
+    if is_first { said.clear() }
+
+    // Most fields have one flag, which needn't be put into words.
+    if (is_first and is_last) or said.add(describe.problem(self, problem)) { kept.push(problem) }
+  }
+
+  @problems = kept
 }
 
 pub fn Document.top(self) -> FieldId { FieldId.at(@fields, 0) }
