@@ -319,6 +319,16 @@ pub fn Document.drop_repeats(edit self) {
 
   var kept = List<Problem>(), said = Set<Text>()
   for index, problem in @problems {
+    invariant every earlier in 0..index {
+      kept.has(@problems[earlier]) or @is_said_in(kept, @problems[earlier])
+    }
+
+    invariant every words in said {
+      kept.last() is some(last) and any other in kept {
+        @original(other.field) == @original(last.field) and describe.problem(self, other) == words
+      }
+    }
+
     field = @original(problem.field)
     is_first = not (kept.last() is some(last) and @original(last.field) == field)
     is_last = not (@problems.get(index + 1) is some(next) and @original(next.field) == field)
@@ -391,8 +401,13 @@ fn Document.last_part(self, id: FieldId) -> FieldId? {
 pub fn Document.shortened_list(self, id: FieldId) -> FieldId? {
   if @fields[id].stop() != :shortened { return none }
   var found = id
-  while @last_part(found) is some(last) and @fields[last].outer_stop() is not none { found = last }
-  found
+  for _ in @fields {
+    last = @last_part(found) else return found
+    if @fields[last].outer_stop() is none { return found }
+    found = last
+  }
+
+  panic("a field is inside itself")
 }
 
 // The last place for a cursor. In an empty file that's 0.
