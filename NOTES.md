@@ -6,11 +6,6 @@
   but that could take hours. Decided that rule 4 outranks it, so they can spend the budget.
 - **Does a field that was read already count as behind a wild list's offset?** Decided that it
   doesn't, since it takes no more memory.
-- **Where is the cursor if a reload leaves its address beyond the end?** Rule 6 outranks "stays at
-  its address", so it goes to the last byte. So does `b`, but an earlier jump keeps its address until
-  then, in case the file grows again.
-- **What does `r` do if the file or the layout is a pipe,** as in `<(gunzip -c save.gz)`? Decided
-  that it can't be read again, so the reload fails. Otherwise it would show an empty file, or freeze.
 
 ## Rules that must always hold
 1. An integer is shown exactly, in the size, sign and byte order that I declared.
@@ -119,6 +114,10 @@
   with 1, as it does if a file can't be read.
 - Only `r` reloads, and only on the bytes or the map. It isn't a jump. The cursor, and each place
   that `b` goes back to from before it, is on the field that `g` would show there now.
+- If a reload leaves the cursor's address beyond the end, it goes to the last byte. So does `b`, but
+  an earlier jump keeps its address until then, in case the file grows again.
+- A pipe, as in `<(gunzip -c save.gz)`, can't be read again, so a reload fails if the file or the
+  layout is one.
 - After a reload, the list of problems opens at its first, since they may all be different.
 - A reload that fails says why until the next key. The path follows the reason only if both fit on
   the bottom line. A reason that's wider than the screen wraps over the lines about the field.
