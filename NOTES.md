@@ -16,7 +16,8 @@
 4. No offsets, circular or overlapping, hang the viewer.
 5. The map tells the truth: a byte is unexplained if no field claims it, explained if one does, and
    doubly claimed if more do. Zooming out never hides a bad byte.
-6. No file and no key crashes the viewer, or moves the cursor off the file.
+6. No file and no key crashes the viewer, or moves the cursor off the file. Memory can still run
+   out, since rule 3 holds whatever memory it takes.
 7. My files are never changed.
 8. How a count is spelled never changes which fields are one, and so which bytes are doubly claimed,
    apart from the rules below that tell a name from a number.
@@ -35,7 +36,7 @@
 
 ## Other rules
 - The same type at the same place is one field, however many offsets lead to it. Any other overlap
-  is doubly claimed.
+  is doubly claimed, and that includes the items of a list that's a slice of another.
 - A circle of offsets is flagged, unless the layout says that it's meant.
 - A list whose count runs past the end shows the items that fit, up to README.md's limit for a wild
   count. If the count itself is wrong, the last of them are other data, misread.
@@ -96,7 +97,8 @@
 - Sound data can go unfollowed if the file is damaged in several places, or if the wrong number fits
   in the file, so that nothing marks it as wrong.
 - A field may be inside 999 records and lists, with the top level as one. The next one in is flagged
-  as nested too deeply. Each offset starts the count again, so a chain may be of any length.
+  as nested too deeply. An offset starts the count again, so a chain may be of any length. But one
+  that leads to a field that was already found too deep shares that field, damage and all.
 - Circles that run through the same fields may share one flag.
 - A field that several offsets share has the path, the written type and the enclosing records by
   which it was first reached.
@@ -108,8 +110,10 @@
   bytes an integer is sought in both byte orders, in the smallest of 1, 2, 4 and 8 bytes that holds
   it.
 - Negative zero is shown as `-0`. A search for `0` finds both zeros.
-- A float field matches a number that rounds to it. An integer field has to match exactly, and one
-  of 2^53 or more is found only by a number with no point or exponent.
+- A float field matches a number that rounds to it. An integer field has to match exactly, but a
+  number with a point or an exponent is first rounded to an `f64`, so `1250.0000000000001` finds
+  1250. Such a number finds no integer of 2^53 or more.
+- Hexadecimal in a search is a value and not bits, so `0xffffffff` doesn't find an `i32` of -1.
 - At the start, a mistake in the layout is reported with its line and column, and the program exits
   with 1, as it does if a file can't be read.
 - Only `r` reloads, and only on the bytes or the map. It isn't a jump. The cursor, and each place
