@@ -94,8 +94,6 @@
 - Offsets of a written type that has led to damage wait for the sound ones, and come before those in
   a damaged record or list. Each of those is followed with all that's sound behind it. Where damaged
   lists nest, an offset's turn goes by the furthest item that any of them has reached.
-- Sound data can go unfollowed if the file is damaged in several places, or if the wrong number fits
-  in the file, so that nothing marks it as wrong.
 - A field may be inside 999 records and lists, with the top level as one. The next one in is flagged
   as nested too deeply. An offset starts the count again, so a chain may be of any length. But one
   that leads to a field that was already found too deep shares that field, damage and all.
