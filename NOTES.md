@@ -55,8 +55,8 @@
   offset that points at `at` itself claims it twice. The text is shared as usual. Spelling can also
   decide which offsets go unfollowed, in a damaged file that spends their budget.
 - Damage ends the records and lists that it's in, as far as the nearest window that fits. Offsets
-  that were read before it are still followed, within README.md's limits, and damage behind an offset doesn't stop the record
-  that holds the offset.
+  that were read before it are still followed, within README.md's limits, and damage behind an
+  offset doesn't stop the record that holds the offset.
 - A window or a choice isn't a field of its own, so it adds nothing to a wild list's tally or to the
   depth of nesting. One that can't be read is shown as a field with no bytes.
 - In a window that runs past the end, a flag names the end that was really met: the file's, or that
