@@ -224,6 +224,7 @@ fn Decoder.check_address(edit self, offset: FieldId, address: i128) -> Size? {
 fn Decoder.follow(edit self, link: Link) {
   proved require @file.is_offset(link.field, link.offset) and @is_idle()
   claim @is_idle() and @keeps(old self) and @file.is_settled(link.field)
+  claim @file.targets.has(link.field) or @links == old @links
   claim every id: FieldId, _ in old @file.fields {
     if (old @file).is_settled(id) { @file.is_settled(id) }
   }
