@@ -1,37 +1,16 @@
 // Reloading, as the user sees it on a screen of 80 by 24.
 import system { FakeDisk }
-import extra/term_ui as ui
-import extra/tui { Frame }
-import ./helpers { broken_save, save_layout, save_sources }
+import ./helpers { broken_save, save_layout }
 import ./sketch { sketches }
-import ./view
+import ./viewer { Viewer, save_sources }
 
 with Fs, Disk, FileInfo = FakeDisk.new()
 
-type Viewer { app: App, sources: Sources, session: ui.Session = ui.Session.new((80, 24)) }
-
-fn Viewer.new(source: Str, bytes: [u8], sources: Sources = save_sources()) -> Viewer {
+// Saves the two files, and starts on them as the program would.
+fn started(source: Str, bytes: [u8], sources: Sources = save_sources()) -> Viewer {
   Fs.write_file(sources.layout.display(), source)
   Fs.write_file(sources.file.display(), bytes)
-  var viewer = Viewer { app: App.new("x", sources.load()), sources }
-  _ = viewer.render()
-  viewer
-}
-
-fn Viewer.render(edit self) -> Frame {
-  @session.render((edit provider) => with ui.View = edit provider {
-    view.show(edit @app, @sources)
-  })
-}
-
-fn Viewer.press(edit self, keys: Str) -> Text {
-  @session.send_keys(keys, uses_alt: false)
-  @render().text()
-}
-
-fn Viewer.expect_after(edit self, keys: Str, parts: [Str]) {
-  screen = @press(keys)
-  for part in parts { expect screen.contains(part) }
+  Viewer.showing(sources.load(), sources)
 }
 
 fn Viewer.write_file(self, bytes: [u8]) { Fs.write_file(@sources.file.display(), bytes) }
@@ -40,7 +19,7 @@ fn Viewer.write_layout(self, source: [u8]) { Fs.write_file(@sources.layout.displ
 fn bottom_line(screen: Str) -> Text { screen.lines()[23].trim() }
 
 test "r reads the layout again, and isn't a jump" {
-  var viewer = Viewer.new("n: u8, s: text[2]", "\x03abc")
+  var viewer = started("n: u8, s: text[2]", "\x03abc")
   viewer.expect_after("g3\r", ["nothing explains this byte"])
   viewer.write_layout("n: u8, s: text[n]")
   viewer.expect_after("hl", ["nothing explains this byte"])
@@ -52,7 +31,7 @@ test "r reads the layout again, and isn't a jump" {
 }
 
 test "r reads the file again, and doesn't go to its first problem" {
-  var viewer = Viewer.new("n: u8, s: text[n]", "\x09abc")
+  var viewer = started("n: u8, s: text[n]", "\x09abc")
   viewer.expect_after("", [" 1 problem"])
   viewer.write_file("\x04abcd")
   viewer.expect_after("r", ["in 5 bytes  0 problems"])
@@ -62,7 +41,7 @@ test "r reads the file again, and doesn't go to its first problem" {
 }
 
 test "b shows what's at an earlier jump's address now" {
-  var viewer = Viewer.new("at: offset u8 -> u16", [2, 0, 0x34, 0x12])
+  var viewer = started("at: offset u8 -> u16", [2, 0, 0x34, 0x12])
   viewer.expect_after("\r", ["at 0x2 in", "Value 4660 "])
   viewer.write_layout("x: u16, y: u16be")
   viewer.expect_after("r", ["at 0x2 in", "Field y ", "Value 13330 "])
@@ -72,7 +51,7 @@ test "b shows what's at an earlier jump's address now" {
 fn long_sources() -> Sources { Sources { file: "game.sav", layout: "./{"l".repeat(98)}" } }
 
 test "a reload that fails says why, and keeps the old file and layout" {
-  var viewer = Viewer.new("x: u8\ny: u8", [1, 2], long_sources())
+  var viewer = started("x: u8\ny: u8", [1, 2], long_sources())
   viewer.write_file([5, 6])
   viewer.write_layout("x: u8\ny: Nope")
   viewer.expect_after("r", ["2:4: there's no type named Nope", "Value 1 "])
@@ -89,7 +68,7 @@ test "a reload that fails says why, and keeps the old file and layout" {
 }
 
 test "a reason of any length can be read, and moves nothing above it" {
-  var viewer = Viewer.new("xs: u8[*]", List.filled(800, u8(0)), long_sources())
+  var viewer = started("xs: u8[*]", List.filled(800, u8(0)), long_sources())
   before = viewer.press(each("\x1b[F", "m"))
   name = "N".repeat(each(1, 52, 53, 54, 55, 80, 200))
   viewer.write_layout("x: {name}")
@@ -99,7 +78,7 @@ test "a reason of any length can be read, and moves nothing above it" {
 }
 
 test "the map stays open, and n and N repeat the last search" {
-  var viewer = Viewer.new("xs: u8[*]", [7, 0, 0, 0])
+  var viewer = started("xs: u8[*]", [7, 0, 0, 0])
   _ = viewer.press("/7\rm")
   viewer.write_file([7, 0, 0, 7])
   viewer.expect_after("r", ["to a cell", "Reloaded."])
@@ -107,7 +86,7 @@ test "the map stays open, and n and N repeat the last search" {
 }
 
 test "r is a letter in a prompt, and does nothing in the help or the list of problems" {
-  var viewer = Viewer.new("x: u8", [1])
+  var viewer = started("x: u8", [1])
   viewer.write_file([5])
   viewer.expect_after("/r\r", ["Not found: r", "Value 1 "])
   viewer.expect_after("gr\r", ["isn't a hexadecimal address", "Value 1 "])
@@ -118,7 +97,7 @@ test "r is a letter in a prompt, and does nothing in the help or the list of pro
 }
 
 test "after a reload, the list of problems opens at its first" {
-  var viewer = Viewer.new(save_layout, broken_save)
+  var viewer = started(save_layout, broken_save)
   viewer.expect_after("pjj\r", ["Field player→name_size"])
   viewer.expect_after("rp\r", ["Field player "])
 }
@@ -135,7 +114,7 @@ test "after a reload, the screen is that of a fresh start and g, and so is each 
 ) {
   drawn = sketches(seed, 2)
   (earlier, later) = (drawn[0], drawn[each(0..drawn.size)])
-  var viewer = Viewer.new(earlier.source(), earlier.bytes)
+  var viewer = started(earlier.source(), earlier.bytes)
   _ = viewer.press(wandering(choices))
 
   var browser = copy viewer.app.browser, addresses = List<Size>()
@@ -144,7 +123,7 @@ test "after a reload, the screen is that of a fresh start and g, and so is each 
     browser.go_back() catch _ { break }
   }
 
-  var fresh = Viewer.new(later.source(), later.bytes)
+  var fresh = started(later.source(), later.bytes)
   if viewer.app.shows_map { _ = fresh.press("m") }
   viewer.expect_after("r", ["Reloaded."])
   for index, at in addresses {
@@ -165,8 +144,8 @@ test "after a reload that fails, every key does what it would have" (
   after: List<u8>,
 ) {
   sketch = sketches(seed, 1)[0]
-  var viewer = Viewer.new(sketch.source(), sketch.bytes)
-  var untouched = Viewer.new(sketch.source(), sketch.bytes)
+  var viewer = started(sketch.source(), sketch.bytes)
+  var untouched = started(sketch.source(), sketch.bytes)
   _ = viewer.press(wandering(before))
   screen = untouched.press(wandering(before))
 

@@ -2,10 +2,7 @@ import ./atlas { Atlas }
 import ./decoder
 import ./describe
 import ./document { Document, FieldId }
-import ./loader { Sources }
 import ./parser
-
-pub fn save_sources() -> Sources { Sources { file: "game.sav", layout: "save.layout" } }
 
 pub fn decoded(source: Str, bytes: [u8]) -> Document {
   decoder.decode(parser.parse(source), copy bytes)

@@ -1,35 +1,18 @@
 // What a user can reach with the keys and read on the screen, for drawn layouts and damaged files.
 import system { FakeDisk }
-import extra/term_ui as ui
-import extra/tui { Frame }
 import ./app { App }
+import ./browser { Browser }
 import ./details
 import ./document { FieldId }
-import ./helpers { decoded, png_layout, save_sources, tiny_png }
+import ./helpers { decoded, png_layout, tiny_png }
 import ./model { Model, Range }
 import ./outline
 import ./search { Direction }
 import ./sketch { sketches }
-import ./view
+import ./viewer { Viewer }
 
-type Viewer { app: App, session: ui.Session }
-
-fn Viewer.new(source: Str, bytes: [u8], size: (Int, Int) = (160, 14)) -> Viewer {
-  var viewer = Viewer { app: App.new("x", decoded(source, bytes)), session: ui.Session.new(size) }
-  _ = viewer.render()
-  viewer
-}
-
-fn Viewer.render(edit self) -> Frame {
-  @session.render((edit provider) => with ui.View = edit provider {
-    view.show(edit @app, save_sources())
-  })
-}
-
-fn Viewer.press(edit self, keys: Str) -> Text {
-  @session.send_keys(keys, uses_alt: false)
-  @render().text()
-}
+// This has room for a long path or value on one line.
+const wide: (Int, Int) = (160, 14)
 
 // What the screen says of the field under the cursor.
 data Shown { range: Range, field: Text, value: Text, is_flagged: Bool }
@@ -46,7 +29,7 @@ fn shown_on(screen: Str) -> Shown? {
 
 // Goes back to the first field, and then presses Tab as far as the last.
 fn tour(source: Str, bytes: [u8]) -> List<Shown> {
-  var viewer = Viewer.new(source, bytes), seen = List<Shown>()
+  var viewer = Viewer.new(source, bytes, wide), seen = List<Shown>()
   var screen = viewer.press("\x1b[H")
   while not screen.contains("no more fields") { screen = viewer.press("\x1b[Z") }
   loop {
@@ -127,7 +110,7 @@ test "the map shows the model's claims at any scale" (seed: u64, width: u8, heig
 
 test "the map marks the row of a flag that's in a cell with a gap, under the cursor or not" {
   bytes = concat([u32(0xff_ffff).le_bytes(), List.filled(100_000, u8(0))])
-  var viewer = Viewer.new("p: offset u32 -> u8", bytes, (80, 24))
+  var viewer = Viewer.new("p: offset u32 -> u8", bytes)
   lines = viewer.press(each("m", "ml", "mj")).lines().map(line => "{line}")
   expect lines[1].starts_with("00000! ▄·") and lines[2].starts_with("02000  ··")
 }
@@ -156,6 +139,17 @@ test "a row of the map is marked exactly if it holds a flag" (
   }
 }
 
+fn show_and_follow_every_field(edit browser: Browser) {
+  file = browser.atlas.file
+  for id: FieldId, _ in file.fields {
+    browser.jump_to_field(id)
+    expect details.lines(browser).size <= details.height and outline.lines(browser, 3).size <= 3
+    target = file.targets.get(file.original(id)) else continue
+    browser.follow()
+    expect browser.spot.at == file.first_byte(target)
+  }
+}
+
 test "every field can be shown and followed, and no key causes a panic" (
   seed: u64,
   choices: List<u8>,
@@ -164,22 +158,20 @@ test "every field can be shown and followed, and no key causes a panic" (
   (sketch, reloaded) = (drawn[index], drawn[1 - index])
   Fs.write_file("game.sav", reloaded.bytes)
   Fs.write_file("save.layout", reloaded.source())
-  var viewer = Viewer.new(sketch.source(), sketch.bytes)
-  file = viewer.app.browser.atlas.file
-  for id: FieldId, _ in file.fields {
-    viewer.app.browser.jump_to_field(id)
-    expect details.lines(viewer.app.browser).size <= details.height
-    expect outline.lines(viewer.app.browser, 3).size <= 3
-    target = file.targets.get(file.original(id)) else continue
-    viewer.app.browser.follow()
-    expect viewer.app.browser.spot.at == file.first_byte(target)
-  }
+  var viewer = Viewer.new(sketch.source(), sketch.bytes, wide)
+  show_and_follow_every_field(edit viewer.app.browser)
+  for choice in choices { viewer.send_any_event(choice) }
+}
 
-  for choice in choices {
-    events = viewer.session.active_events()
-    viewer.session.send_event(events[choice % events.size])
-    _ = viewer.render()
-  }
+test "every field of a tangled file can be shown and followed" (steps: List<u8>) {
+  source = `
+    n: u8 a: (offset u8 -> A)[n] b: offset u8 -> B[n] s: offset u8 -> text[n]
+    record A { n: i8 t: text[n] up: offset u8 nullable -> B far: offset u8 -> offset u8 from record -> A }
+    record B { a: A n: u8 inner: B[n - a.n] s: cstring near: offset i8 from here -> cstring }
+    `
+  bytes = steps.first_items(40).map(step => if step < 128 { step % 3 } else { step % 40 })
+  var browser = Browser.new(decoded(source, bytes))
+  show_and_follow_every_field(edit browser)
 }
 
 test "a flagged field shows its flag when Tab reaches it" (seed: u64) {
@@ -200,7 +192,7 @@ test "a flagged field shows its flag when Tab reaches it" (seed: u64) {
 
 // Tab stops at no record or list. One that's flagged for its window is reached by the problems.
 fn flagged_holders(source: Str, bytes: [u8]) -> List<Shown> {
-  var viewer = Viewer.new(source, bytes), seen = List<Shown>()
+  var viewer = Viewer.new(source, bytes, wide), seen = List<Shown>()
   file = viewer.app.browser.atlas.file
   for problem in file.problems {
     if problem.fault is :window_past_end(_, _, _)
@@ -214,7 +206,7 @@ fn flagged_holders(source: Str, bytes: [u8]) -> List<Shown> {
 }
 
 test "the viewer opens at a record whose window runs past the end" {
-  var viewer = Viewer.new(`a: u8, p: sized[4] P  record P { x: u8, y: u8 }`, [1, 2, 3])
+  var viewer = Viewer.new(`a: u8, p: sized[4] P  record P { x: u8, y: u8 }`, [1, 2, 3], wide)
   screen = viewer.render().text()
   expect screen.contains("01!02 03") and screen.contains("Field p  P, 2 bytes at 0x1")
   expect screen.contains("Flag  size runs past the end of the file: 2 of 4 bytes fit")
@@ -227,10 +219,11 @@ const shared_offset =
   `a: offset u8 -> offset u8 -> u8 b: offset u8 -> R record R { at: offset u8 -> u8 }`
 
 test "a field that an offset reached first is the same by either name" {
-  var count = Viewer.new(shared_count, [2, 2, 9])
+  var count = Viewer.new(shared_count, [2, 2, 9], wide)
   expect count.press(each("g2\r", "/.n\r")).contains("Flag  count runs past the end")
 
-  var broken = Viewer.new(shared_offset, [2, 2, 9]), whole = Viewer.new(shared_offset, [2, 2, 3, 7])
+  var broken = Viewer.new(shared_offset, [2, 2, 9], wide)
+  var whole = Viewer.new(shared_offset, [2, 2, 3, 7], wide)
   keys = each("g2\r", "/.at\r")
   expect broken.press(keys).contains("Flag  offset points past the end")
   expect whole.press(keys).contains("→ 0x3 (Enter follows)")
@@ -238,7 +231,7 @@ test "a field that an offset reached first is the same by either name" {
 
 test "a byte is said to be also claimed only if two fields claim it" (seed: u64) {
   for sketch in sketches(seed, sketches_per_seed) {
-    var browser = Viewer.new(sketch.source(), sketch.bytes).app.browser
+    var browser = Viewer.new(sketch.source(), sketch.bytes, wide).app.browser
     claims = Model.new(sketch).claims()
     file = browser.atlas.file
     for id: FieldId, field in file.fields {
@@ -250,13 +243,13 @@ test "a byte is said to be also claimed only if two fields claim it" (seed: u64)
 }
 
 test "a list isn't in conflict with its own item" {
-  var viewer = Viewer.new("a: u8 xs: u8[2]", [1, 2, 3])
+  var viewer = Viewer.new("a: u8 xs: u8[2]", [1, 2, 3], wide)
   screen = viewer.press("/.xs\r")
   expect screen.contains("Field xs") and not screen.contains("Also")
 }
 
 test "a search stops at each of two matches that start at one byte" {
-  var viewer = Viewer.new("a: offset u8 -> u8 b: offset u8 -> u16", [2, 2, 5, 0])
+  var viewer = Viewer.new("a: offset u8 -> u8 b: offset u8 -> u16", [2, 2, 5, 0], wide)
   expect viewer.press("/5\r").contains("Field a→")
   screen = viewer.press("n")
   expect screen.contains("Field b→") and not screen.contains("only match")
@@ -289,7 +282,7 @@ test "n and N go round every field that matches, and call it the only one if it 
 
 test "negative zero is shown with its sign, and a search for 0 finds both zeros" {
   bytes = concat([[u8(0), 0, 0, 0x80], List.filled(11, u8(0)), [u8(0x80)]])
-  var viewer = Viewer.new("a: f32, b: f32, c: f64", bytes)
+  var viewer = Viewer.new("a: f32, b: f32, c: f64", bytes, wide)
   for (keys, name, value) in [("/0\r", "b", "0"), ("n", "c", "-0"), ("n", "a", "-0")] {
     screen = viewer.press(keys)
     expect screen.contains("Field {name} ") and shown_on(screen)?.value == "Value {value}"
@@ -299,7 +292,7 @@ test "negative zero is shown with its sign, and a search for 0 finds both zeros"
 
 test "the flag of a wild count fits in 80 columns" {
   bytes = concat([u32(1_000_001).le_bytes(), List.filled(1_000_000, u8(0))])
-  var viewer = Viewer.new("n: u32, items: u8[n]", bytes, (80, 24))
+  var viewer = Viewer.new("n: u32, items: u8[n]", bytes)
   screen = viewer.render().text()
   expect screen.contains("only the first 1000000 items are shown") and screen.contains(" 1 problem")
 }
@@ -332,7 +325,7 @@ test "a search finds NaN and the infinities, in floats and as text" {
     'N',
   ]
   (typed, names) = each(("NaN", "absa"), (`"NaN"`, "ss"), ("Infinity", "cc"), ("-Infinity", "dd"))
-  var viewer = Viewer.new("pad: u8, a: f32, b: f64be, c: f32, d: f32, s: text[3]", bytes)
+  var viewer = Viewer.new("pad: u8, a: f32, b: f64be, c: f32, d: f32, s: text[3]", bytes, wide)
   for index, name in names.char_list() {
     screen = viewer.press(if index == 0 { "/{typed}\r" } else { "n" })
     expect screen.contains("Field {name} ")

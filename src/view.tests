@@ -1,24 +1,13 @@
-// A Session runs the view with no terminal.
+// Examples of what the screen shows, and of what each key does.
 import system { FakeDisk }
 import extra/tui { Frame, Style }
-import ./document { FieldId }
-import ./helpers { broken_save, decoded, good_save, save_layout, save_sources }
+import ./helpers { broken_save, good_save, save_layout }
+import ./viewer { Viewer }
 
 const end_key = "\x1b[F"
 const shift_tab = "\x1b[Z"
 
-fn render(edit session: ui.Session, edit app: App) -> Frame {
-  session.render((edit provider) => with ui.View = edit provider { show(edit app, save_sources()) })
-}
-
-fn frame_after(bytes: [u8], keys: Str, size: (Int, Int) = (80, 24)) -> Frame {
-  var app = App.new("game.sav", decoded(save_layout, bytes)), session = ui.Session.new(size)
-  _ = render(edit session, edit app)
-  session.send_keys(keys, uses_alt: false)
-  render(edit session, edit app)
-}
-
-fn screen_after(bytes: [u8], keys: Str) -> Text { frame_after(bytes, keys).text() }
+fn screen_after(bytes: [u8], keys: Str) -> Text { Viewer.new(save_layout, bytes).press(keys) }
 
 // The style of a byte's hexadecimal digits, on a screen that hasn't scrolled.
 fn byte_style(frame: Frame, at: Int) -> Style {
@@ -33,20 +22,20 @@ test "bytes are shown in hexadecimal and as text" {
 }
 
 test "each field has a tint that differs from its neighbor's" {
-  frame = frame_after(good_save, "")
+  frame = Viewer.new(save_layout, good_save).frame_after("")
   expect byte_style(frame, 0).reverse and byte_style(frame, 3).underline
   expect byte_style(frame, 4) == byte_style(frame, 5)
   expect byte_style(frame, 5).background != byte_style(frame, 6).background
 }
 
 test "flagged, doubly claimed and unexplained bytes stand out" {
-  frame = frame_after(broken_save, "k")
+  frame = Viewer.new(save_layout, broken_save).frame_after("k")
   expect byte_style(frame, 0x16) == palette.flagged and frame.text().contains("00!77 00 01 00")
   expect byte_style(frame, 0x90) == palette.unexplained
 
   var overlapping = copy good_save
   overlapping[0x1a] = 4
-  expect byte_style(frame_after(overlapping, ""), 0x40) == palette.doubled
+  expect byte_style(Viewer.new(save_layout, overlapping).frame_after(""), 0x40) == palette.doubled
 }
 
 test "the field under the cursor is named, with its value and its records" {
@@ -77,7 +66,8 @@ test "a notice lasts until the next key" {
 }
 
 test "a small screen has shorter rows, and scrolls to the cursor" {
-  expect frame_after(good_save, end_key, (40, 12)).text().lines()[3].starts_with("00a8  2e")
+  screen = Viewer.new(save_layout, good_save, (40, 12)).press(end_key)
+  expect screen.lines()[3].starts_with("00a8  2e")
 }
 
 test "an empty file can be viewed" {
@@ -98,14 +88,10 @@ test "no damage, screen or keys cause a panic" (
   Fs.write_file("game.sav", bytes)
   Fs.write_file("save.layout", save_layout)
 
-  var app = App.new("game.sav", decoded(save_layout, bytes))
-  var session = ui.Session.new((Int(columns), Int(rows) % 50))
-  _ = render(edit session, edit app)
+  var viewer = Viewer.new(save_layout, bytes, (Int(columns), Int(rows) % 50))
   for choice in choices {
-    events = session.active_events()
-    session.send_event(events[choice % events.size])
-    _ = render(edit session, edit app)
-    expect app.browser.spot.at < max(bytes.size, 1)
+    viewer.send_any_event(choice)
+    expect viewer.app.browser.spot.at < max(bytes.size, 1)
   }
 }
 
@@ -159,32 +145,13 @@ test "? explains the keys" {
 }
 
 test "a wide screen also lists the fields around the cursor" {
-  frame = frame_after(good_save, "/1250\r", (120, 24))
+  frame = Viewer.new(save_layout, good_save, (120, 24)).frame_after("/1250\r")
   expect frame.text().contains("player→: Player") and frame.text().contains("    x: -40")
   expect ui.highlighted_text(frame).contains("gold: 1250")
 }
 
 test "a long path keeps the field's own name in view" {
   outer = "very_long_name_".repeat(6)
-  var app = App.new("x", decoded("{outer}: R record R \{ gold: u8 }", [1]))
-  var session = ui.Session.new((80, 24))
-  expect render(edit session, edit app).text().contains("Field …gold  u8, 1 byte at 0x0")
-}
-
-test "every field of a tangled file can be shown and followed" (steps: List<u8>) {
-  source = `
-    n: u8 a: (offset u8 -> A)[n] b: offset u8 -> B[n] s: offset u8 -> text[n]
-    record A { n: i8 t: text[n] up: offset u8 nullable -> B far: offset u8 -> offset u8 from record -> A }
-    record B { a: A n: u8 inner: B[n - a.n] s: cstring near: offset i8 from here -> cstring }
-    `
-  bytes = steps.first_items(40).map(step => if step < 128 { step % 3 } else { step % 40 })
-  var browser = Browser.new(decoded(source, bytes))
-  file = browser.atlas.file
-  for id: FieldId, _ in file.fields {
-    browser.jump_to_field(id)
-    expect details.lines(browser).size <= details.height and outline.lines(browser, 3).size <= 3
-    target = file.targets.get(id) else continue
-    browser.follow()
-    expect browser.spot.at == file.first_byte(target)
-  }
+  var viewer = Viewer.new("{outer}: R record R \{ gold: u8 }", [1])
+  viewer.expect_after("", ["Field …gold  u8, 1 byte at 0x0"])
 }
