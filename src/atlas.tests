@@ -1,28 +1,23 @@
 import ./describe
-import ./helpers { decoded }
-
-// One character for each byte: how many fields claim it.
-fn claims(source: Str, bytes: [u8]) -> Text {
-  Atlas.new(decoded(source, bytes)).coverage.statuses.map(status => "{Int(status)}").join("")
-}
+import ./helpers { claims, decoded }
 
 test "gaps are unexplained, and overlaps are doubly claimed" {
-  expect claims("a: offset u8 -> u16 b: offset u8 -> text[2]", [3, 4, 0, 0, 0, 0, 0]) == "1101210"
+  source = "a: offset u8 -> u16 b: offset u8 -> text[2]"
+  expect claims(decoded(source, [3, 4, 0, 0, 0, 0, 0])) == "1101210"
 }
 
 test "offsets to one record don't claim it twice" {
-  expect claims(`a: offset u8 -> R b: offset u8 -> R c: offset u8 -> R[2] record R { x: u8 }`, [
-    4, 4, 3, 0, 0,
-  ]) == "11111"
+  source = `a: offset u8 -> R b: offset u8 -> R c: offset u8 -> R[2] record R { x: u8 }`
+  expect claims(decoded(source, [4, 4, 3, 0, 0])) == "11111"
 }
 
 test "a list that runs into another of the same type does" {
   source = `one: offset u8 -> R a: offset u8 -> R[2] b: offset u8 -> R[2] record R { x: u8 }`
-  expect claims(source, [4, 3, 4, 0, 0, 0]) == "111121"
+  expect claims(decoded(source, [4, 3, 4, 0, 0, 0])) == "111121"
 }
 
 test "a length that runs past the end explains nothing" {
-  expect claims("n: u8 t: text[n]", [9, 0, 0]) == "100"
+  expect claims(decoded("n: u8 t: text[n]", [9, 0, 0])) == "100"
 }
 
 test "the smallest claimant comes first" {
@@ -56,6 +51,6 @@ test "the index finds long leaves among many blocks of short ones" (starts: List
 }
 
 test "an index into a list that's cut off doesn't claim its last item twice" {
-  expect claims(`one: offset u8 -> R all: offset u8 -> R[2] record R { x: u16 }`, [4, 2, 0, 0, 0])
-    == "11111"
+  source = `one: offset u8 -> R all: offset u8 -> R[2] record R { x: u16 }`
+  expect claims(decoded(source, [4, 2, 0, 0, 0])) == "11111"
 }

@@ -3,16 +3,10 @@
 import random { Rng }
 import ./atlas { Atlas }
 import ./browser { Browser }
-import ./decoder
 import ./describe
 import ./document { Document, Fault, FieldId }
 import ./helpers { decoded, problems }
-import ./parser
 import ./sketch { sketches }
-
-fn decoded_on_a_budget(source: Str, bytes: [u8]) -> Document {
-  decoder.decode(parser.parse(source), copy bytes, spare_reads: 0)
-}
 
 // Each count is the last thing that its record needs, so raising one moves no other field.
 const album = `
@@ -75,13 +69,13 @@ fn whole_leaves(file: Document) -> Set<Text> {
 
 test "a count that's raised past the end hides nothing that the sound file showed" (seed: u64) {
   var drawn = Album.new(seed)
-  sound = decoded_on_a_budget(album, drawn.bytes)
+  sound = decoded(album, drawn.bytes, spare_reads: 0)
   expect sound.problems.is_empty()
 
   is_width = drawn.rng.chance(0.3)
   place = if is_width { 0 } else { drawn.count_places[drawn.rng.below(drawn.count_places.size)] }
   drawn.bytes[place + 1] = 0xff
-  shown = whole_leaves(decoded_on_a_budget(album, drawn.bytes))
+  shown = whole_leaves(decoded(album, drawn.bytes, spare_reads: 0))
 
   // With a wild width, the pictures are the damage.
   lost = whole_leaves(sound).filter(leaf => not shown.has(leaf))
@@ -97,13 +91,13 @@ fn index_of_size(count: Int) -> List<u8> {
 
 test "a record that holds itself isn't unfolded for every offset in an index" {
   source = `index: (offset u16 -> Node)[*]  record Node { parent: Node, id: u16 }`
-  file = decoded_on_a_budget(source, index_of_size(200))
+  file = decoded(source, index_of_size(200), spare_reads: 0)
   expect file.problems.any(problem => problem.fault is :too_deep)
   expect file.fields.size < 5000
 }
 
 fn opening_fault(source: Str) -> Fault? {
-  browser = Browser.new(decoded_on_a_budget(source, index_of_size(200)))
+  browser = Browser.new(decoded(source, index_of_size(200), spare_reads: 0))
   browser.atlas.file.problems_at(try browser.spot.field).first()?.fault
 }
 
@@ -140,7 +134,7 @@ test "the fields stay in proportion to the file, however its records hold one an
 
   // The budget has the file read about six times in all, and a byte may lead to a few fields. One
   // more target may be as deep as the limit.
-  expect decoded_on_a_budget(source, bytes).fields.size <= 6 * 8 * bytes.size + 2 * 1000
+  expect decoded(source, bytes, spare_reads: 0).fields.size <= 6 * 8 * bytes.size + 2 * 1000
 }
 
 test "the offsets in a damaged window wait for the sound ones after it" {
@@ -149,7 +143,7 @@ test "the offsets in a damaged window wait for the sound ones after it" {
     record Table { count: u16, rows: (offset u16 -> bytes[*])[count] }
     `
   bytes = concat([u16(999).le_bytes(), index_of_size(200), u16(404).le_bytes(), "a\0"])
-  file = decoded_on_a_budget(source, bytes)
+  file = decoded(source, bytes, spare_reads: 0)
   expect file.problems.any(problem => problem.fault is :not_followed)
   expect whole_leaves(file).has("cstring at 404")
 }
@@ -259,13 +253,15 @@ test "a sound file with no doubly claimed byte has every offset followed, in any
     }
   }
 
-  for (source, bytes) in files { expect problems(decoded_on_a_budget(source, bytes)) == [] }
+  for (source, bytes) in files {
+    expect problems(decoded(source, bytes, spare_reads: 0)) == []
+  }
 }
 
 test "lists of windows that lie over one another can't make fields without limit" {
   (list, fields_per_byte) =
     each(("(sized[1] text[0])[*]", 6), ("(sized[1] u8)[*]", 6), ("(sized[8] u8)[9999]", 1))
   bytes = index_of_size(500)
-  file = decoded_on_a_budget("index: (offset u16 -> {list})[*]", bytes)
+  file = decoded("index: (offset u16 -> {list})[*]", bytes, spare_reads: 0)
   expect file.fields.size <= (1 + fields_per_byte) * bytes.size
 }

@@ -17,13 +17,13 @@ import ./placement
 import ./sharing { Key, Sharer }
 
 // What the budget for following offsets allows, beyond its share for each byte of the file.
-const usual_spare_reads = 1 << 20
+pub const usual_spare_reads = 1 << 20
 
 // A list whose count is wild begins no further item once it holds this many fields.
-const usual_wild_limit = 1_000_000
+pub const usual_wild_limit = 1_000_000
 
 // Nor are its offsets followed any further once this many fields are behind them.
-const usual_behind_limit = 1_000_000
+pub const usual_behind_limit = 1_000_000
 
 type Decoder {
   file: Document,

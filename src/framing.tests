@@ -1,4 +1,4 @@
-import ./helpers { claims, decoded, decoded_with_limit, flagged, problems, values }
+import ./helpers { claims, decoded, flagged, problems, values }
 
 test "damage inside a window that fits ends there" {
   source = `
@@ -54,12 +54,12 @@ test "a [*] is wild in a window that runs past the end, if its size names a fiel
     ("sized[9] u8[*]", "11111"),
     ("sized[9] bytes[*]", "11111"),
   )
-  expect claims(decoded_with_limit("len: u8, xs: {window}", [9, 0, 0, 0, 0], 2)) == map
+  expect claims(decoded("len: u8, xs: {window}", [9, 0, 0, 0, 0], wild_limit: 2)) == map
 }
 
 test "a wild window's flag says how many items are shown" {
   source = "len: u8, xs: sized[len] {each("u8[*]", "R")}  record R \{ xs: u8[*] }"
-  expect problems(decoded_with_limit(source, [9, 0, 0, 0, 0], 2))
+  expect problems(decoded(source, [9, 0, 0, 0, 0], wild_limit: 2))
     == ["len: size runs past the end of the file—only the first 2 items are shown"]
 }
 

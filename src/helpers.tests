@@ -4,18 +4,15 @@ import ./describe
 import ./document { Document, FieldId }
 import ./parser
 
-pub fn decoded(source: Str, bytes: [u8]) -> Document {
-  decoder.decode(parser.parse(source), copy bytes)
-}
-
-// This lets a small file reach the limit on a list whose count is wild.
-pub fn decoded_with_limit(source: Str, bytes: [u8], wild_limit: Size) -> Document {
-  decoder.decode(parser.parse(source), copy bytes, wild_limit: wild_limit)
-}
-
-// The same, for the limit on the fields behind such a list's offsets.
-pub fn decoded_with_limit_behind(source: Str, bytes: [u8], behind_limit: Size) -> Document {
-  decoder.decode(parser.parse(source), copy bytes, behind_limit: behind_limit)
+// A test can lower any of the limits, so that a small file reaches it.
+pub fn decoded(
+  source: Str,
+  bytes: [u8],
+  spare_reads: Size = decoder.usual_spare_reads,
+  wild_limit: Size = decoder.usual_wild_limit,
+  behind_limit: Size = decoder.usual_behind_limit,
+) -> Document {
+  decoder.decode(parser.parse(source), copy bytes, spare_reads, wild_limit, behind_limit)
 }
 
 // Lists the numbers and strings that were read in full, as in "items[0].id=7".

@@ -1,6 +1,6 @@
 import ./browser { Browser }
 import ./describe
-import ./helpers { claims, decoded, decoded_with_limit }
+import ./helpers { claims, decoded }
 
 test "a type in a window is one field with a plain one, and its offsets lead outside" {
   source = `
@@ -42,7 +42,7 @@ test "whether two readings are one field doesn't depend on which comes first" {
     record Name \{ size: u8, s: text[size] }
     record Padded \{ rest: sized[2] bytes[*] }
     """
-  expect claims(decoded_with_limit(source, [9, 3, 3, 'a', 'b', 0, 0], 2)) == "111{map}"
+  expect claims(decoded(source, [9, 3, 3, 'a', 'b', 0, 0], wild_limit: 2)) == "111{map}"
 }
 
 test "an index of chunks makes no double claims, even if one's length is wrong" {

@@ -4,7 +4,7 @@
 import ./atlas { Atlas }
 import ./describe
 import ./document { Document, FieldId }
-import ./helpers { decoded, decoded_with_limit, decoded_with_limit_behind }
+import ./helpers { decoded }
 import ./sketch { Case, Count, Integer, Shape, Sketch, sketches }
 
 pub data Range { start: Int, end: Int }
@@ -548,7 +548,7 @@ test "the flags are the model's" (seed: u64) {
 test "a list is shortened just where the model's is, whatever the limit" (seed: u64) {
   for index, sketch in sketches(seed, sketches_per_seed) {
     limit = 1 + index % 6
-    file = decoded_with_limit(sketch.source(), sketch.bytes, limit)
+    file = decoded(sketch.source(), sketch.bytes, wild_limit: limit)
     (atlas, model) = (Atlas.new(file), Model.new(sketch, limit))
     expect differences(sketch, real_fields(file), model.fields) == ""
     expect differences(sketch, real_flags(file), model.flags) == ""
@@ -572,7 +572,7 @@ fn fields_behind(file: Document, list: FieldId) -> List<FieldId> {
 test "no target is begun beyond a wild list's limit, and none is left short of it" (seed: u64) {
   for index, sketch in sketches(seed, sketches_per_seed) {
     limit = 1 + index % 6
-    file = decoded_with_limit_behind(sketch.source(), sketch.bytes, limit)
+    file = decoded(sketch.source(), sketch.bytes, behind_limit: limit)
     var excused = Set<FieldId>()
     model = Model.new(sketch)
     for id: FieldId, field in file.fields {

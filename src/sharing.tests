@@ -1,6 +1,6 @@
 import random
 import ./browser { Browser }
-import ./helpers { claims, decoded, decoded_with_limit, flagged, problems }
+import ./helpers { claims, decoded, flagged, problems }
 import ./sketch { Count, sketches }
 
 fn pointing_at(first: Str, second: Str) -> Text {
@@ -53,14 +53,14 @@ test "a list that's shared with a wild one is neither shortened nor doubly claim
   (list, start) = each(("u8[N]", 4), ("u8[N][2]", 4), ("(offset u8 -> u8[N])[1]", 5))
   (first, second, count) = each(("size", "9", "a.size"), ("9", "length", "b.length"))
   source = pointing_at(list.replace("N", first), list.replace("N", second))
-  file = decoded_with_limit(source, [9, 4, 9, 4, u8(start), 0, 0, 0, 0], 2)
+  file = decoded(source, [9, 4, 9, 4, u8(start), 0, 0, 0, 0], wild_limit: 2)
   expect flagged(file).has(count) and claims(file) == "111111111"
 }
 
 test "a number confirms no other count, and none at another place" {
   source = pointing_at("u8[size]", "u8[9]")
-  expect claims(decoded_with_limit(source, [8, 4, 0, 4, 0, 0, 0, 0], 2)) == "11112211"
-  expect claims(decoded_with_limit(source, [9, 4, 0, 7, 0, 0, 0, 0], 2)) == "11111101"
+  expect claims(decoded(source, [8, 4, 0, 4, 0, 0, 0, 0], wild_limit: 2)) == "11112211"
+  expect claims(decoded(source, [9, 4, 0, 7, 0, 0, 0, 0], wild_limit: 2)) == "11111101"
 }
 
 // Which offset of a circle is flagged, and how many flags a shared count gets, depend on the order
@@ -105,7 +105,7 @@ test "a number confirms the wild size of a window, whichever comes first" {
   written = each("sized[N] u8[*]", "sized[N] bytes[*]", "(sized[N] u8[*])[1]")
   (first, second, size) = each(("size", "9", "a.size"), ("9", "length", "b.length"))
   source = pointing_at(written.replace("N", first), written.replace("N", second))
-  file = decoded_with_limit(source, [9, 4, 9, 4, 0, 0, 0, 0], 2)
+  file = decoded(source, [9, 4, 9, 4, 0, 0, 0, 0], wild_limit: 2)
   expect flagged(file).has(size) and claims(file) == "11111111"
 }
 

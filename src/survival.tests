@@ -1,9 +1,8 @@
 // What can still be read when one count, which many records and lists use, is raised past the end.
 import random
-import ./decoder
 import ./describe
 import ./document { FieldId }
-import ./parser
+import ./helpers { decoded }
 
 // A way to use the count `n`, which is 2 in a sound file. `words` has a character for each u16 that
 // it then takes: a digit for that value, or a letter for an offset. README.md promises less for a
@@ -73,7 +72,7 @@ fn drawn(seed: u64, is_wild: Bool) -> (Text, List<u8>) {
 
 // For the path of each offset, whether it was followed, and the type that it leads to.
 fn offsets(source: Str, bytes: [u8]) -> Map<Text, (Bool, Text)> {
-  file = decoder.decode(parser.parse(source), copy bytes, spare_reads: 0)
+  file = decoded(source, bytes, spare_reads: 0)
   var found = Map<Text, (Bool, Text)>()
   for id: FieldId, _ in file.fields {
     :offset(offset) = file.type_of(id) else continue

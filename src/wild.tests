@@ -1,11 +1,9 @@
 // The limits on the fields in a list whose count is wild, and on those behind its offsets.
 import random
 import ./atlas { Atlas }
-import ./decoder
 import ./describe
 import ./document { Document, FieldId }
-import ./helpers { decoded, decoded_with_limit, decoded_with_limit_behind, problems, values }
-import ./parser
+import ./helpers { decoded, problems, values }
 
 fn count_and_zeros(count: u32, zeros: Size) -> List<u8> {
   concat([count.le_bytes(), List.filled(zeros, u8(0))])
@@ -30,19 +28,19 @@ test "only a count that names a field, and is more than the bytes left, is wild"
     ("u8[*]", "10 items"),
     ("u16[n]", "5 whole items"),
   )
-  file = decoded_with_limit("n: u32, items: {list}", count_and_zeros(10, 10), 3)
+  file = decoded("n: u32, items: {list}", count_and_zeros(10, 10), wild_limit: 3)
   expect value_of(file, "items") == shown
 }
 
 test "an item that has been begun is finished, however many fields it has" {
-  file = decoded_with_limit("n: u32, rows: u8[5][n]", count_and_zeros(99, 20), 3)
+  file = decoded("n: u32, rows: u8[5][n]", count_and_zeros(99, 20), wild_limit: 3)
   expect values(file).last() == "rows[0][4]=0"
   expect problems(file) == ["n: count runs past the end of the file—only the first item is shown"]
 }
 
 test "a shortened list ends what it's in, and flags the counts and the offset that lead to it" {
   source = `k: u8, at: offset u8 -> R[k], after: u8  record R { n: u8, xs: u8[n], end: u8 }`
-  file = decoded_with_limit(source, [2, 3, 7, 0, 8, 99, 1, 2, 3, 4], 2)
+  file = decoded(source, [2, 3, 7, 0, 8, 99, 1, 2, 3, 4], wild_limit: 2)
   expect values(file).has("after=7") and values(file).last() == "at→[1].xs[1]=2"
   expect problems(file) == [
     "k: count runs past the end of the file: 1 of 2 items fit",
@@ -52,7 +50,7 @@ test "a shortened list ends what it's in, and flags the counts and the offset th
 }
 
 test "nothing behind an offset counts toward the limit" {
-  file = decoded_with_limit("n: u32, items: (offset u8 -> u8[9])[n]", count_and_zeros(99, 20), 3)
+  file = decoded("n: u32, items: (offset u8 -> u8[9])[n]", count_and_zeros(99, 20), wild_limit: 3)
   expect value_of(file, "items") == "3 whole items" and file.targets.size == 3
 }
 
@@ -61,7 +59,7 @@ test "the fields of an item count even if offsets reached them first" {
     n: u8, inner: offset u8 -> P, item: offset u8 -> R, all: offset u8 -> R[n]
     record R { p: P }  record P { x: u8, y: u8 }
     `
-  file = decoded_with_limit(source, [99, 4, 4, 4, 0, 0, 0, 0, 0, 0, 0, 0], 8)
+  file = decoded(source, [99, 4, 4, 4, 0, 0, 0, 0, 0, 0, 0, 0], wild_limit: 8)
   expect file.originals.size == 2 and problems(file)[0].ends_with("first 2 items are shown")
 }
 
@@ -69,8 +67,8 @@ test "a wild count that many targets use doesn't make the limit's worth of field
   var bytes = count_and_zeros(99_999, 0)
   for at in 0..100 { bytes.push(u8(at)) }
   bytes.grow_by(10_000, 0)
-  layout = parser.parse("width: u32, rows: (offset u8 -> u8[width])[100]")
-  expect decoder.decode(layout, bytes, spare_reads: 0, wild_limit: 100).targets.size == 5
+  source = "width: u32, rows: (offset u8 -> u8[width])[100]"
+  expect decoded(source, bytes, spare_reads: 0, wild_limit: 100).targets.size == 5
 }
 
 test "a wild list's offsets are followed until a million fields are behind them" {
@@ -168,10 +166,10 @@ test "a wild list's offsets are followed in order, as far as the limit" (seed: u
     record Entry \{ link: LINK }
     record Node \{ len: u8, data: u8[len], next: LINK }
     """
-  file = decoded_with_limit_behind(
+  file = decoded(
     source.replace("LINK", "offset u16 nullable -> Node"),
     concat([header, bytes[8..], links]),
-    limit,
+    behind_limit: limit,
   )
 
   var found = outcomes(file)
