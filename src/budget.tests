@@ -1,93 +1,10 @@
-// What the budget for following offsets may cost the user. These tests allow no spare reads, so
-// that a small file reaches it.
-import random { Rng }
+// The budget bounds the work that offsets can cause, and never stops a sound file's. The small
+// files are given no spare budget, so that they can reach it.
+import random
 import ./atlas { Atlas }
 import ./browser { Browser }
-import ./describe
-import ./document { Document, Fault, FieldId }
-import ./helpers { decoded, problems }
+import ./helpers { decoded, index_of_size, problems }
 import ./sketch { sketches }
-
-// Each count is the last thing that its record needs, so raising one moves no other field.
-const album = `
-  width: u16  title: offset u16 -> cstring  count: u16  pages: (offset u16 -> Page)[count]
-  record Page {
-    title: offset u16 -> cstring  picture: offset u16 -> bytes[2][width]
-    count: u16  pages: (offset u16 -> Page)[count]
-  }
-  `
-
-// A sound file, and where its counts of pages are.
-type Album { rng: Rng, bytes: List<u8> = [], count_places: List<Size> = [] }
-
-fn Album.new(seed: u64) -> Album {
-  var drawn = Album { rng: random.new(seed) }
-  drawn.bytes.put_le16(1)
-  drawn.add_page(depth: 0)
-
-  // Nothing explains these. A wild count reads them as offsets, which lead to more wild counts.
-  for _ in 0..200 { drawn.bytes.put_le16(u16(drawn.rng.below(drawn.bytes.size))) }
-  drawn
-}
-
-// The top level is a page with no picture.
-fn Album.add_page(edit self, depth: Int) {
-  (start, has_picture) = (@bytes.size, depth > 0)
-  count = if depth == 4 { 0 } else { @rng.between(1, 3) }
-  @bytes.grow_by(if has_picture { 4 } else { 2 }, 0)
-  @count_places.push(@bytes.size)
-  @bytes.put_le16(u16(count))
-  pages = @bytes.size
-  @bytes.grow_by(2 * count, 0)
-  @point_here(start)
-  @bytes.extend("a\0")
-  if has_picture {
-    @point_here(start + 2)
-    @bytes.extend("pp")
-  }
-
-  for index in 0..count {
-    @point_here(pages + 2 * index)
-    @add_page(depth + 1)
-  }
-}
-
-fn Album.point_here(edit self, offset: Int) {
-  (@bytes[offset], @bytes[offset + 1]) = (u8(@bytes.size % 256), u8(@bytes.size / 256))
-}
-
-// The numbers, offsets and strings that were read in full.
-fn whole_leaves(file: Document) -> Set<Text> {
-  Set.of(file.fields.filter_map(field => {
-    if not field.is_complete() or file.layout.types[field.type_id] is :record(_) | :list(_, _) {
-      return none
-    }
-
-    "{file.layout.type_name(field.type_id)} at {field.start}"
-  }))
-}
-
-test "a count that's raised past the end hides nothing that the sound file showed" (seed: u64) {
-  var drawn = Album.new(seed)
-  sound = decoded(album, drawn.bytes, spare_reads: 0)
-  expect sound.problems.is_empty()
-
-  is_width = drawn.rng.chance(0.3)
-  place = if is_width { 0 } else { drawn.count_places[drawn.rng.below(drawn.count_places.size)] }
-  drawn.bytes[place + 1] = 0xff
-  shown = whole_leaves(decoded(album, drawn.bytes, spare_reads: 0))
-
-  // With a wild width, the pictures are the damage.
-  lost = whole_leaves(sound).filter(leaf => not shown.has(leaf))
-  expect lost.filter(leaf => not (is_width and leaf.starts_with("bytes"))).is_empty()
-}
-
-// An index of this many offsets, each to a different place.
-fn index_of_size(count: Int) -> List<u8> {
-  var bytes = List<u8>()
-  for at in 0..count { bytes.put_le16(u16(at)) }
-  bytes
-}
 
 test "a record that holds itself isn't unfolded for every offset in an index" {
   source = `index: (offset u16 -> Node)[*]  record Node { parent: Node, id: u16 }`
@@ -135,69 +52,6 @@ test "the fields stay in proportion to the file, however its records hold one an
   // The budget has the file read about six times in all, and a byte may lead to a few fields. One
   // more target may be as deep as the limit.
   expect decoded(source, bytes, spare_reads: 0).fields.size <= 6 * 8 * bytes.size + 2 * 1000
-}
-
-test "the offsets in a damaged window wait for the sound ones after it" {
-  source = `
-    bad: sized[402] Table, name: offset u16 -> cstring
-    record Table { count: u16, rows: (offset u16 -> bytes[*])[count] }
-    `
-  bytes = concat([u16(999).le_bytes(), index_of_size(200), u16(404).le_bytes(), "a\0"])
-  file = decoded(source, bytes, spare_reads: 0)
-  expect file.problems.any(problem => problem.fault is :not_followed)
-  expect whole_leaves(file).has("cstring at 404")
-}
-
-// The path and the value of the field under the cursor.
-fn Browser.shown(self) -> Text {
-  id = @spot.field else return "nothing"
-  "{describe.path(@atlas.file, id)}={describe.value(@atlas.file, id)}"
-}
-
-test "each row that's shown has its name, though its width is wild" {
-  var bytes = List<u8>()
-  bytes.put_le32(0x4000_0190)
-  for row in 0..100 { bytes.put_le32(u32(404 + 404 * row)) }
-  for row in 0..100 {
-    bytes.put_le32(u32(40_804 + 7 * row))
-    bytes.grow_by(400, 0)
-  }
-
-  for row in 0..100 { bytes.extend("row {row.zero_pad(2)}\0") }
-  source = `
-    width: u32, rows: (offset u32 -> Row)[100]
-    record Row { name: offset u32 -> cstring, pixels: u8[width] }
-    `
-  var browser = Browser.new(decoded(source, bytes))
-  expect browser.shown() == "width=1073742224"
-  browser.move_to(0x194)
-  browser.follow()
-  expect browser.shown() == `rows[0]→name→="row 00"` and browser.spot.at == 0x9f64
-
-  file = browser.atlas.file
-  for id: FieldId, _ in file.fields {
-    if file.member_of(id)?.name == "name" { expect file.targets.has(id) }
-  }
-}
-
-test "the one real title is followed, though its table shares a wild count with another" {
-  var rng = random.new(1), bytes = List<u8>()
-  for number in [0x4000_0001, 16, 20, 36, 24, 30] { bytes.put_le32(u32(number)) }
-  bytes.extend(concat([[u8(1), 0, 3, 0, 4, 0], "Intro\0"]))
-  for _ in 0..(1 << 17) { bytes.put_le64(rng.next()) }
-  source = """
-    n: u32, tracks: offset u32 -> (offset u32 -> Track)[n]
-    titles: offset u32 -> (offset u32 -> cstring)[n], audio: offset u32 -> bytes[*]
-    record Track \{ len: u16, points: {each("Point[len]", "bytes[4 * len]")} }
-    record Point \{ x: i16, y: i16 }
-    """
-  var browser = Browser.new(decoded(source, bytes))
-  expect browser.shown() == "n=1073741825"
-  browser.move_to(0x14)
-  browser.next_claimant()
-  expect browser.shown() == "titles→[0]=30"
-  browser.follow()
-  expect browser.shown() == `titles→[0]→="Intro"` and browser.spot.at == 0x1e
 }
 
 const boxes = `
@@ -264,4 +118,13 @@ test "lists of windows that lie over one another can't make fields without limit
   bytes = index_of_size(500)
   file = decoded("index: (offset u16 -> {list})[*]", bytes, spare_reads: 0)
   expect file.fields.size <= (1 + fields_per_byte) * bytes.size
+}
+
+test "offsets that claim the file over and over are given up, and flagged" {
+  var bytes = List<u8>()
+  for index in 0..1000 { bytes.put_le16(u16(2000 + index)) }
+  bytes.grow_by(10_000, 0)
+  file = decoded("all: (offset u16 -> bytes[*])[1000]", bytes)
+  expect file.problems.all(each => each.fault is :not_followed)
+  expect file.problems.size > 800 and file.problems.size + file.targets.size == 1000
 }

@@ -1,6 +1,7 @@
 import ./browser { Browser }
 import ./details
-import ./helpers { claims, decoded, flagged, problems, values }
+import ./helpers { claims, decoded, flagged, png_layout, problems, tiny_png, values }
+import ./viewer { Viewer }
 
 const signed = `tag: i8, v: match tag { -1: u16, 0x10: cstring }, end: u8`
 
@@ -69,4 +70,26 @@ test "a tag that fails a thousand choices in the same words is one problem" {
       + ["end: offset points past the end of the file, to byte 65535 of 4003"]
   expect details.lines(Browser.new(file)).count(line => line[0].text.starts_with("Flag"))
     == at_tag.size
+}
+
+fn chunk(tag: Str, body: [u8]) -> List<u8> {
+  concat([u32(body.size).be_bytes(), tag, body, u32(0).be_bytes()])
+}
+
+test "a chunk's body is shown and searched as the type that its tag picks" {
+  header = chunk("IHDR", [0, 0, 0, 2, 0, 0, 0, 3, 8, 2, 0, 0, 0])
+  bare = concat([tiny_png[..8], header, chunk("tEXt", "Title\0Hello"), chunk("IEND", [])])
+  (bytes, explained) = each((bare, 63), (copy tiny_png, tiny_png.size - 5))
+  var viewer = Viewer.new(png_layout, bytes, (120, 24))
+  screen = viewer.press("/.height\r")
+  expect screen.contains(" 0 problems") and screen.contains("Value 3 ")
+  expect screen.contains("Field chunks[0].body.height  u32be, 4 bytes at 0x14")
+  expect screen.contains("In    Header at 0x10 ‹ Chunk at 0x8 ‹ file")
+  expect viewer.press("u").contains("at 0x18 in")
+  expect viewer.press("g1d\r").contains("Field chunks[0].crc  u32be, 4 bytes at 0x1d")
+  expect viewer.press("/.body\r").contains("Field chunks[1].body  Note, 11 bytes at 0x29")
+
+  note = viewer.press("g2f\r")
+  expect note.contains("Field chunks[1].body.value ") and note.contains(`Value "Hello"`)
+  expect viewer.press("m").contains("█ {explained} explained   · 5 unexplained")
 }

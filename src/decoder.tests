@@ -213,34 +213,10 @@ test "a count that two offsets use for one target is flagged once" {
   expect problems(file).map(line => "{line.cut(':').0}") == ["n", "a", "b"]
 }
 
-test "offsets that claim the file over and over are given up, and flagged" {
-  var bytes = List<u8>()
-  for index in 0..1000 { bytes.put_le16(u16(2000 + index)) }
-  bytes.grow_by(10_000, 0)
-  file = decoded("all: (offset u16 -> bytes[*])[1000]", bytes)
-  expect file.problems.all(each => each.fault is :not_followed)
-  expect file.problems.size > 800 and file.problems.size + file.targets.size == 1000
-}
-
 test "a wild count is flagged even if an item goes wrong before the end of the file" {
   file = decoded(`n: u8 rs: R[n] record R { size: i8 t: text[size] }`, [200, 1, 'a', 255, 0])
   expect problems(file)
     == ["n: only 1 of 200 items could be decoded", "rs[1].size: negative count: t would have -1"]
-}
-
-// The player and her name come first. Then there's a count, and a table of the numbers below 2,000.
-fn save_with_count(count: u16) -> List<u8> {
-  var bytes: List<u8> = [1, 2, 'A', 0]
-  bytes.put_le16(count)
-  for number in 0..2000 { bytes.put_le16(u16(number)) }
-  bytes
-}
-
-test "a count that runs past the end doesn't keep an earlier record's offset from being followed" {
-  player = `player: offset u8 -> Player pad: bytes[3] record Player { name: offset u8 -> cstring }`
-  counted = each("(offset u16 -> bytes[*])[count]", "(offset u16 -> bytes[500][count])[2000]")
-  file = decoded("{player} count: u16 rest: {counted}", save_with_count(each(0, 60_000)))
-  expect values(file).has(`player→name→="A"`)
 }
 
 test "no field is flagged twice in the same words" (seed: u64) {

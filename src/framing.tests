@@ -1,4 +1,5 @@
 import ./helpers { claims, decoded, flagged, problems, values }
+import ./viewer { Viewer, wide_screen }
 
 test "damage inside a window that fits ends there" {
   source = `
@@ -43,6 +44,13 @@ test "a window that runs past the end is damage, and is read as far as there are
     "n: count runs past the end of the file: 1 of 2 items fit",
     "xs[1]: size runs past the end of the file: 2 of 3 bytes fit",
   ]
+}
+
+test "the viewer opens at a record whose window runs past the end" {
+  var viewer = Viewer.new(`a: u8, p: sized[4] P  record P { x: u8, y: u8 }`, [1, 2, 3], wide_screen)
+  screen = viewer.render().text()
+  expect screen.contains("01!02 03") and screen.contains("Field p  P, 2 bytes at 0x1")
+  expect screen.contains("Flag  size runs past the end of the file: 2 of 4 bytes fit")
 }
 
 test "a [*] is wild in a window that runs past the end, if its size names a field" {

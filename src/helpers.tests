@@ -40,6 +40,13 @@ pub fn flagged(file: Document) -> List<Text> {
   file.problems.map(problem => describe.path(file, problem.field))
 }
 
+// An index of this many offsets, each to a different place.
+pub fn index_of_size(count: Int) -> List<u8> {
+  var bytes = List<u8>()
+  for at in 0..count { bytes.put_le16(u16(at)) }
+  bytes
+}
+
 const save_layout_bytes: [u8] = embed "../examples/save.layout"
 pub const save_layout: Text = save_layout_bytes.utf8_lossy()
 pub const good_save: [u8] = embed "../examples/good.sav"

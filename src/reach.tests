@@ -4,15 +4,12 @@ import ./app { App }
 import ./browser { Browser }
 import ./details
 import ./document { FieldId }
-import ./helpers { decoded, png_layout, tiny_png }
+import ./helpers { decoded }
 import ./model { Model, Range }
 import ./outline
 import ./search { Direction }
 import ./sketch { sketches }
-import ./viewer { Viewer }
-
-// This has room for a long path or value on one line.
-const wide: (Int, Int) = (160, 14)
+import ./viewer { Viewer, wide_screen }
 
 // What the screen says of the field under the cursor.
 data Shown { range: Range, field: Text, value: Text, is_flagged: Bool }
@@ -29,7 +26,7 @@ fn shown_on(screen: Str) -> Shown? {
 
 // Goes back to the first field, and then presses Tab as far as the last.
 fn tour(source: Str, bytes: [u8]) -> List<Shown> {
-  var viewer = Viewer.new(source, bytes, wide), seen = List<Shown>()
+  var viewer = Viewer.new(source, bytes, wide_screen), seen = List<Shown>()
   var screen = viewer.press("\x1b[H")
   while not screen.contains("no more fields") { screen = viewer.press("\x1b[Z") }
   loop {
@@ -108,13 +105,6 @@ test "the map shows the model's claims at any scale" (seed: u64, width: u8, heig
   }
 }
 
-test "the map marks the row of a flag that's in a cell with a gap, under the cursor or not" {
-  bytes = concat([u32(0xff_ffff).le_bytes(), List.filled(100_000, u8(0))])
-  var viewer = Viewer.new("p: offset u32 -> u8", bytes)
-  lines = viewer.press(each("m", "ml", "mj")).lines().map(line => "{line}")
-  expect lines[1].starts_with("00000! ▄·") and lines[2].starts_with("02000  ··")
-}
-
 test "a row of the map is marked exactly if it holds a flag" (
   seed: u64,
   width: u8,
@@ -158,7 +148,7 @@ test "every field can be shown and followed, and no key causes a panic" (
   (sketch, reloaded) = (drawn[index], drawn[1 - index])
   Fs.write_file("game.sav", reloaded.bytes)
   Fs.write_file("save.layout", reloaded.source())
-  var viewer = Viewer.new(sketch.source(), sketch.bytes, wide)
+  var viewer = Viewer.new(sketch.source(), sketch.bytes, wide_screen)
   show_and_follow_every_field(edit viewer.app.browser)
   for choice in choices { viewer.send_any_event(choice) }
 }
@@ -192,7 +182,7 @@ test "a flagged field shows its flag when Tab reaches it" (seed: u64) {
 
 // Tab stops at no record or list. One that's flagged for its window is reached by the problems.
 fn flagged_holders(source: Str, bytes: [u8]) -> List<Shown> {
-  var viewer = Viewer.new(source, bytes, wide), seen = List<Shown>()
+  var viewer = Viewer.new(source, bytes, wide_screen), seen = List<Shown>()
   file = viewer.app.browser.atlas.file
   for problem in file.problems {
     if problem.fault is :window_past_end(_, _, _)
@@ -205,33 +195,9 @@ fn flagged_holders(source: Str, bytes: [u8]) -> List<Shown> {
   seen
 }
 
-test "the viewer opens at a record whose window runs past the end" {
-  var viewer = Viewer.new(`a: u8, p: sized[4] P  record P { x: u8, y: u8 }`, [1, 2, 3], wide)
-  screen = viewer.render().text()
-  expect screen.contains("01!02 03") and screen.contains("Field p  P, 2 bytes at 0x1")
-  expect screen.contains("Flag  size runs past the end of the file: 2 of 4 bytes fit")
-}
-
-// `a` reaches the first member of R before `b` reaches R.
-const shared_count = `a: offset u8 -> u8 b: offset u8 -> R record R { n: u8 t: text[n] }`
-
-const shared_offset =
-  `a: offset u8 -> offset u8 -> u8 b: offset u8 -> R record R { at: offset u8 -> u8 }`
-
-test "a field that an offset reached first is the same by either name" {
-  var count = Viewer.new(shared_count, [2, 2, 9], wide)
-  expect count.press(each("g2\r", "/.n\r")).contains("Flag  count runs past the end")
-
-  var broken = Viewer.new(shared_offset, [2, 2, 9], wide)
-  var whole = Viewer.new(shared_offset, [2, 2, 3, 7], wide)
-  keys = each("g2\r", "/.at\r")
-  expect broken.press(keys).contains("Flag  offset points past the end")
-  expect whole.press(keys).contains("→ 0x3 (Enter follows)")
-}
-
 test "a byte is said to be also claimed only if two fields claim it" (seed: u64) {
   for sketch in sketches(seed, sketches_per_seed) {
-    var browser = Viewer.new(sketch.source(), sketch.bytes, wide).app.browser
+    var browser = Viewer.new(sketch.source(), sketch.bytes, wide_screen).app.browser
     claims = Model.new(sketch).claims()
     file = browser.atlas.file
     for id: FieldId, field in file.fields {
@@ -240,19 +206,6 @@ test "a byte is said to be also claimed only if two fields claim it" (seed: u64)
         == (field.start < field.end and claims[field.start] > 1)
     }
   }
-}
-
-test "a list isn't in conflict with its own item" {
-  var viewer = Viewer.new("a: u8 xs: u8[2]", [1, 2, 3], wide)
-  screen = viewer.press("/.xs\r")
-  expect screen.contains("Field xs") and not screen.contains("Also")
-}
-
-test "a search stops at each of two matches that start at one byte" {
-  var viewer = Viewer.new("a: offset u8 -> u8 b: offset u8 -> u16", [2, 2, 5, 0], wide)
-  expect viewer.press("/5\r").contains("Field a→")
-  screen = viewer.press("n")
-  expect screen.contains("Field b→") and not screen.contains("only match")
 }
 
 test "n and N go round every field that matches, and call it the only one if it is" (seed: u64) {
@@ -277,58 +230,5 @@ test "n and N go round every field that matches, and call it the only one if it 
 
       expect visited.sorted() == matches and rounds == 1
     }
-  }
-}
-
-test "negative zero is shown with its sign, and a search for 0 finds both zeros" {
-  bytes = concat([[u8(0), 0, 0, 0x80], List.filled(11, u8(0)), [u8(0x80)]])
-  var viewer = Viewer.new("a: f32, b: f32, c: f64", bytes, wide)
-  for (keys, name, value) in [("/0\r", "b", "0"), ("n", "c", "-0"), ("n", "a", "-0")] {
-    screen = viewer.press(keys)
-    expect screen.contains("Field {name} ") and shown_on(screen)?.value == "Value {value}"
-    expect screen.contains("{name}: {value}")
-  }
-}
-
-test "the flag of a wild count fits in 80 columns" {
-  bytes = concat([u32(1_000_001).le_bytes(), List.filled(1_000_000, u8(0))])
-  var viewer = Viewer.new("n: u32, items: u8[n]", bytes)
-  screen = viewer.render().text()
-  expect screen.contains("only the first 1000000 items are shown") and screen.contains(" 1 problem")
-}
-
-fn chunk(tag: Str, body: [u8]) -> List<u8> {
-  concat([u32(body.size).be_bytes(), tag, body, u32(0).be_bytes()])
-}
-
-test "a chunk's body is shown and searched as the type that its tag picks" {
-  header = chunk("IHDR", [0, 0, 0, 2, 0, 0, 0, 3, 8, 2, 0, 0, 0])
-  bare = concat([tiny_png[..8], header, chunk("tEXt", "Title\0Hello"), chunk("IEND", [])])
-  (bytes, explained) = each((bare, 63), (copy tiny_png, tiny_png.size - 5))
-  var viewer = Viewer.new(png_layout, bytes, (120, 24))
-  screen = viewer.press("/.height\r")
-  expect screen.contains(" 0 problems") and screen.contains("Value 3 ")
-  expect screen.contains("Field chunks[0].body.height  u32be, 4 bytes at 0x14")
-  expect screen.contains("In    Header at 0x10 ‹ Chunk at 0x8 ‹ file")
-  expect viewer.press("u").contains("at 0x18 in")
-  expect viewer.press("g1d\r").contains("Field chunks[0].crc  u32be, 4 bytes at 0x1d")
-  expect viewer.press("/.body\r").contains("Field chunks[1].body  Note, 11 bytes at 0x29")
-
-  note = viewer.press("g2f\r")
-  expect note.contains("Field chunks[1].body.value ") and note.contains(`Value "Hello"`)
-  expect viewer.press("m").contains("█ {explained} explained   · 5 unexplained")
-}
-
-test "a search finds NaN and the infinities, in floats and as text" {
-  bytes: List<u8> = [
-    1, 0, 0, 0xc0, 0x7f, 0xff, 0xf8, 0, 0, 0, 0, 0, 1, 0, 0, 0x80, 0x7f, 0, 0, 0x80, 0xff, 'N', 'a',
-    'N',
-  ]
-  (typed, names) = each(("NaN", "absa"), (`"NaN"`, "ss"), ("Infinity", "cc"), ("-Infinity", "dd"))
-  var viewer = Viewer.new("pad: u8, a: f32, b: f64be, c: f32, d: f32, s: text[3]", bytes, wide)
-  for index, name in names.char_list() {
-    screen = viewer.press(if index == 0 { "/{typed}\r" } else { "n" })
-    expect screen.contains("Field {name} ")
-    expect screen.contains("only match") == (index > 0 and names.size == 2)
   }
 }

@@ -1,6 +1,7 @@
 import random
 import ./describe
 import ./helpers { decoded }
+import ./viewer { Viewer, wide_screen }
 
 // Lists where a search stops, from the start of the file until it comes round again.
 fn stops(source: Str, bytes: [u8], typed: Str) -> List<Int> {
@@ -28,6 +29,16 @@ test "a large integer has to match in every digit" {
 test "a float is matched in its own precision" {
   expect stops("a: f32be b: f32be", [0x40, 0x40, 0, 0, 0x3d, 0xcc, 0xcc, 0xcd], "0.1") == [4]
   expect stops("a: f32be b: u8", [0x40, 0x40, 0, 0, 3], "3") == [0, 4]
+}
+
+test "negative zero is shown with its sign, and a search for 0 finds both zeros" {
+  bytes = concat([[u8(0), 0, 0, 0x80], List.filled(11, u8(0)), [u8(0x80)]])
+  var viewer = Viewer.new("a: f32, b: f32, c: f64", bytes, wide_screen)
+  for (keys, name, value) in [("/0\r", "b", "0"), ("n", "c", "-0"), ("n", "a", "-0")] {
+    screen = viewer.press(keys)
+    expect screen.contains("Field {name} ") and screen.contains("{name}: {value}")
+    expect screen.lines().first_where(line => line.starts_with("Value "))?.trim() == "Value {value}"
+  }
 }
 
 test "a value is found in floats and in integers, however it's written" {
@@ -84,6 +95,21 @@ test "a search for a float as it's shown finds each that's shown that way" (seed
   }
 }
 
+test "a search finds NaN and the infinities, in floats and as text" {
+  bytes: List<u8> = [
+    1, 0, 0, 0xc0, 0x7f, 0xff, 0xf8, 0, 0, 0, 0, 0, 1, 0, 0, 0x80, 0x7f, 0, 0, 0x80, 0xff, 'N', 'a',
+    'N',
+  ]
+  (typed, names) = each(("NaN", "absa"), (`"NaN"`, "ss"), ("Infinity", "cc"), ("-Infinity", "dd"))
+  var viewer =
+    Viewer.new("pad: u8, a: f32, b: f64be, c: f32, d: f32, s: text[3]", bytes, wide_screen)
+  for index, name in names.char_list() {
+    screen = viewer.press(if index == 0 { "/{typed}\r" } else { "n" })
+    expect screen.contains("Field {name} ")
+    expect screen.contains("only match") == (index > 0 and names.size == 2)
+  }
+}
+
 test "other spellings of NaN and the infinities are only text" {
   bytes = concat([u32(0x7fc0_0000).le_bytes(), u32(0x7f80_0000).le_bytes()])
   expect stops(
@@ -102,6 +128,13 @@ test "text, bytes and names are found" {
   expect stops("a: text[2]", "ab12ab", each("ab", `"ab"`, "x:61 62")) == [0, 4]
   expect stops("a: text[2]", "ab12ab", `"12"`) == [2]
   expect stops(`rs: R[2] record R { x: u8 y: u8 }`, [0; 4], ".y") == [1, 3]
+}
+
+test "a search stops at each of two matches that start at one byte" {
+  var viewer = Viewer.new("a: offset u8 -> u8 b: offset u8 -> u16", [2, 2, 5, 0], wide_screen)
+  expect viewer.press("/5\r").contains("Field a→")
+  screen = viewer.press("n")
+  expect screen.contains("Field b→") and not screen.contains("only match")
 }
 
 test "a query that can't be used is refused" {

@@ -2,6 +2,7 @@ import random
 import ./browser { Browser }
 import ./helpers { claims, decoded, flagged, problems }
 import ./sketch { Count, sketches }
+import ./viewer { Viewer, wide_screen }
 
 fn pointing_at(first: Str, second: Str) -> Text {
   """
@@ -115,4 +116,21 @@ test "a window around a shared field is flagged, even if nothing else is wrong" 
     "n: size runs past the end of the window: 1 of 2 bytes fit",
     "n: the data runs past the end of its window of 1 byte",
   ]
+}
+
+// `a` reaches the first member of R before `b` reaches R.
+const shared_count = `a: offset u8 -> u8 b: offset u8 -> R record R { n: u8 t: text[n] }`
+
+const shared_offset =
+  `a: offset u8 -> offset u8 -> u8 b: offset u8 -> R record R { at: offset u8 -> u8 }`
+
+test "a field that an offset reached first is the same by either name" {
+  var count = Viewer.new(shared_count, [2, 2, 9], wide_screen)
+  expect count.press(each("g2\r", "/.n\r")).contains("Flag  count runs past the end")
+
+  var broken = Viewer.new(shared_offset, [2, 2, 9], wide_screen)
+  var whole = Viewer.new(shared_offset, [2, 2, 3, 7], wide_screen)
+  keys = each("g2\r", "/.at\r")
+  expect broken.press(keys).contains("Flag  offset points past the end")
+  expect whole.press(keys).contains("→ 0x3 (Enter follows)")
 }

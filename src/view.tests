@@ -2,7 +2,7 @@
 import system { FakeDisk }
 import extra/tui { Frame, Style }
 import ./helpers { broken_save, good_save, save_layout }
-import ./viewer { Viewer }
+import ./viewer { Viewer, wide_screen }
 
 const end_key = "\x1b[F"
 const shift_tab = "\x1b[Z"
@@ -60,6 +60,12 @@ test "u and d go to unexplained and doubly claimed bytes" {
   expect screen_after(broken_save, "du\x7f\x7f") == screen_after(broken_save, "")
 }
 
+test "a list isn't in conflict with its own item" {
+  var viewer = Viewer.new("a: u8 xs: u8[2]", [1, 2, 3], wide_screen)
+  screen = viewer.press("/.xs\r")
+  expect screen.contains("Field xs") and not screen.contains("Also")
+}
+
 test "a notice lasts until the next key" {
   expect screen_after(good_save, "\r").contains("no offset here")
   expect not screen_after(good_save, "\rl").contains("no offset here")
@@ -100,6 +106,13 @@ test "the map shows explained, unexplained, doubly claimed and flagged bytes" {
   expect screen.contains("0000! {"█".repeat(14)}!{"█".repeat(7)}!{"█".repeat(40)}#")
   expect screen.contains("0040! {"█".repeat(10)}·····{"█".repeat(36)}!███·········")
   expect screen.contains("█ 113 explained   · 55 unexplained   # 1 doubly claimed")
+}
+
+test "the map marks the row of a flag that's in a cell with a gap, under the cursor or not" {
+  bytes = concat([u32(0xff_ffff).le_bytes(), List.filled(100_000, u8(0))])
+  var viewer = Viewer.new("p: offset u32 -> u8", bytes)
+  lines = viewer.press(each("m", "ml", "mj")).lines().map(line => "{line}")
+  expect lines[1].starts_with("00000! ▄·") and lines[2].starts_with("02000  ··")
 }
 
 test "a larger file fits on the map, and Enter zooms in on the cursor's cell" {

@@ -7,21 +7,24 @@ import ./helpers { decoded }
 import ./loader { Sources }
 import ./view
 
-const usual_size: (Int, Int) = (80, 24)
+const usual_screen: (Int, Int) = (80, 24)
+
+// This has room for a long path or value, and for the fields around the cursor.
+pub const wide_screen: (Int, Int) = (160, 14)
 
 // `sources` are the files that `r` reads.
 pub data Viewer { app: App, sources: Sources, session: ui.Session }
 
 pub fn save_sources() -> Sources { Sources { file: "game.sav", layout: "save.layout" } }
 
-pub fn Viewer.new(source: Str, bytes: [u8], size: (Int, Int) = usual_size) -> Viewer {
+pub fn Viewer.new(source: Str, bytes: [u8], size: (Int, Int) = usual_screen) -> Viewer {
   Viewer.showing(decoded(source, bytes), save_sources(), size)
 }
 
 pub fn Viewer.showing(
   take file: Document,
   sources: Sources,
-  size: (Int, Int) = usual_size,
+  size: (Int, Int) = usual_screen,
 ) -> Viewer {
   var viewer = Viewer { app: App.new("game.sav", file), sources, session: ui.Session.new(size) }
   _ = viewer.render()

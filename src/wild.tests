@@ -4,6 +4,7 @@ import ./atlas { Atlas }
 import ./describe
 import ./document { Document, FieldId }
 import ./helpers { decoded, problems, values }
+import ./viewer { Viewer }
 
 fn count_and_zeros(count: u32, zeros: Size) -> List<u8> {
   concat([count.le_bytes(), List.filled(zeros, u8(0))])
@@ -18,6 +19,13 @@ test "a list with a wild count stops at a million fields" {
   expect value_of(file, "items") == "1,000,000 whole items"
   expect problems(file)
     == ["n: count runs past the end of the file—only the first 1000000 items are shown"]
+}
+
+test "the flag of a wild count fits in 80 columns" {
+  bytes = concat([u32(1_000_001).le_bytes(), List.filled(1_000_000, u8(0))])
+  var viewer = Viewer.new("n: u32, items: u8[n]", bytes)
+  screen = viewer.render().text()
+  expect screen.contains("only the first 1000000 items are shown") and screen.contains(" 1 problem")
 }
 
 test "only a count that names a field, and is more than the bytes left, is wild" {
