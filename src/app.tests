@@ -1,4 +1,4 @@
-// Reloading, as the user sees it on a screen of 80 by 24.
+// Loading and reloading, as the user sees them on a screen of 80 by 24.
 import system { FakeDisk }
 import ./helpers { broken_save, save_layout }
 import ./sketch { sketches }
@@ -17,6 +17,13 @@ fn Viewer.write_file(self, bytes: [u8]) { Fs.write_file(@sources.file.display(),
 fn Viewer.write_layout(self, source: [u8]) { Fs.write_file(@sources.layout.display(), source) }
 
 fn bottom_line(screen: Str) -> Text { screen.lines()[23].trim() }
+
+test "a layout may have a byte order mark, CRLF, and a label that its tag can't equal" {
+  lines = ["t: u8", `v: match t { 300: u16, else: offset u8 from file -> u8 }`]
+  var viewer = started("\u{feff}{lines.join("\r\n")}\r\n", [0x2c, 3, 0, 7])
+  viewer.expect_after("\t", [" 0 problems", "Field v  u8 -> u8, "])
+  viewer.expect_after("\r", ["at 0x3 in", "Value 7 "])
+}
 
 test "r reads the layout again, and isn't a jump" {
   var viewer = started("n: u8, s: text[2]", "\x03abc")

@@ -26,6 +26,12 @@ test "a large integer has to match in every digit" {
   expect stops("a: u64", u64(1 << 53).le_bytes(), "9007199254740993.0") == []
 }
 
+test "a number with a point is rounded to an f64, and hexadecimal is a value and not bits" {
+  (source, bytes) = ("pad: u8, gold: u16, a: i32", [u8(0), 0xe2, 4, 0xff, 0xff, 0xff, 0xff])
+  expect stops(source, bytes, "1250.0000000000001") == [1] and stops(source, bytes, "-1") == [3]
+  expect stops(source, bytes, each("1250.001", "0xffffffff")) == []
+}
+
 test "a float is matched in its own precision" {
   expect stops("a: f32be b: f32be", [0x40, 0x40, 0, 0, 0x3d, 0xcc, 0xcc, 0xcd], "0.1") == [4]
   expect stops("a: f32be b: u8", [0x40, 0x40, 0, 0, 3], "3") == [0, 4]

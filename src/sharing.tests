@@ -134,3 +134,15 @@ test "a field that an offset reached first is the same by either name" {
   expect broken.press(keys).contains("Flag  offset points past the end")
   expect whole.press(keys).contains("→ 0x3 (Enter follows)")
 }
+
+test "an offset shares a field that was found too deep, damage and all" {
+  source = `
+    a: offset u16 -> N, b: offset u16 -> N
+    record N { more: u8, next: match more { 0: text[0], else: N } }
+    `
+  (a, b, problem_count, unexplained) = each((4, 904, 1, 202), (904, 4, 0, 0))
+  bytes = concat([u16(a).le_bytes(), u16(b).le_bytes(), List.filled(1200, u8(1)), [u8(0)]])
+  file = decoded(source, bytes)
+  expect file.problems.size == problem_count
+  expect claims(file) == "1".repeat(1205 - unexplained) + "0".repeat(unexplained)
+}

@@ -5,6 +5,8 @@ import ./helpers { broken_save, good_save, save_layout }
 import ./viewer { Viewer, wide_screen }
 
 const end_key = "\x1b[F"
+const page_down = "\x1b[6~"
+const page_up = "\x1b[5~"
 const shift_tab = "\x1b[Z"
 
 fn screen_after(bytes: [u8], keys: Str) -> Text { Viewer.new(save_layout, bytes).press(keys) }
@@ -47,6 +49,20 @@ test "the field under the cursor is named, with its value and its records" {
   expect screen.contains("In    Point at 0x4b ‹ Player at 0x3f ‹ file")
 }
 
+test "an offset may lead to an empty field at the very end, and a null one says so" {
+  source = "at: offset u8 -> text[n], n: u8, z: offset u8 nullable -> u8"
+  var viewer = Viewer.new(source, [3, 0, 0])
+  viewer.expect_after("", ["at 0x0 in 3 bytes  0 problems"])
+  viewer.expect_after("\r", ["at 0x2 in", "Field at→  text[n], 0 bytes at 0x3"])
+  viewer.expect_after("g2\r", ["Field z ", "Value 0  (null)"])
+
+  var broken = Viewer.new(source, [4, 0, 0])
+  broken.expect_after("", [
+    "Field at ",
+    "Flag  offset points past the end of the file, to byte 4 of 3",
+  ])
+}
+
 test "a broken file opens at its first problem" {
   screen = screen_after(broken_save, "")
   expect screen.contains("Field world") and screen.contains("4 problems")
@@ -74,6 +90,13 @@ test "a notice lasts until the next key" {
 test "a small screen has shorter rows, and scrolls to the cursor" {
   screen = Viewer.new(save_layout, good_save, (40, 12)).press(end_key)
   expect screen.lines()[3].starts_with("00a8  2e")
+}
+
+test "PgDn and PgUp move by a screen, and stop at the last or first row" {
+  var viewer = Viewer.new("r: bytes[*]", List.filled(500, u8(0)))
+  _ = viewer.press("g5\r")
+  for at in ["0xf5", "0x1e5", "0x1f3"] { viewer.expect_after(page_down, ["at {at} in"]) }
+  for at in ["0x103", "0x13", "0x3"] { viewer.expect_after(page_up, ["at {at} in"]) }
 }
 
 test "an empty file can be viewed" {
@@ -122,6 +145,18 @@ test "a larger file fits on the map, and Enter zooms in on the cursor's cell" {
   expect screen_after(bytes, "mjl\r").contains("1040  00 00")
 }
 
+test "Enter and Esc leave the map, and don't follow an offset" {
+  var viewer = Viewer.new("at: offset u8 -> u8", [2, 0, 7])
+  bytes_screen = viewer.press("")
+  expect bytes_screen.contains("at 0x0 in")
+  for key in ["\r", "\x1b"] {
+    viewer.expect_after("m", ["to a cell"])
+    expect viewer.press(key) == bytes_screen
+  }
+
+  viewer.expect_after("\r", ["at 0x2 in"])
+}
+
 test "a search goes to its match, and n and N repeat it" {
   expect screen_after(good_save, "/1250\r").contains("Field player→gold")
   expect screen_after(good_save, "/the\rn").contains(`Value "Wake the miller"`)
@@ -167,4 +202,23 @@ test "a long path keeps the field's own name in view" {
   outer = "very_long_name_".repeat(6)
   var viewer = Viewer.new("{outer}: R record R \{ gold: u8 }", [1])
   viewer.expect_after("", ["Field …gold  u8, 1 byte at 0x0"])
+}
+
+// The line that starts with this heading, on a screen that's too wide to cut it off.
+fn whole_line(source: Str, bytes: [u8], heading: Str) -> Text? {
+  screen = Viewer.new(source, bytes, (400, 24)).press(end_key)
+  (try screen.lines().first_where(line => line.starts_with(heading))).trim()
+}
+
+test "a value shows at most 96 bytes" {
+  (size, ending) = each((96, ""), (97, "…"))
+  expect whole_line("r: bytes[*]", List.filled(size, u8(0)), "Value ")
+    == "Value{" 00".repeat(96)}{ending}"
+}
+
+test "at most 16 enclosing records are named" {
+  source = `first: offset u8 -> N  record N { next: offset u8 nullable -> N }`
+  bytes = List.filled_by(18, at => u8((at + 1) % 18))
+  records = List.filled_by(16, index => "N at 0x{(0x11 - index).hex(1)}")
+  expect whole_line(source, bytes, "In ") == "In    {records.join(" ‹ ")} ‹ …"
 }

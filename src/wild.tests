@@ -91,6 +91,23 @@ test "a wild list's offsets are followed until a million fields are behind them"
   expect Atlas.new(file).coverage.total(:unexplained) == unexplained
 }
 
+test "a field that was read already doesn't count as behind a wild list's offset" {
+  (first_item, problem_count) = each((8, 3), (9, 4))
+  var bytes = List<u8>()
+  for number in [8, 1_000_010] { bytes.put_le32(u32(number)) }
+  bytes.grow_by(1_000_002, 0)
+  for number in [99, first_item, 9] { bytes.put_le32(u32(number)) }
+  source = `
+    first: offset u32 -> u8[1000000], at: offset u32 -> Index
+    record Index { n: u32, xs: (offset u32 -> u8[1000000])[n] }
+    `
+  file = decoded(source, bytes)
+  expect file.problems.size == problem_count
+  expect outcomes(file).get(1_000_018) == if first_item == 8 { "followed" } else { "left" }
+  expect problems(file).has("at→xs[1]: not followed: reached the limit for the wild count of at→xs")
+    == (first_item == 9)
+}
+
 // What became of each offset that was read in full, by where it is.
 fn outcomes(file: Document) -> Map<Int, Text> {
   var found = Map<Int, Text>()
