@@ -12,6 +12,7 @@ import ./framing { Bound, Breach, Frame }
 import ./layout { Choice, Count, Layout, Offset, RecordId, TypeId }
 import ./leeway { Leeway }
 import ./placement
+import ./readings { Reading, Readings }
 import ./sharing { Key, Sharer }
 
 // What the budget for following offsets allows, beyond its share for each byte of the file.
@@ -31,17 +32,17 @@ type Decoder {
   leeway: Leeway = Leeway {},  // of the field that's being read
   adopted_parts: Size = 0,     // how many fields are inside the originals that have been adopted
   target_shapes: Set<TypeId>,
-  known: Map<Key, Known> = Map(),  // the fields of those shapes that have been read
-  // The other readings of a key. Those that need one exact end are kept apart by that end, since
-  // there may be one for each of thousands of windows.
-  later_readings: Map<(Key, Int?), List<(u32, Leeway)>> = Map(),
+  readings: Readings = Readings.new(),  // of the fields that have those shapes
   links: List<Link> = [],
   wild_lists: Map<FieldId, i128?> = Map(),  // with their counts, or none for `[*]`
   sharers: List<Sharer> = [],
   breaches: List<Breach> = [],
 }
   claim @at <= @file.bytes.size
-  claim every key, known in @known { @is_known_as(known, key) }
+  claim every key, reading in @readings.first { @is_reading_of(reading, key) }
+  claim every place, others in @readings.later {
+    every reading in others { @is_reading_of(reading, place.0) }
+  }
   claim every link in @links { @file.is_offset(link.field, link.offset) }
   claim every id: FieldId, _ in @file.fields {
     if @file.is_whole_offset(id) {
@@ -51,10 +52,6 @@ type Decoder {
   claim if @file.problems.is_empty() {
     every field in @file.fields { field.state is not :stopped(_) }
   }
-
-// A field is loose if only offsets have reached it. One record or list may still take it as a part.
-// If a second does, the two overlap. `parts` is how many fields are inside it, at any depth.
-type Known { field: FieldId, is_loose: Bool, parts: Size, leeway: Leeway }
 
 pub fn decode(
   take layout: Layout,

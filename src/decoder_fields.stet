@@ -71,7 +71,7 @@ fn Decoder.read_wrapped(edit self, written: TypeId, slot: Slot) {
 
 inline fn Decoder.read_or_adopt(edit self, id: FieldId, slot: Slot) {
   proved require @has_just_opened(id) and @is_within(slot.bound)
-  proved require every _, known in @known { @file.fields[known.field].after <= Int(id) }
+  proved require @has_readings_before(id)
   proved require @file.fields[id].is_in_window == slot.bound.is_window
   claim @has_read(old self, id, slot.bound)
 
@@ -83,44 +83,15 @@ inline fn Decoder.read_or_adopt(edit self, id: FieldId, slot: Slot) {
   }
 
   key = identity else return @read_and_close(id, scope, slot.bound)
-  if @adopt(id, @reading(key, slot.bound), scope, slot.bound) { return }
+  if @adopt(id, key, scope, slot.bound) { return }
 
   (outer_leeway, met_before) = (replace(edit @leeway, Leeway {}), @fields_met())
   @read_and_close(id, scope, slot.bound)
   @leeway.depend_on(@at, 0, slot.bound)
   parts = Size(@fields_met() - met_before)
-  @remember(key, Known { field: id, is_loose: slot.is_target, parts, leeway: @leeway }, slot.bound)
+  reading = Reading { field: id, is_loose: slot.is_target, parts, leeway: @leeway }
+  @readings.add(key, reading, slot.bound)
   @leeway = outer_leeway.meet(@leeway)
-}
-
-// The key of the known field that would be read the same under this bound, or else `first`.
-inline fn Decoder.reading(self, first: Key, bound: Bound) -> Key {
-  if @later_readings.is_empty() or @is_known(first, bound) { return first }
-
-  for only_end in [some(Int(bound.end)), none] {
-    for (reading, leeway) in @later_readings.get((first, only_end)) else continue {
-      if leeway.allows(bound) { return Key { ..first, reading } }
-    }
-  }
-
-  first
-}
-
-fn Decoder.is_known(self, key: Key, bound: Bound) -> Bool {
-  @known.get(key) is some(known) and known.leeway.allows(bound)
-}
-
-inline fn Decoder.remember(edit self, take key: Key, known: Known, bound: Bound) {
-  proved require @is_known_as(known, key)
-
-  if @known.has(key) {
-    if @is_known(@reading(key, bound), bound) { return }
-    reading = u32(Int(known.field))
-    @later_readings.get_or_insert((key, known.leeway.only_end()), []).push((reading, known.leeway))
-    key.reading = reading
-  }
-
-  @known[key] = known
 }
 
 // How a field of this written type is read, if it starts here.
@@ -174,15 +145,12 @@ inline fn Decoder.read_and_close(edit self, id: FieldId, scope: FieldId, bound: 
 fn Decoder.adopt(edit self, id: FieldId, key: Key, scope: FieldId, bound: Bound) -> Bool {
   proved require @file.is_open(id) and @file.fields[id].start == key.start
   proved require @has_shape(id, key.shape)
-  proved require every _, known in @known { @file.fields[known.field].after <= Int(id) }
+  proved require @has_readings_before(id)
 
-  edit known = @known.get(key) else return false
-  if not known.is_loose or not known.leeway.allows(bound) { return false }
-  known.is_loose = false
-
-  original = known.field
-  @adopted_parts += known.parts
-  @leeway = @leeway.meet(known.leeway)
+  reading = @readings.take_loose(key, bound) else return false
+  original = reading.field
+  @adopted_parts += reading.parts
+  @leeway = @leeway.meet(reading.leeway)
   @file.close_as(id, original)
   @at = @file.fields[id].end
   @share(key, Sharer { field: original, type_id: @file.fields[id].type_id, scope })

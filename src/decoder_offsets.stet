@@ -117,9 +117,7 @@ fn Decoder.follow(edit self, link: Link) {
   @at = start
   frame = @frame(link.offset.target, slot)
   if sharing.identify(@file, frame.type_id, start, link.scope) is some(key)
-      and @known.get(@reading(key, frame.bound)) is some(known)
-      and known.leeway.allows(frame.bound) {
-    target = known.field
+      and @readings.find(key, frame.bound)?.field is some(target) {
     @breaches.append(frame.overruns(link.field, target))
     @breaches.append(frame.overflows(@file, link.field, target))
     @connect(link.field, target, frame.casing)

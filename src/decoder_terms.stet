@@ -126,12 +126,20 @@ spec fn Decoder.has_read(self, earlier: Decoder, id: FieldId, bound: Bound) -> B
     and (not field.is_complete() or @adds_no_flag(earlier))
 }
 
-spec fn Decoder.is_known_as(self, known: Known, key: Key) -> Bool {
-  field = @file.fields.get(Int(known.field)) else return false
+spec fn Decoder.is_reading_of(self, reading: Reading, key: Key) -> Bool {
+  field = @file.fields.get(Int(reading.field)) else return false
   field.state is not :open
     and field.start == key.start
-    and @has_shape(known.field, key.shape)
-    and @suits(field, known.leeway)
+    and @has_shape(reading.field, key.shape)
+    and @suits(field, reading.leeway)
+}
+
+// Whether every field that has been remembered comes before this one, with all of its parts.
+spec fn Decoder.has_readings_before(self, id: FieldId) -> Bool {
+  (every _, reading in @readings.first { @file.fields[reading.field].after <= Int(id) })
+    and every _, others in @readings.later {
+      every reading in others { @file.fields[reading.field].after <= Int(id) }
+    }
 }
 
 // A field is never shared with a bound that would cut it short, nor a cut-off number with one that

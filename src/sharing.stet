@@ -6,9 +6,8 @@ import ./document { Document, Fault, FieldId, Problem }
 import ./framing { Breach }
 import ./layout { Layout, TypeId }
 
-// `context` is every number from outside the field that decides how it's read. The ends of windows
-// may still make several fields of it, and `reading` is the id of each but the first.
-pub data Key { shape: TypeId, start: Size, context: List<i128> = [], reading: u32 = 0 }
+// `context` is every number from outside the field that decides how it's read.
+pub data Key { shape: TypeId, start: Size, context: List<i128> = [] }
 
 // The record `scope` uses a field that was read already, perhaps by other counts than its type has.
 pub data Sharer { field: FieldId, type_id: TypeId, scope: FieldId }
