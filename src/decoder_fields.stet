@@ -60,9 +60,10 @@ fn Decoder.read_wrapped(edit self, written: TypeId, slot: Slot) {
   )
   @report(frame.overruns(slot.parent, id))
 
-  outer_leeway = replace(edit @leeway, Leeway {})
-  @read_or_adopt(id, Slot { ..slot, bound: frame.bound })
-  @leeway = outer_leeway.meet(@leeway.outside(frame))
+  // Inside a window the leeway is about that window's end, and not the end of what's around it.
+  inner_slot = Slot { ..slot, bound: frame.bound }
+  inside = @leeway_of((edit decoder) => decoder.read_or_adopt(id, inner_slot))
+  @leeway.narrow(inside.outside(frame))
 
   @report(frame.overflows(@file, slot.parent, id))
   @at = @file.fields[id].outer_end()
@@ -85,13 +86,21 @@ inline fn Decoder.read_or_adopt(edit self, id: FieldId, slot: Slot) {
   key = identity else return @read_and_close(id, scope, slot.bound)
   if @adopt(id, key, scope, slot.bound) { return }
 
-  (outer_leeway, met_before) = (replace(edit @leeway, Leeway {}), @fields_met())
-  @read_and_close(id, scope, slot.bound)
-  @leeway.depend_on(@at, 0, slot.bound)
+  // Whether it can be shared goes by its own leeway, whatever was read before it.
+  met_before = @fields_met()
+  var leeway = @leeway_of((edit decoder) => decoder.read_and_close(id, scope, slot.bound))
+  leeway.depend_on(@at, 0, slot.bound)
   parts = Size(@fields_met() - met_before)
-  reading = Reading { field: id, is_loose: slot.is_target, parts, leeway: @leeway }
-  @readings.add(key, reading, slot.bound)
-  @leeway = outer_leeway.meet(@leeway)
+  @readings.add(key, Reading { field: id, is_loose: slot.is_target, parts, leeway }, slot.bound)
+  @leeway.narrow(leeway)
+}
+
+// Reading a field narrows the leeway of the one that it's in. This returns the leeway of just what
+// `reader` reads instead, and leaves the outer one for the caller to narrow.
+inline fn Decoder.leeway_of(edit self, reader: fn(edit Decoder)) -> Leeway {
+  outer = replace(edit @leeway, Leeway {})
+  reader(edit self)
+  replace(edit @leeway, outer)
 }
 
 // How a field of this written type is read, if it starts here.
@@ -150,7 +159,7 @@ fn Decoder.adopt(edit self, id: FieldId, key: Key, scope: FieldId, bound: Bound)
   reading = @readings.take_loose(key, bound) else return false
   original = reading.field
   @adopted_parts += reading.parts
-  @leeway = @leeway.meet(reading.leeway)
+  @leeway.narrow(reading.leeway)
   @file.close_as(id, original)
   @at = @file.fields[id].end
   @share(key, Sharer { field: original, type_id: @file.fields[id].type_id, scope })

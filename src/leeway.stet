@@ -25,13 +25,11 @@ pub fn Leeway.depend_on(edit self, start: Size, size: i128, bound: Bound) {
 // Notes that a field took all the bytes up to the bound, and would have taken more.
 pub fn Leeway.end_at(edit self, bound: Bound) { (@first_end, @last_end) = (bound.end, bound.end) }
 
-// The bounds that both allow.
-pub fn Leeway.meet(self, other: Leeway) -> Leeway {
-  Leeway {
-    first_end: max(@first_end, other.first_end),
-    last_end: min(@last_end, other.last_end),
-    is_wild: @is_wild else other.is_wild,
-  }
+// Keeps only the bounds that a part's leeway allows too.
+pub fn Leeway.narrow(edit self, part: Leeway) {
+  @first_end = max(@first_end, part.first_end)
+  @last_end = min(@last_end, part.last_end)
+  @is_wild = @is_wild else part.is_wild
 }
 
 // A field's leeway as it's seen from outside its windows. One that fits hides what's in it.
