@@ -5,9 +5,6 @@ import ./layout { Factor, FieldPath, Term }
 // `sources` are the fields that the value came from, which are flagged if it's wrong.
 pub data Amount { value: i128, sources: List<FieldId> }
 
-// `room` is the number of bytes from the start of what it counts to the end of the file or window.
-pub fn Amount.is_wild(self, room: Int) -> Bool { not @sources.is_empty() and @value > room }
-
 pub type CountError = missing(path: Text) | overflows(sources: List<FieldId>)
 
 pub fn evaluate(file: Document, terms: [Term], scope: FieldId) -> Amount {

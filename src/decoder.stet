@@ -5,7 +5,7 @@ import ./backlog { Backlog, Entry, Surroundings }
 import ./budget { Budget }
 import ./choices
 import ./circles
-import ./confirmation { Extent }
+import ./confirmation
 import ./counts { Amount }
 import ./document { Casing, Document, Fault, Field, FieldId, Problem, Stop }
 import ./framing { Bound, Breach, Frame }
@@ -14,27 +14,24 @@ import ./leeway { Leeway }
 import ./placement
 import ./readings { Reading, Readings }
 import ./sharing { Key, Sharer }
+import ./wild { Extent, WildCounts }
 
 // What the budget for following offsets allows, beyond its share for each byte of the file.
 pub const usual_spare_reads = 1 << 20
 
-// A list whose count is wild begins no further item once it holds this many fields.
-pub const usual_wild_limit = 1_000_000
-
-// Nor are its offsets followed any further once this many fields are behind them.
+// A wild list's offsets are followed no further once this many fields are behind them.
 pub const usual_behind_limit = 1_000_000
 
 type Decoder {
   file: Document,
   wild_limit: Size,
-  confirmed: Set<Extent>,
+  wild_counts: WildCounts,
   at: Size = 0,
   leeway: Leeway = Leeway {},  // of the field that's being read
   adopted_parts: Size = 0,     // how many fields are inside the originals that have been adopted
   target_shapes: Set<TypeId>,
   readings: Readings = Readings.new(),  // of the fields that have those shapes
   links: List<Link> = [],
-  wild_lists: Map<FieldId, i128?> = Map(),  // with their counts, or none for `[*]`
   sharers: List<Sharer> = [],
   breaches: List<Breach> = [],
 }
@@ -57,7 +54,7 @@ pub fn decode(
   take layout: Layout,
   take bytes: List<u8>,
   spare_reads: Size = usual_spare_reads,
-  wild_limit: Size = usual_wild_limit,
+  wild_limit: Size = wild.usual_limit,
   behind_limit: Size = usual_behind_limit,
 ) -> Document {
   // No file hangs the decoder, wherever its offsets point.
@@ -103,11 +100,18 @@ fn read_file(
   target_shapes = layout.target_shapes()
   var file = Document.new(layout, bytes), confirmed = Set<Extent>()
   for _ in 0..=max_restarts {
-    var decoder = Decoder { file, wild_limit, confirmed, target_shapes }
+    var decoder = Decoder {
+      file,
+      wild_limit,
+      wild_counts: WildCounts.new(confirmed),
+      target_shapes,
+    }
+
     top = Slot { parent: none, scope: none, bound: Bound.of_file(decoder.file) }
     decoder.read_tree(decoder.file.layout.top_type(), top)
     decoder.follow_links(allowance)
-    found = confirmation.find(decoder.file, decoder.wild_lists, decoder.sharers, decoder.breaches)
+    held_back = decoder.wild_counts.take_held_back()
+    found = confirmation.find(decoder.file, held_back, decoder.sharers, decoder.breaches)
     if confirmed.has_all(found) { return decoder }
 
     confirmed.add_all(found)

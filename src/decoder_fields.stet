@@ -111,7 +111,7 @@ fn Decoder.frame(self, written: TypeId, slot: Slot) -> Frame {
   }
 
   if slot.scope is some(scope) and @file.layout.types[written] is :window(_, _) | :choice(_) {
-    Frame.new(@file, framing.unwrap(@file, written, scope), @at, slot.bound, @confirmed)
+    Frame.new(@file, framing.unwrap(@file, written, scope), @at, slot.bound, @wild_counts)
   } else {
     Frame { type_id: written, start: @at, bound: slot.bound }
   }
@@ -198,11 +198,7 @@ fn Decoder.read_contents(edit self, id: FieldId, scope: FieldId, bound: Bound) {
     }
     :cstring => @read_fixed(id, @file.bytes[@at..bound.end].find_or_end(0) + 1, bound)
     :text(count) | :bytes(count) => @read_string(id, @amount(id, count, scope), bound)
-    :list(item, count) => {
-      amount = @amount(id, count, scope)
-      if @is_wild(id, amount, bound) { @wild_lists[id] = amount?.value }
-      @read_list(id, item, amount, scope, bound)
-    }
+    :list(item, count) => @read_list(id, item, @amount(id, count, scope), scope, bound)
     :record(record) => @read_record(id, record, bound)
     :choice(choice) => @stop_choice(id, choice, scope)
     :window(_, size) => {
@@ -249,25 +245,25 @@ fn Decoder.read_string(edit self, id: FieldId, amount: Amount?, bound: Bound) {
   }
 
   count = amount else {
-    @leeway.is_wild = bound.is_wild
+    @leeway.depend_on_wildness(bound)
     if bound.is_wild { fail Stop.past_end }  // The window's size is what's flagged.
     @leeway.end_at(bound)
     return @read_fixed(id, @room(bound), bound)
   }
 
-  if count.is_wild(@room(bound)) {
+  if count.value > @room(bound) {
     @leeway.depend_on(@at, count.value, bound)
     @flag_all(count.sources, :count_past_end(id, count.value))
 
     // This claims no bytes, or one wild length would seem to explain all the rest of the file.
-    if not @is_confirmed(id, count) { fail Stop.past_end }
+    extent = Extent.new(@file, id, count.value)
+    if @wild_counts.holds_back(count, extent, bound) {
+      @wild_counts.note_held_back(extent)
+      fail Stop.past_end
+    }
   }
 
   @read_fixed(id, count.value, bound)
-}
-
-fn Decoder.is_confirmed(self, id: FieldId, count: Amount) -> Bool {
-  @confirmed.has(Extent.new(@file, id, count.value))
 }
 
 fn Decoder.read_record(edit self, id: FieldId, record: RecordId, bound: Bound) {
@@ -341,6 +337,8 @@ fn Decoder.read_list(
     (amount is some(count) and (old self).is_confirmed(id, count)) or @items_begin_within_limit(id)
   }
 
+  is_wild = @wild_counts.holds_back_list(@file, id, amount, bound)
+  if is_wild { @wild_counts.add_list(id, amount) }
   met_before = @fields_met()
   var has_reached_limit = false
 
@@ -363,11 +361,17 @@ fn Decoder.read_list(
       @items_begin_within_limit(id)
     }
 
-    if not @has_item_at(position, amount, bound) { return }
+    if amount is some(count) {
+      if position == count.value { return }
+    } else {
+      @leeway.depend_on(@at, 1, bound)
+      if @room(bound) == 0 { return }
+    }
 
     if not has_reached_limit and @fields_met() - met_before >= @wild_limit {
       has_reached_limit = true
-      if @is_limited(id, amount, bound) { return @stop_list(id, amount, :shortened) }
+      @depend_on_wildness(id, amount, bound)
+      if is_wild { return @stop_at_limit(id, amount) }
     }
 
     start = @at
@@ -381,26 +385,19 @@ fn Decoder.read_list(
   }
 }
 
-inline fn Decoder.has_item_at(edit self, position: Int, amount: Amount?, bound: Bound) -> Bool {
-  if amount is some(count) { return position != count.value }
-  @leeway.depend_on(@at, 1, bound)
-  @room(bound) > 0
-}
-
-// Whether a list's count is wild, and nothing has confirmed it.
-fn Decoder.is_wild(self, id: FieldId, amount: Amount?, bound: Bound) -> Bool {
-  count = amount else return bound.is_wild
-  count.is_wild(bound.end - @file.fields[id].start) and not @is_confirmed(id, count)
-}
-
-// Whether a list that has reached the limit stops there.
-fn Decoder.is_limited(edit self, id: FieldId, amount: Amount?, bound: Bound) -> Bool {
-  if amount is none { @leeway.is_wild = bound.is_wild }
-  if amount is some(count) and not count.sources.is_empty() and not @is_confirmed(id, count) {
-    @leeway.depend_on(@file.fields[id].start, count.value, bound)
+// Notes in the leeway that it mattered whether this list is wild.
+fn Decoder.depend_on_wildness(edit self, id: FieldId, amount: Amount?, bound: Bound) {
+  count = amount else return @leeway.depend_on_wildness(bound)
+  extent = Extent.new(@file, id, count.value)
+  if @wild_counts.may_hold_back(count, extent) {
+    @leeway.depend_on(extent.start, count.value, bound)
   }
+}
 
-  @is_wild(id, amount, bound)
+fn Decoder.stop_at_limit(edit self, id: FieldId, amount: Amount?) {
+  @wild_counts.note_limit_reached(@file, id)
+  @file.mark_at_limit(id)
+  @stop_list(id, amount, :shortened)
 }
 
 fn Decoder.stop_list(edit self, id: FieldId, amount: Amount?, stop: Stop) {

@@ -46,7 +46,7 @@ fn Decoder.enqueue(self, edit backlog: Backlog, first: Size, holder: FieldId, be
     id = @links[index].field
     for at in seen..=Int(id) {
       each = FieldId.at(@file.fields, at)
-      around.move_to(@file, each, is_wild: @wild_lists.has(each))
+      around.move_to(@file, each, is_wild: @wild_counts.has_list(each))
     }
 
     seen = Int(id) + 1
@@ -63,6 +63,7 @@ fn Decoder.give_up(edit self, link: Link, take reason: Fault) {
   }
 
   if @address(link) is some(address) and @check_address(link.field, address) is not none {
+    if reason is :behind_wild_count(list) { @wild_counts.note_limit_reached(@file, list) }
     @file.flag(link.field, reason)
   }
 }

@@ -5,7 +5,7 @@ spec fn Decoder.adds_to(self, earlier: Decoder) -> Bool {
   identical(@file.bytes, earlier.file.bytes)
     and identical(@file.layout, earlier.file.layout)
     and identical(@file.targets, earlier.file.targets)
-    and identical(@confirmed, earlier.confirmed)
+    and identical(@wild_counts.confirmed, earlier.wild_counts.confirmed)
     and earlier.wild_limit == @wild_limit
     and earlier.at <= @at
     and earlier.adopted_parts <= @adopted_parts
@@ -184,6 +184,12 @@ spec fn Decoder.last_item_is_empty(self, list: FieldId) -> Bool {
 spec fn Decoder.has_wild_count(self, amount: Amount?, bound: Bound) -> Bool {
   count = amount else return bound.is_wild
   count.sources.size > 0 and @at + count.value > bound.end
+}
+
+spec fn Decoder.is_confirmed(self, id: FieldId, count: Amount) -> Bool {
+  field = @file.fields.get(Int(id)) else return false
+  shape = @file.layout.shapes.get(Int(field.type_id)) else return false
+  @wild_counts.confirmed.has(Extent { shape, start: field.start, count: count.value })
 }
 
 spec fn Decoder.items_begin_within_limit(self, list: FieldId) -> Bool {

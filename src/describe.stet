@@ -134,10 +134,10 @@ fn shortfall(file: Document, counted: FieldId, count: i128) -> Text {
   }
 
   whole = file.whole_items(counted)
-  if whole < file.fields[counted].part_count {
-    ": {whole} of {count} items fit"
-  } else {
+  if file.lists_at_limit.has(counted) {
     items_shown(whole)
+  } else {
+    ": {whole} of {count} items fit"
   }
 }
 

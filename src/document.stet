@@ -20,6 +20,8 @@ pub type Document {
   pub readonly originals: Map<FieldId, FieldId> = Map(),
   // For each field that stopped inside a window, where that window ends.
   pub readonly window_ends: Map<FieldId, Size> = Map(),
+  // The lists that stopped at the limit for a wild count, and not at a damaged item.
+  pub readonly lists_at_limit: Set<FieldId> = Set(),
   // The window that each offset's own type puts around its target. The target's casing may differ,
   // since an offset with a window can share it with one that has none.
   pub readonly target_casings: ProofOnly<SpecMap<FieldId, Casing>> =
@@ -299,6 +301,8 @@ pub fn Document.set_target(edit self, offset: FieldId, target: FieldId, casing: 
 
 pub fn Document.set_window_end(edit self, id: FieldId, end: Size) { @window_ends[id] = end }
 
+pub fn Document.mark_at_limit(edit self, list: FieldId) { @lists_at_limit.add(list) }
+
 pub fn Document.flag(edit self, field: FieldId, take fault: Fault) {
   @problems.push(Problem { field, fault })
 }
@@ -400,14 +404,13 @@ fn Document.last_part(self, id: FieldId) -> FieldId? {
 // The list that reached the limit for a wild count, if that's what stopped this field.
 pub fn Document.shortened_list(self, id: FieldId) -> FieldId? {
   if @fields[id].stop() != :shortened { return none }
-  var found = id
+  var found = @original(id)
   for _ in @fields {
-    last = @last_part(found) else return found
-    if @fields[last].outer_stop() is none { return found }
-    found = last
+    if @lists_at_limit.has(found) { return found }
+    found = @original(@last_part(found) else break)
   }
 
-  panic("a field is inside itself")
+  panic("a shortened field is a list at its limit, or ends with one")
 }
 
 // The last place for a cursor. In an empty file that's 0.

@@ -1,10 +1,10 @@
 // A window or a choice makes no field of its own. This finds the type inside them, which the field
 // is read as, and how far it may be read.
 import ./choices
-import ./confirmation { Extent }
 import ./counts { Amount }
 import ./document { Casing, Document, Fault, FieldId, Problem }
 import ./layout { TypeId }
+import ./wild { Extent, WildCounts }
 
 // Where reading has to stop: at the end of the file, or of the nearest window that fits. It's wild
 // inside a wild window that runs past it.
@@ -12,7 +12,7 @@ pub data Bound { end: Size, is_window: Bool = false, is_wild: Bool = false }
 
 pub fn Bound.of_file(file: Document) -> Bound { Bound { end: file.bytes.size } }
 
-// It's wild if it doesn't fit, and its size names a field and isn't confirmed.
+// It's wild if its size holds back what's in it.
 pub data Window { type_id: TypeId, size: Amount, fits: Bool, is_wild: Bool, outer: Bound }
   where not is_wild or size.sources.size > 0
 
@@ -139,7 +139,7 @@ pub fn Frame.new(
   inner: Unwrapped,
   start: Size,
   bound: Bound,
-  confirmed: Set<Extent>,
+  wild_counts: WildCounts,
 ) -> Frame {
   proved require start <= bound.end and every entry in inner.sizes { entry.1.value >= 0 }
   claim result.type_id == inner.type_id and result.narrows(start, bound)
@@ -151,10 +151,10 @@ pub fn Frame.new(
 
   var frame = Frame { type_id: inner.type_id, start, bound }
   for (type_id, size) in inner.sizes {
-    (outer, room) = (frame.bound, frame.bound.end - start)
-    fits = size.value <= room
-    is_wild = size.is_wild(room)
-      and not confirmed.has(Extent.of_window(file, inner.type_id, start, size.value))
+    outer = frame.bound
+    fits = size.value <= outer.end - start
+    extent = Extent.of_window(file, inner.type_id, start, size.value)
+    is_wild = wild_counts.holds_back(size, extent, outer)
     if fits {
       frame.bound = Bound { end: Size(start + size.value), is_window: true }
     }

@@ -3,13 +3,14 @@ import ./decoder
 import ./describe
 import ./document { Document, FieldId }
 import ./parser
+import ./wild
 
 // A test can lower any of the limits, so that a small file reaches it.
 pub fn decoded(
   source: Str,
   bytes: [u8],
   spare_reads: Size = decoder.usual_spare_reads,
-  wild_limit: Size = decoder.usual_wild_limit,
+  wild_limit: Size = wild.usual_limit,
   behind_limit: Size = decoder.usual_behind_limit,
 ) -> Document {
   decoder.decode(parser.parse(source), copy bytes, spare_reads, wild_limit, behind_limit)

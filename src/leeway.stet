@@ -25,6 +25,9 @@ pub fn Leeway.depend_on(edit self, start: Size, size: i128, bound: Bound) {
 // Notes that a field took all the bytes up to the bound, and would have taken more.
 pub fn Leeway.end_at(edit self, bound: Bound) { (@first_end, @last_end) = (bound.end, bound.end) }
 
+// Notes that it mattered whether a `[*]` is wild.
+pub fn Leeway.depend_on_wildness(edit self, bound: Bound) { @is_wild = bound.is_wild }
+
 // Keeps only the bounds that a part's leeway allows too.
 pub fn Leeway.narrow(edit self, part: Leeway) {
   @first_end = max(@first_end, part.first_end)
