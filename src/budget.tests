@@ -8,13 +8,13 @@ import ./sketch { sketches }
 
 test "a record that holds itself isn't unfolded for every offset in an index" {
   source = `index: (offset u16 -> Node)[*]  record Node { parent: Node, id: u16 }`
-  file = decoded(source, index_of_size(200), spare_reads: 0)
+  file = decoded(source, index_of_size(200), spare_bytes: 0)
   expect file.problems.any(problem => problem.fault is :too_deep)
   expect file.fields.size < 5000
 }
 
 fn opening_fault(source: Str) -> Fault? {
-  browser = Browser.new(decoded(source, index_of_size(200), spare_reads: 0))
+  browser = Browser.new(decoded(source, index_of_size(200), spare_bytes: 0))
   browser.atlas.file.problems_at(try browser.spot.field).first()?.fault
 }
 
@@ -51,7 +51,7 @@ test "the fields stay in proportion to the file, however its records hold one an
 
   // The budget has the file read about six times in all, and a byte may lead to a few fields. One
   // more target may be as deep as the limit.
-  expect decoded(source, bytes, spare_reads: 0).fields.size <= 6 * 8 * bytes.size + 2 * 1000
+  expect decoded(source, bytes, spare_bytes: 0).fields.size <= 6 * 8 * bytes.size + 2 * 1000
 }
 
 const boxes = `
@@ -108,7 +108,7 @@ test "a sound file with no doubly claimed byte has every offset followed, in any
   }
 
   for (source, bytes) in files {
-    expect problems(decoded(source, bytes, spare_reads: 0)) == []
+    expect problems(decoded(source, bytes, spare_bytes: 0)) == []
   }
 }
 
@@ -116,7 +116,7 @@ test "lists of windows that lie over one another can't make fields without limit
   (list, fields_per_byte) =
     each(("(sized[1] text[0])[*]", 6), ("(sized[1] u8)[*]", 6), ("(sized[8] u8)[9999]", 1))
   bytes = index_of_size(500)
-  file = decoded("index: (offset u16 -> {list})[*]", bytes, spare_reads: 0)
+  file = decoded("index: (offset u16 -> {list})[*]", bytes, spare_bytes: 0)
   expect file.fields.size <= (1 + fields_per_byte) * bytes.size
 }
 

@@ -1,7 +1,7 @@
 // Finds a layout's fields in a file. Damage is flagged, and never fails the decoding.
 part decoder_fields, decoder_offsets, decoder_terms
 
-import ./backlog { Backlog, Entry, Surroundings }
+import ./backlog { Backlog, Entry }
 import ./budget { Budget }
 import ./choices
 import ./circles
@@ -14,13 +14,8 @@ import ./leeway { Leeway }
 import ./placement
 import ./readings { Reading, Readings }
 import ./sharing { Key, Sharer }
+import ./surroundings { Surroundings }
 import ./wild { Extent, WildCounts }
-
-// What the budget for following offsets allows, beyond its share for each byte of the file.
-pub const usual_spare_reads = 1 << 20
-
-// A wild list's offsets are followed no further once this many fields are behind them.
-pub const usual_behind_limit = 1_000_000
 
 type Decoder {
   file: Document,
@@ -53,9 +48,9 @@ type Decoder {
 pub fn decode(
   take layout: Layout,
   take bytes: List<u8>,
-  spare_reads: Size = usual_spare_reads,
+  spare_bytes: Size = budget.usual_spare_bytes,
   wild_limit: Size = wild.usual_limit,
-  behind_limit: Size = usual_behind_limit,
+  behind_limit: Size = budget.usual_behind_limit,
 ) -> Document {
   // No file hangs the decoder, wherever its offsets point.
   claim terminates
@@ -73,7 +68,7 @@ pub fn decode(
     if result.is_whole_offset(id) { result.is_settled(id) or result.shows_flag(id) }
   }
 
-  allowance = Budget.new(bytes.size, spare_reads, behind_limit)
+  allowance = Budget.new(bytes.size, spare_bytes, behind_limit)
   var decoder = read_file(layout, bytes, allowance, wild_limit)
   var problems = sharing.missed_problems(decoder.file, decoder.sharers, decoder.breaches)
   for offset in circles.find(decoder.file) {

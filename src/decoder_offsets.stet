@@ -17,9 +17,9 @@ fn Decoder.follow_links(edit self, take allowance: Budget) {
     invariant every index, link in @links { backlog.has(index) or @file.is_settled(link.field) }
     decreases (allowance.total_left(), backlog.size())
 
-    entry = backlog.next() else return
+    entry = backlog.next(allowance.doubtful_types) else return
     link = @links[entry.link]
-    if allowance.admit(entry, backlog.is_doubtful(entry)) is some(reason) {
+    if allowance.admit(entry) is some(reason) {
       @give_up(link, reason)
       continue
     }
@@ -27,8 +27,7 @@ fn Decoder.follow_links(edit self, take allowance: Budget) {
     (first_link, first_field) = (@links.size, @file.fields.size)
     @follow(link)
     target = @file.targets.get(link.field) else continue
-    if @file.fields[target].is_damaged() { backlog.doubt(entry.type_id) }
-    allowance.spend(entry, backlog.is_doubtful(entry), @file, first_field)
+    allowance.spend(entry, @file, target, first_field)
     @enqueue(edit backlog, first_link, target, entry.wild_list)
   }
 }

@@ -1,4 +1,5 @@
 import ./atlas { Atlas }
+import ./budget
 import ./decoder
 import ./describe
 import ./document { Document, FieldId }
@@ -9,11 +10,11 @@ import ./wild
 pub fn decoded(
   source: Str,
   bytes: [u8],
-  spare_reads: Size = decoder.usual_spare_reads,
+  spare_bytes: Size = budget.usual_spare_bytes,
   wild_limit: Size = wild.usual_limit,
-  behind_limit: Size = decoder.usual_behind_limit,
+  behind_limit: Size = budget.usual_behind_limit,
 ) -> Document {
-  decoder.decode(parser.parse(source), copy bytes, spare_reads, wild_limit, behind_limit)
+  decoder.decode(parser.parse(source), copy bytes, spare_bytes, wild_limit, behind_limit)
 }
 
 // Lists the numbers and strings that were read in full, as in "items[0].id=7".

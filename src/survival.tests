@@ -74,7 +74,7 @@ fn drawn_tables(seed: u64, is_wild: Bool) -> (Text, List<u8>) {
 
 // For the path of each offset, whether it was followed, and the type that it leads to.
 fn offsets(source: Str, bytes: [u8]) -> Map<Text, (Bool, Text)> {
-  file = decoded(source, bytes, spare_reads: 0)
+  file = decoded(source, bytes, spare_bytes: 0)
   var found = Map<Text, (Bool, Text)>()
   for id: FieldId, _ in file.fields {
     :offset(offset) = file.type_of(id) else continue
@@ -170,13 +170,13 @@ fn whole_leaves(file: Document) -> Set<Text> {
 
 test "a count that's raised past the end hides nothing that the sound file showed" (seed: u64) {
   var drawn = Album.new(seed)
-  sound = decoded(album, drawn.bytes, spare_reads: 0)
+  sound = decoded(album, drawn.bytes, spare_bytes: 0)
   expect sound.problems.is_empty()
 
   is_width = drawn.rng.chance(0.3)
   place = if is_width { 0 } else { drawn.count_places[drawn.rng.below(drawn.count_places.size)] }
   drawn.bytes[place + 1] = 0xff
-  shown = whole_leaves(decoded(album, drawn.bytes, spare_reads: 0))
+  shown = whole_leaves(decoded(album, drawn.bytes, spare_bytes: 0))
 
   // With a wild width, the pictures are the damage.
   lost = whole_leaves(sound).filter(leaf => not shown.has(leaf))
@@ -189,7 +189,7 @@ test "the offsets in a damaged window wait for the sound ones after it" {
     record Table { count: u16, rows: (offset u16 -> bytes[*])[count] }
     `
   bytes = concat([u16(999).le_bytes(), index_of_size(200), u16(404).le_bytes(), "a\0"])
-  file = decoded(source, bytes, spare_reads: 0)
+  file = decoded(source, bytes, spare_bytes: 0)
   expect file.problems.any(problem => problem.fault is :not_followed)
   expect whole_leaves(file).has("cstring at 404")
 }

@@ -76,7 +76,7 @@ test "a wild count that many targets use doesn't make the limit's worth of field
   for at in 0..100 { bytes.push(u8(at)) }
   bytes.grow_by(10_000, 0)
   source = "width: u32, rows: (offset u8 -> u8[width])[100]"
-  expect decoded(source, bytes, spare_reads: 0, wild_limit: 100).targets.size == 5
+  expect decoded(source, bytes, spare_bytes: 0, wild_limit: 100).targets.size == 5
 }
 
 test "a wild list's offsets are followed until a million fields are behind them" {
