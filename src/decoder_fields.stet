@@ -124,7 +124,7 @@ fn Decoder.report(edit self, breaches: [Breach]) {
 
   for breach in breaches {
     for problem in breach.problems() { @file.flag(problem.field, problem.fault) }
-    @breaches.push(breach)
+    @findings.breaches.push(breach)
   }
 }
 

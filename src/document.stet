@@ -1,5 +1,4 @@
 // A file, and the fields that its layout finds in it.
-import ./describe
 import ./layout { Layout, Member, Offset, Type, TypeId, have_one_shape }
 import ./placement
 
@@ -61,15 +60,12 @@ pub type Document {
         field.is_complete(),
       )
   }
-  // Nothing that comes later, damage included, changes a field that has been read, or drops a flag
-  // that doesn't repeat another.
+  // Nothing that comes later, damage included, changes a field that has been read, or drops a flag.
   claim every method {
     @bytes == old @bytes
       and @fields.size >= old @fields.size
       and (every index, field in old @fields { field.state is :open or @fields[index] == field })
-      and every problem in old @problems {
-        @problems.has(problem) or (old self).is_said_in(@problems, problem)
-      }
+      and every problem in old @problems { @problems.has(problem) }
   }
 
 // A field in a window or a choice has the type inside them.
@@ -220,14 +216,6 @@ pub spec fn Document.shows_flag(self, id: FieldId) -> Bool {
   any problem in @problems { @original(problem.field) == @original(id) }
 }
 
-// Whether one of these is at the same field as `problem`, and has the same words.
-pub spec fn Document.is_said_in(self, problems: [Problem], problem: Problem) -> Bool {
-  any other in problems {
-    @original(other.field) == @original(problem.field)
-      and describe.problem(self, other) == describe.problem(self, problem)
-  }
-}
-
 // The integer that the file has where a field starts, in the format that the layout declares. It's
 // none if the field isn't an integer or an offset, or if the file or its window ends too soon.
 pub spec fn Document.stored_integer(self, id: FieldId) -> Int? {
@@ -307,42 +295,20 @@ pub fn Document.flag(edit self, field: FieldId, take fault: Fault) {
   @problems.push(Problem { field, fault })
 }
 
-// Adds the last problems, and puts them all in the order that `problems_at` needs.
-pub fn Document.finish(edit self, take last: List<Problem>) {
-  claim @has_sorted_problems() and every problem in old last { @problems.has(problem) }
+// Puts the problems in the order that `problems_at` needs. Those of one field keep their order.
+pub fn Document.sort_problems(edit self) {
+  claim @has_sorted_problems()
 
-  @problems.append(last)
   @problems.sort_by_int(problem => Int(@originals.get(problem.field) else problem.field))
 }
 
-// Keeps just the first of the flags that have the same words at the same field.
-pub fn Document.drop_repeats(edit self) {
-  proved require @has_sorted_problems()
-  claim @has_sorted_problems()
-  claim every problem in old @problems { @shows_flag(problem.field) }
-
-  var kept = List<Problem>(), said = Set<Text>()
-  for index, problem in @problems {
-    invariant every earlier in 0..index {
-      kept.has(@problems[earlier]) or @is_said_in(kept, @problems[earlier])
-    }
-
-    invariant every words in said {
-      kept.last() is some(last) and any other in kept {
-        @original(other.field) == @original(last.field) and describe.problem(self, other) == words
-      }
-    }
-
-    field = @original(problem.field)
-    is_first = not (kept.last() is some(last) and @original(last.field) == field)
-    is_last = not (@problems.get(index + 1) is some(next) and @original(next.field) == field)
-    if is_first { said.clear() }
-
-    // Most fields have one flag, which needn't be put into words.
-    if (is_first and is_last) or said.add(describe.problem(self, problem)) { kept.push(problem) }
+// A document with fewer flags, in which every field that had one still does.
+pub fn with_problems(take file: Document, take problems: List<Problem>) -> Document {
+  proved require every problem in file.problems {
+    any other in problems { file.original(other.field) == file.original(problem.field) }
   }
 
-  @problems = kept
+  Document { ..file, problems }
 }
 
 pub fn Document.top(self) -> FieldId { FieldId.at(@fields, 0) }
