@@ -34,7 +34,7 @@ pub fn Browser.new(take file: Document) -> Browser {
   browser.move_to(0)
   problems = browser.atlas.file.problems
   cause = problems.first_where(
-    each => each.fault is not :target_past_end(_) | :not_followed | :behind_wild_count(_)
+    each => each.fault is not :target_past_end(_) | :over_budget | :behind_wild_count(_)
   ) else problems.first()
   if cause?.field is some(field) { browser.select(field) }
   browser

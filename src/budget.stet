@@ -48,7 +48,7 @@ pub fn Budget.admit(edit self, entry: Entry) -> Fault? {
   }
 
   edit left = @bytes_left_for(entry)
-  if left <= 0 { return :not_followed }
+  if left <= 0 { return :over_budget }
   left -= 1
   none
 }

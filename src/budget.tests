@@ -20,7 +20,7 @@ fn opening_fault(source: Str) -> Fault? {
 
 test "the viewer opens at what used up the budget, if that's flagged" {
   expect opening_fault(`index: (offset u16 -> Node)[*]  record Node { parent: Node }`) == :too_deep
-  expect opening_fault("index: (offset u16 -> bytes[*])[*]") == :not_followed
+  expect opening_fault("index: (offset u16 -> bytes[*])[*]") == :over_budget
 }
 
 // Each of these may take no bytes before it comes round to a Node again.
@@ -125,6 +125,6 @@ test "offsets that claim the file over and over are given up, and flagged" {
   for index in 0..1000 { bytes.put_le16(u16(2000 + index)) }
   bytes.grow_by(10_000, 0)
   file = decoded("all: (offset u16 -> bytes[*])[1000]", bytes)
-  expect file.problems.all(each => each.fault is :not_followed)
+  expect file.problems.all(each => each.fault is :over_budget)
   expect file.problems.size > 800 and file.problems.size + file.targets.size == 1000
 }

@@ -216,7 +216,7 @@ fn Decoder.stop_choice(edit self, id: FieldId, choice: Choice, scope: FieldId) {
     @file.flag(id, :tag_missing(choice.tag.join(".")))
   }
 
-  fail Stop.bad_count
+  fail Stop.bad_count_or_tag
 }
 
 // A field that's cut off still claims the bytes that it has.
@@ -418,12 +418,12 @@ fn Decoder.amount(edit self, id: FieldId, count: Count, scope: FieldId) -> Amoun
       :overflows(sources) => @flag_count(id, sources, :count_overflows(id))
     }
 
-    fail Stop.bad_count
+    fail Stop.bad_count_or_tag
   }
 
   if amount.value < 0 {
     @flag_count(id, amount.sources, :count_negative(id, amount.value))
-    fail Stop.bad_count
+    fail Stop.bad_count_or_tag
   }
 
   amount

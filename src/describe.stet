@@ -118,7 +118,7 @@ pub fn problem(file: Document, flagged: Problem) -> Text {
     :target_past_end(target) =>
       "its data at {address(file.fields[target].start)} runs past the end of the file"
     :circular => "circular offset: following it leads back here"
-    :not_followed => "not followed: offsets have already claimed the file several times over"
+    :over_budget => "not followed: offsets have already claimed the file several times over"
     :behind_wild_count(list) =>
       "not followed: reached the limit for the wild count of {path(file, list)}"
   }

@@ -89,9 +89,8 @@ pub type Casing = bare | fits(end: Size) | overruns
 pub type State = open | complete | stopped(Stop)
 
 // Why a field couldn't be finished. It has been flagged already. It's `shortened` if it is or holds
-// a list whose wild count runs past the end of the file, but that wasn't read that far. A tag that
-// picks no case is a `bad_count` too.
-pub type Stop = past_end | shortened | bad_count | too_deep
+// a list whose wild count runs past the end of the file, but that wasn't read that far.
+pub type Stop = past_end | shortened | bad_count_or_tag | too_deep
 
 pub fn Field.is_complete(self) -> Bool { @state is :complete }
 
@@ -136,7 +135,7 @@ pub type Fault =
   | too_deep
   | offset_outside(address: i128)
   | target_past_end(target: FieldId)
-  | not_followed
+  | over_budget
   | behind_wild_count(list: FieldId)
   | circular
 
@@ -144,7 +143,7 @@ pub type Fault =
 pub fn Stop.count_fault(self, counted: FieldId, count: i128) -> Fault {
   match self {
     :past_end | :shortened => :count_past_end(counted, count)
-    :bad_count | :too_deep => :count_unmet(counted, count)
+    :bad_count_or_tag | :too_deep => :count_unmet(counted, count)
   }
 }
 

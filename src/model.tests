@@ -16,7 +16,7 @@ data Scope { record: Int, start: Int, reading: (Int, Bool, Bool)? = none }
 // An integer, or the one byte of a text that may be a tag.
 data Number { value: i128, range: Range }
 type Value = number(Number) | record(Scope)
-type Ending = whole | past_end | bad_count
+type Ending = whole | past_end | bad_count_or_tag
 
 // Where reading starts: at the top level, or at an offset's target. It has to stop at `limit`.
 data Route { shape: Shape, start: Int, scope: Scope, limit: Int, is_wild: Bool = false }
@@ -123,7 +123,7 @@ fn Model.read(
     @flag(if amount.sources.is_empty() { [tree.last] } else { amount.sources }, fault)
     @fields.add(field_line(name, tree.last, "damaged", 0))
     tree.trace.push(fault)
-    return (here.start, :bad_count)
+    return (here.start, :bad_count_or_tag)
   }
 
   if here.shape is :window(_, _) {
@@ -239,7 +239,7 @@ fn Model.read_plain(
       (end, ending) = @read_part(edit tree, part, members_read, "[{part_count}]")
       part_count += 1
       if ending is :past_end { @flag(sources, "past the end") }
-      if ending is :bad_count { @flag(sources, "unmet") }
+      if ending is :bad_count_or_tag { @flag(sources, "unmet") }
       if ending is not :whole or end == part.start { break }
     }
     else => {
@@ -530,7 +530,7 @@ fn real_flags(file: Document) -> Set<Text> {
       :window_too_small(_, _) => "too small"
       :tag_unmatched(_) => "unmatched"
       :offset_outside(_) => "outside"
-      :too_deep | :not_followed | :behind_wild_count(_) => "beyond a limit"
+      :too_deep | :over_budget | :behind_wild_count(_) => "beyond a limit"
       :circular => return none
     }
 

@@ -190,7 +190,7 @@ test "the offsets in a damaged window wait for the sound ones after it" {
     `
   bytes = concat([u16(999).le_bytes(), index_of_size(200), u16(404).le_bytes(), "a\0"])
   file = decoded(source, bytes, spare_bytes: 0)
-  expect file.problems.any(problem => problem.fault is :not_followed)
+  expect file.problems.any(problem => problem.fault is :over_budget)
   expect whole_leaves(file).has("cstring at 404")
 }
 
