@@ -196,9 +196,12 @@ pub fn Browser.follow(edit self) {
 pub fn Browser.go_back(edit self) { @move_to_spot(@trail.pop() else fail Refusal.no_trail) }
 
 fn target_of(file: Document, field: FieldId) -> FieldId {
-  :offset(offset) = file.type_of(field) else fail Refusal.not_an_offset
-  if offset.is_nullable and file.integer(field) == 0 { fail Refusal.null_offset }
-  file.targets.get(file.original(field)) else fail Refusal.broken_offset
+  destination = file.destination(field) else fail Refusal.not_an_offset
+  match destination {
+    :target(target) => target
+    :null => fail Refusal.null_offset
+    :broken => fail Refusal.broken_offset
+  }
 }
 
 // The innermost part that holds a field's first byte, or else the field itself.

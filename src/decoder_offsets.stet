@@ -70,7 +70,7 @@ fn Decoder.give_up(edit self, link: Link, take reason: Fault) {
 // Returns none for a null offset.
 fn Decoder.address(self, link: Link) -> i128? {
   value = @file.integer(link.field) else panic("only a whole offset is queued")
-  if value == 0 and link.offset.is_nullable { return none }
+  if link.offset.is_null(value) { return none }
   match link.offset.base {
     :file => value
     :record => value + @file.fields[link.scope].start

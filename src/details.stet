@@ -68,14 +68,14 @@ fn unexplained_lines(file: Document, at: Size) -> List<List<Run>> {
 
 // What follows a value: an integer's bits, or where an offset leads.
 fn aside(file: Document, id: FieldId) -> Text {
-  value = file.integer(id) else return ""
-  match file.type_of(id) {
-    :int(format) =>
-      "  (0x{numbers.unsigned(file.bytes_of(id), format.order).hex(2 * format.width)})"
-    :offset(offset) if offset.is_nullable and value == 0 => "  (null)"
-    _ if file.targets.get(file.original(id)) is some(target) =>
-      "  → {describe.address(file.fields[target].start)} (Enter follows)"
-    else => ""
+  if file.type_of(id) is :int(format) and file.fields[id].is_complete() {
+    return "  (0x{numbers.unsigned(file.bytes_of(id), format.order).hex(2 * format.width)})"
+  }
+
+  match file.destination(id) {
+    some(:target(target)) => "  → {describe.address(file.fields[target].start)} (Enter follows)"
+    some(:null) => "  (null)"
+    some(:broken) | none => ""
   }
 }
 

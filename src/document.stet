@@ -334,6 +334,16 @@ pub fn Document.integer(self, id: FieldId) -> i128? {
   }
 }
 
+// An offset is broken if it's cut off, points outside the file or wasn't followed.
+pub type Destination = target(FieldId) | null | broken
+
+// Where an offset leads. Returns none for any other field.
+pub fn Document.destination(self, id: FieldId) -> Destination? {
+  :offset(offset) = @type_of(id) else return none
+  if @integer(id) is some(value) and offset.is_null(value) { return :null }
+  if @targets.get(@original(id)) is some(target) { :target(target) } else { :broken }
+}
+
 // The line of the layout that declares a field. An item or an offset's target has none.
 pub fn Document.member_of(self, id: FieldId) -> read Member? {
   :record(record) = @type_of(try @fields[id].parent) else return none

@@ -107,6 +107,8 @@ pub fn Layout.shape(self, id: TypeId) -> TypeId { @shapes[Int(id)] }
 pub fn Layout.top_record(self) -> RecordId { RecordId.at(@records, 0) }
 pub fn Layout.top_type(self) -> TypeId { TypeId.at(@types, 0) }
 
+pub fn Offset.is_null(self, value: i128) -> Bool { @is_nullable and value == 0 }
+
 pub fn Record.find(self, name: Str) -> Int? { @members.find_where(member => member.name == name) }
 
 pub fn Type.count(self) -> read Count? {
