@@ -6,7 +6,7 @@ import ./document { Document, FieldId }
 import ./numbers
 
 // A float that isn't finite is shown as a word, which is also sought as text.
-pub type Query = number(Number) | float_word(Text) | bytes(List<u8>) | field_named(Text)
+pub type Query = number(Number) | float_word(Text, Number) | bytes(List<u8>) | field_named(Text)
 
 // What was typed, as each kind of field would hold it. 0.1 is a different number in an f32.
 pub data Number { integer: i128?, single: F32?, double: F64? }
@@ -29,7 +29,10 @@ pub fn parse(typed: Str) -> Query {
     return :bytes(codec.from_hex(digits.replace(" ", "")) else fail BadQuery.bad_hex)
   }
 
-  if text is "NaN" | "Infinity" | "-Infinity" { return :float_word(text) }
+  if text is "NaN" | "Infinity" | "-Infinity" and text.to_inf_or_nan() is some(value) {
+    return :float_word(text, Number { integer: none, single: F32(value), double: value })
+  }
+
   if parse_number(text) is some(number) { return :number(number) }
   if text.strip_prefix(".") is some(name) { :field_named(name) } else { :bytes(copy text.bytes) }
 }
@@ -64,17 +67,12 @@ pub fn find(atlas: Atlas, query: Query, cursor: Spot, direction: Direction) -> S
     :field_named(name) => for id: FieldId, _ in file.fields {
       if file.member_of(id)?.name == name { nearest.offer(file.first_byte(id), id) }
     }
-    :float_word(word) => {
-      for id in atlas.leaves {
-        if shows_word(file, id, word) { nearest.offer(file.first_byte(id), id) }
-      }
-
+    :float_word(word, number) => {
+      nearest.offer_fields(atlas, number)
       nearest.offer_bytes(file.bytes, word.bytes, _ => true)
     }
     :number(number) => {
-      for id in atlas.leaves {
-        if holds(file, id, number) { nearest.offer(file.first_byte(id), id) }
-      }
+      nearest.offer_fields(atlas, number)
 
       // The value may also be in bytes that the layout doesn't describe yet.
       for pattern in encodings(number) {
@@ -90,18 +88,12 @@ pub fn find(atlas: Atlas, query: Query, cursor: Spot, direction: Direction) -> S
 
 fn holds(file: Document, id: FieldId, number: Number) -> Bool {
   if file.type_of(id) is :float(format) and file.fields[id].is_complete() {
-    wanted = if format.is_double { number.double } else { number.single.map(single => F64(single)) }
-    return wanted == format.read(file.bytes_of(id))
+    typed = if format.is_double { number.double } else { number.single.map(single => F64(single)) }
+    (wanted, value) = (typed else return false, format.read(file.bytes_of(id)))
+    return value == wanted or (value.is_nan() and wanted.is_nan())
   }
 
   number.integer is some(wanted) and file.integer(id) == wanted
-}
-
-fn shows_word(file: Document, id: FieldId, word: Str) -> Bool {
-  file.type_of(id) is :float(format)
-    and file.fields[id].is_complete()
-    and not format.read(file.bytes_of(id)).is_finite()
-    and format.show(file.bytes_of(id)) == word
 }
 
 // An integer's bytes in both orders, in the smallest usual size that holds it.
@@ -138,6 +130,12 @@ fn Nearest.offer(edit self, at: Size, field: FieldId?) {
   spot = Spot { at, field }
   if @found is some(best) and not @is_nearer(spot, best) { return }
   @found = spot
+}
+
+fn Nearest.offer_fields(edit self, atlas: Atlas, number: Number) {
+  for id in atlas.leaves {
+    if holds(atlas.file, id, number) { @offer(atlas.file.first_byte(id), id) }
+  }
 }
 
 // Offers the first match on each side of the cursor.
