@@ -47,7 +47,7 @@ fn factor_value(
 
 // The layout decides whether a name is the record's own or the top level's. So a member that was
 // cut off is missing, even if the top level has one of the same name.
-pub inline fn find(file: Document, path: FieldPath, scope: FieldId) -> FieldId? {
+pub fn find(file: Document, path: FieldPath, scope: FieldId) -> FieldId? {
   is_own =
     file.type_of(scope) is :record(record) and file.layout.records[record].find(path[0]) is not none
   var found = if is_own { scope } else { file.top() }

@@ -70,6 +70,8 @@ fn Decoder.read_wrapped(edit self, written: TypeId, slot: Slot) {
   if @file.fields[id].outer_stop() is some(reason) { fail reason }
 }
 
+// It's inline since it runs for every field, and most need nothing from it but the first test.
+// Otherwise a plain list takes about 6% more instructions.
 inline fn Decoder.read_or_adopt(edit self, id: FieldId, slot: Slot) {
   proved require @has_just_opened(id) and @is_within(slot.bound)
   proved require @has_readings_before(id)
@@ -96,7 +98,8 @@ inline fn Decoder.read_or_adopt(edit self, id: FieldId, slot: Slot) {
 }
 
 // Reading a field narrows the leeway of the one that it's in. This returns the leeway of just what
-// `reader` reads instead, and leaves the outer one for the caller to narrow.
+// `reader` reads instead, and leaves the outer one for the caller to narrow. It's inline so that
+// each caller's proof can see what its `reader` does.
 inline fn Decoder.leeway_of(edit self, reader: fn(edit Decoder)) -> Leeway {
   outer = replace(edit @leeway, Leeway {})
   reader(edit self)
@@ -128,7 +131,7 @@ fn Decoder.report(edit self, breaches: [Breach]) {
   }
 }
 
-inline fn Decoder.read_and_close(edit self, id: FieldId, scope: FieldId, bound: Bound) {
+fn Decoder.read_and_close(edit self, id: FieldId, scope: FieldId, bound: Bound) {
   proved require @has_just_opened(id) and @is_within(bound)
   proved require @file.fields[id].is_in_window == bound.is_window
   claim @has_read(old self, id, bound)

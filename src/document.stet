@@ -230,7 +230,7 @@ pub fn Document.new(take layout: Layout, take bytes: List<u8>) -> Document {
 }
 
 // Begins a field. Its parent is the record or the list that's being read, or else an offset.
-pub inline fn Document.open(
+pub fn Document.open(
   edit self,
   type_id: TypeId,
   parent: FieldId?,
@@ -260,7 +260,8 @@ pub inline fn Document.open(
   FieldId.at(@fields, index)
 }
 
-// Ends a field, whose parts are all that has been opened since.
+// Ends a field, whose parts are all that has been opened since. It's inline since it runs for every
+// field, and a call would cost about as much as its body.
 pub inline fn Document.close(edit self, id: FieldId, end: Size, stop: Stop?) {
   proved require @is_open(id) and @fields[id].start <= end <= @bytes.size
   proved require placement.has_width(@layout, @bytes.size, @fields[id], end, stop is none)
