@@ -7,7 +7,7 @@ import ./choices
 import ./confirmation
 import ./counts { Amount }
 import ./document { Casing, Document, Fault, Field, FieldId, Problem, Stop }
-import ./flags { Findings }
+import ./flags
 import ./framing { Bound, Breach, Frame }
 import ./layout { Choice, Count, Layout, Offset, RecordId, TypeId }
 import ./leeway { Leeway }
@@ -27,7 +27,8 @@ type Decoder {
   target_shapes: Set<TypeId>,
   readings: Readings = Readings.new(),  // of the fields that have those shapes
   links: List<Link> = [],
-  findings: Findings = Findings {},
+  sharers: List<Sharer> = [],
+  breaches: List<Breach> = [],
 }
   claim @at <= @file.bytes.size
   claim every key, reading in @readings.first { @is_reading_of(reading, key) }
@@ -69,7 +70,7 @@ pub fn decode(
 
   allowance = Budget.new(bytes.size, spare_bytes, behind_limit)
   var decoder = read_file(layout, bytes, allowance, wild_limit)
-  flags.finish(take decoder.file, decoder.findings)
+  flags.finish(take decoder.file, decoder.sharers, decoder.breaches)
 }
 
 // A count may be confirmed only after its field was held back, and then reading starts again.
@@ -98,9 +99,7 @@ fn read_file(
     decoder.read_tree(decoder.file.layout.top_type(), top)
     decoder.follow_links(allowance)
     held_back = decoder.wild_counts.take_held_back()
-    found = confirmation.find(
-      decoder.file, held_back, decoder.findings.sharers, decoder.findings.breaches,
-    )
+    found = confirmation.find(decoder.file, held_back, decoder.sharers, decoder.breaches)
     if confirmed.has_all(found) { return decoder }
 
     confirmed.add_all(found)
@@ -112,5 +111,5 @@ fn read_file(
 
 // Only a field with a context has counts that may need flags of their own.
 fn Decoder.share(edit self, key: Key, sharer: Sharer) {
-  if not key.context.is_empty() { @findings.sharers.push(sharer) }
+  if not key.context.is_empty() { @sharers.push(sharer) }
 }

@@ -127,7 +127,7 @@ fn Decoder.report(edit self, breaches: [Breach]) {
 
   for breach in breaches {
     for problem in breach.problems() { @file.flag(problem.field, problem.fault) }
-    @findings.breaches.push(breach)
+    @breaches.push(breach)
   }
 }
 

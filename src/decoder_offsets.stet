@@ -118,8 +118,8 @@ fn Decoder.follow(edit self, link: Link) {
   frame = @frame(link.offset.target, slot)
   if sharing.identify(@file, frame.type_id, start, link.scope) is some(key)
       and @readings.find(key, frame.bound)?.field is some(target) {
-    @findings.add_unflagged(frame.overruns(link.field, target))
-    @findings.add_unflagged(frame.overflows(@file, link.field, target))
+    @breaches.append(frame.overruns(link.field, target))
+    @breaches.append(frame.overflows(@file, link.field, target))
     @connect(link.field, target, frame.casing)
     @share(key, Sharer { field: target, type_id: frame.type_id, scope: link.scope })
     return

@@ -6,29 +6,28 @@ import ./framing { Breach }
 import ./lapses
 import ./sharing { Sharer }
 
-// What the decoder has met that can't be flagged until the end.
-pub data Findings {
-  sharers: List<Sharer> = [],
-  breaches: List<Breach> = [],
-  // Those of the windows around a shared target. They come after the flags of its own reading.
-  late_flags: Set<Problem> = Set(),
-}
-
-pub fn Findings.add_unflagged(edit self, take breaches: List<Breach>) {
-  for breach in breaches { @late_flags.extend(breach.problems()) }
-  @breaches.append(breaches)
-}
-
-pub fn finish(take file: Document, findings: Findings) -> Document {
+pub fn finish(take file: Document, sharers: [Sharer], breaches: [Breach]) -> Document {
   claim result.has_sorted_problems()
   claim every problem in old file.problems { result.shows_flag(problem.field) }
 
-  sharers_flags = lapses.sharers_flags(file, findings.sharers, findings.breaches)
-  for problem in findings.late_flags { file.flag(problem.field, problem.fault) }
-  for problem in sharers_flags { file.flag(problem.field, problem.fault) }
+  for problem in missed(file, sharers, breaches) { file.flag(problem.field, problem.fault) }
   for offset in circles.find(file) { file.flag(offset, :circular) }
   file.sort_problems()
   document.with_problems(file, without_repeats(file))
+}
+
+// The flags that sharing has left out. There may be a million that the file has already. It would
+// be right to return those too, since they're repeats, but slower to sort them and put them into
+// words.
+fn missed(file: Document, sharers: [Sharer], breaches: [Breach]) -> List<Problem> {
+  if breaches.is_empty() and (sharers.is_empty() or file.problems.is_empty()) { return [] }
+
+  var present = Set.of(file.problems), found = List<Problem>()
+  lapses.each_flag(file, sharers, breaches, problem => {
+    if present.add(problem) { found.push(problem) }
+  })
+
+  found
 }
 
 // Whether one of these is at the same field as `problem`, and has the same words.
@@ -57,10 +56,8 @@ fn without_repeats(file: Document) -> List<Problem> {
       }
     }
 
-    // Words are slow to make, so a field's first flag is put into them only if it has another. A
-    // copy of one that was just kept never is, as when two offsets flag one count for one target.
+    // Most fields have one flag, so the first isn't put into words until there's a second.
     if kept.last() is some(last) and file.original(last.field) == file.original(problem.field) {
-      if kept.last_items(4).has(problem) { continue }
       if said.is_empty() { said.add(describe.problem(file, last)) }
       if not said.add(describe.problem(file, problem)) { continue }
     } else {

@@ -10,12 +10,14 @@ import ./sharing { Sharer }
 // A string or a list that fell short of its count, or a window that's breached.
 type Lapse = count(counted: FieldId) | window(type_id: TypeId, fault: Fault)
 
-// The flags that the sharers' counts and sizes would have had if each had read its field itself. A
-// count may be behind an offset, so this has to wait until all are followed.
-pub fn sharers_flags(file: Document, sharers: [Sharer], breaches: [Breach]) -> Set<Problem> {
-  var flags = Set<Problem>()
-  if sharers.is_empty() or (breaches.is_empty() and file.problems.is_empty()) { return flags }
+// Visits the flags that the breached windows and the sharers' counts would have if each had read
+// its field itself. A count may be behind an offset, so this has to wait until all are followed.
+pub fn each_flag(file: Document, sharers: [Sharer], breaches: [Breach], visit: fn(Problem)) {
+  for breach in breaches {
+    for problem in breach.problems() { visit(problem) }
+  }
 
+  if sharers.is_empty() { return }
   damage = damaged_counts(file, breaches)
   for sharer in sharers {
     for lapse in damage.get(sharer.field) else continue {
@@ -26,12 +28,10 @@ pub fn sharers_flags(file: Document, sharers: [Sharer], breaches: [Breach]) -> S
       }
 
       for source in amount.sources {
-        flags.add(Problem { field: source, fault: lapse.fault(file, amount.value) })
+        visit(Problem { field: source, fault: lapse.fault(file, amount.value) })
       }
     }
   }
-
-  flags
 }
 
 fn Lapse.type_id(self, file: Document) -> TypeId {
