@@ -28,7 +28,7 @@ type Cause = count(i128) | window
 pub type WildCounts {
   pub readonly confirmed: Set<Extent>,  // by earlier passes
   lists: Map<FieldId, Cause> = Map(),   // the wild ones, even if they reach no limit
-  held_back: Set<Extent> = Set(),       // the strings and lists that a confirmation would add to
+  held_back: List<Extent> = [],         // the strings and lists that a confirmation would add to
 }
 
 pub fn WildCounts.new(take confirmed: Set<Extent>) -> WildCounts { WildCounts { confirmed } }
@@ -60,7 +60,7 @@ pub fn WildCounts.add_list(edit self, list: FieldId, amount: Amount?) {
 
 pub fn WildCounts.has_list(self, list: FieldId) -> Bool { @lists.has(list) }
 
-pub fn WildCounts.note_held_back(edit self, extent: Extent) { @held_back.add(extent) }
+pub fn WildCounts.note_held_back(edit self, extent: Extent) { @held_back.push(extent) }
 
 // Notes that a wild list has lost an item, or an offset's target, to one of its limits.
 pub fn WildCounts.note_limit_reached(edit self, file: Document, list: FieldId) {
@@ -70,4 +70,4 @@ pub fn WildCounts.note_limit_reached(edit self, file: Document, list: FieldId) {
   }
 }
 
-pub fn WildCounts.take_held_back(edit self) -> Set<Extent> { replace(edit @held_back, Set()) }
+pub fn WildCounts.take_held_back(edit self) -> Set<Extent> { Set.of(replace(edit @held_back, [])) }
