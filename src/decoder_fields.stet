@@ -93,7 +93,9 @@ inline fn Decoder.read_or_adopt(edit self, id: FieldId, slot: Slot) {
   var leeway = @leeway_of((edit decoder) => decoder.read_and_close(id, scope, slot.bound))
   leeway.depend_on(@at, 0, slot.bound)
   parts = Size(@fields_met() - met_before)
-  @readings.add(key, Reading { field: id, is_loose: slot.is_target, parts, leeway }, slot.bound)
+  reading = Reading { field: id, is_loose: slot.is_target, parts, leeway }
+  prove @is_reading_of(reading, key)
+  @readings.add(key, reading, slot.bound)
   @leeway.narrow(leeway)
 }
 
@@ -158,6 +160,9 @@ fn Decoder.adopt(edit self, id: FieldId, key: Key, scope: FieldId, bound: Bound)
   proved require @file.is_open(id) and @file.fields[id].start == key.start
   proved require @has_shape(id, key.shape)
   proved require @has_readings_before(id)
+  claim if result {
+    @at <= bound.end and @is_whole_if_it_fits(@file.fields[id], bound)
+  }
 
   reading = @readings.take_loose(key, bound) else return false
   original = reading.field

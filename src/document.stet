@@ -215,6 +215,10 @@ pub spec fn Document.shows_flag(self, id: FieldId) -> Bool {
   any problem in @problems { @original(problem.field) == @original(id) }
 }
 
+pub spec fn Document.differs_only_in_flags(self, other: Document) -> Bool {
+  identical(self, Document { ..other, problems: @problems })
+}
+
 // The integer that the file has where a field starts, in the format that the layout declares. It's
 // none if the field isn't an integer or an offset, or if the file or its window ends too soon.
 pub spec fn Document.stored_integer(self, id: FieldId) -> Int? {
@@ -302,7 +306,8 @@ pub fn Document.sort_problems(edit self) {
   @problems.sort_by_int(problem => Int(@originals.get(problem.field) else problem.field))
 }
 
-// A document with fewer flags, in which every field that had one still does.
+// A document with fewer flags, in which every field that had one still does. package.stet keeps
+// this for flags.stet, which claims that it drops only repeats.
 pub fn with_problems(take file: Document, take problems: List<Problem>) -> Document {
   proved require every problem in file.problems {
     any other in problems { file.original(other.field) == file.original(problem.field) }

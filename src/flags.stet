@@ -7,13 +7,13 @@ import ./lapses
 import ./sharing { Sharer }
 
 pub fn finish(take file: Document, sharers: [Sharer], breaches: [Breach]) -> Document {
-  claim result.has_sorted_problems()
+  claim result.has_sorted_problems() and result.differs_only_in_flags(old file)
   claim every problem in old file.problems { result.shows_flag(problem.field) }
 
   for problem in missed(file, sharers, breaches) { file.flag(problem.field, problem.fault) }
   for offset in circles.find(file) { file.flag(offset, :circular) }
   file.sort_problems()
-  document.with_problems(file, without_repeats(file))
+  without_repeats(file)
 }
 
 // The flags that sharing has left out. There may be a million that the file has already. It would
@@ -39,9 +39,13 @@ spec fn is_said_in(file: Document, problems: [Problem], problem: Problem) -> Boo
 }
 
 // Keeps just the first of the flags that have the same words at the same field.
-fn without_repeats(file: Document) -> List<Problem> {
+fn without_repeats(take file: Document) -> Document {
   proved require file.has_sorted_problems()
-  claim every problem in file.problems { result.has(problem) or is_said_in(file, result, problem) }
+  claim result.has_sorted_problems() and result.differs_only_in_flags(old file)
+  claim every problem in old file.problems {
+    result.shows_flag(problem.field)
+      and (result.problems.has(problem) or is_said_in(old file, result.problems, problem))
+  }
 
   var kept = List<Problem>(), said = Set<Text>()
   for index, problem in file.problems {
@@ -67,5 +71,5 @@ fn without_repeats(file: Document) -> List<Problem> {
     kept.push(problem)
   }
 
-  kept
+  document.with_problems(file, kept)
 }

@@ -33,6 +33,8 @@ pub fn Readings.find(self, key: Key, bound: Bound) -> edit Reading? {
 
 // Finds a field for a record or a list to take as a part, after which it's no longer loose.
 pub fn Readings.take_loose(edit self, key: Key, bound: Bound) -> Reading? {
+  claim if result is some(taken) { taken.leeway.allows(bound) }
+
   edit reading = try @find(key, bound)
   if not reading.is_loose { return none }
   reading.is_loose = false
@@ -41,6 +43,18 @@ pub fn Readings.take_loose(edit self, key: Key, bound: Bound) -> Reading? {
 
 // Remembers a field that was read under this bound, unless an earlier one would be found for it.
 pub fn Readings.add(edit self, take key: Key, reading: Reading, bound: Bound) {
+  // It adds no other reading, and files this one under no other key.
+  claim every filed, each in @first {
+    (old @first).get(filed) == each or (filed == old key and each == reading)
+  }
+
+  claim every place, others in @later {
+    every each in others {
+      ((old @later).get(place) is some(earlier) and earlier.has(each))
+        or (place.0 == old key and each == reading)
+    }
+  }
+
   if not @first.has(key) {
     @first[key] = reading
   } else if @find(key, bound) is none {
