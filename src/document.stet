@@ -299,10 +299,12 @@ pub fn Document.flag(edit self, field: FieldId, take fault: Fault) {
   @problems.push(Problem { field, fault })
 }
 
-// Puts the problems in the order that `problems_at` needs. Those of one field keep their order.
-pub fn Document.sort_problems(edit self) {
-  claim @has_sorted_problems()
+// Adds these problems, and puts them all in the order that `problems_at` needs. Those of one field
+// keep their order.
+pub fn Document.merge_problems(edit self, take more: List<Problem>) {
+  claim @has_sorted_problems() and every problem in old more { @problems.has(problem) }
 
+  @problems.append(more)
   @problems.sort_by_int(problem => Int(@originals.get(problem.field) else problem.field))
 }
 

@@ -10,9 +10,9 @@ pub fn finish(take file: Document, sharers: [Sharer], breaches: [Breach]) -> Doc
   claim result.has_sorted_problems() and result.differs_only_in_flags(old file)
   claim every problem in old file.problems { result.shows_flag(problem.field) }
 
-  for problem in missed(file, sharers, breaches) { file.flag(problem.field, problem.fault) }
-  for offset in circles.find(file) { file.flag(offset, :circular) }
-  file.sort_problems()
+  var last = missed(file, sharers, breaches)
+  for offset in circles.find(file) { last.push(Problem { field: offset, fault: :circular }) }
+  file.merge_problems(last)
   without_repeats(file)
 }
 
