@@ -41,8 +41,8 @@
 - A field may be inside 999 records and lists, with the top level as one. The next one in is flagged
   as nested too deeply. An offset starts the count again, so a chain may be of any length. But one
   that leads to a field that was already found too deep shares that field, damage and all.
-- A window or a choice adds nothing to the depth of nesting, or to a wild list's tally of fields. One
-  that can't be read is shown as a field with no bytes.
+- A window or a choice adds nothing to the depth of nesting, or to a wild list's tally of fields.
+  One that can't be read is shown as a field with no bytes.
 
 ### Sharing
 - The same type at the same place is one field, however many offsets lead to it. It has the path,
@@ -50,14 +50,15 @@
   doubly claimed, and that includes the items of a list that's a slice of another.
 - Two types are the same if their counts come to the same, by a name, a number or arithmetic, and
   all else agrees:
-  - `[*]` matches only `[*]`, and a count that's negative, too large or not yet read matches nothing.
-    So in `at: offset u8 -> text[n], n: u8`, an offset that points at `at` itself claims it twice.
+  - `[*]` matches only `[*]`, and a count that's negative, too large or not yet read matches
+    nothing. So in `at: offset u8 -> text[n], n: u8`, an offset that points at `at` itself claims it
+    twice.
   - `text` isn't `bytes`, and records with different names differ.
   - A list of windows or choices isn't a plain list, so `(sized[2] u16)[3]` isn't `u16[3]`. Two
     offsets differ if only one leads to a window or a choice, though their targets are one field.
-- A window's end makes two fields of one if their parts, their bytes or their damage would differ. So
-  a record whose string is too long for both the window and the file is one field, and its flag names
-  the end that was met first.
+- A window's end makes two fields of one if their parts, their bytes or their damage would differ.
+  So a record whose string is too long for both the window and the file is one field, and its flag
+  names the end that was met first.
 
 ### Damage and flags
 - Damage ends the records and lists that it's in, as far as the nearest window that fits. Offsets
@@ -67,26 +68,28 @@
   past the end shows the items that fit, of which the last are misread if the count itself is wrong.
 - The viewer can't know which number is the wrong one, so it flags each that's involved: a string's
   length, the count of every list around it, every field in a count's arithmetic, and the offset
-  whose target runs past the end. For a shared field, that's the counts and offsets of all who share it.
+  whose target runs past the end. For a shared field, that's the counts and offsets of all who share
+  it.
 - Flags with the same words at the same field are one problem, which is shown and counted once.
 - In a window that runs past the end, a flag names the end that was really met: the file's, or that
-  of the window around it. If the window is flagged itself and holds a record or a list, the `!` is at
-  its first byte, `p` leads to the flag, and the fields inside keep their own colors and values.
+  of the window around it. If the window is flagged itself and holds a record or a list, the `!` is
+  at its first byte, `p` leads to the flag, and the fields inside keep their own colors and values.
 - A circle of offsets is flagged, unless the layout says that it's meant. Circles that run through
   the same fields may share one flag.
 
 ### Wild counts
 - A string whose length is wild claims no bytes. A list that stops at the limit for a wild count is
-  damaged. Its count's flag says how many items are shown, and no item is flagged for being the last.
-  The flags of the lists around it say how many of their own items fit.
+  damaged. Its count's flag says how many items are shown, and no item is flagged for being the
+  last. The flags of the lists around it say how many of their own items fit.
 - The limit behind a wild list's offsets also stops the offsets in their targets, and sharing the
   list or its items doesn't lift it. A field that was read already doesn't count toward it, since it
   takes no more memory. An offset that's left names the outermost wild list that it's in or behind,
   but a null one isn't flagged, and one that points outside the file is flagged for that.
-- A count that's only numbers *confirms* an equal, wild count for that kind of string, list or window
-  at that place, as `sized[1500000] u8[*]` does for `sized[n] u8[*]`. The count is still flagged, but
-  the field is read to the end of the file or its window, with neither limit. A count that isn't
-  confirmed leaves bytes unread that a number would claim, so an overlap there doesn't show.
+- A count that's only numbers *confirms* an equal, wild count for that kind of string, list or
+  window at that place, as `sized[1500000] u8[*]` does for `sized[n] u8[*]`. The count is still
+  flagged, but the field is read to the end of the file or its window, with neither limit. A count
+  that isn't confirmed leaves bytes unread that a number would claim, so an overlap there doesn't
+  show.
 
 ### Following offsets
 - In README.md's budgets, each offset counts as one byte, as does a window that holds nothing. A
@@ -106,16 +109,16 @@
 - Searches, `u` and `d` go round the end of the file. Text is matched with its case. In unexplained
   bytes an integer is sought in both byte orders, in the smallest of 1, 2, 4 and 8 bytes that holds
   it.
-- A float field matches a number that rounds to it, and `0` finds both zeros, though the negative one
-  is shown as `-0`.
+- A float field matches a number that rounds to it, and `0` finds both zeros, though the negative
+  one is shown as `-0`.
 - An integer field has to match exactly, and hexadecimal is a value and not bits, so `0xffffffff`
   doesn't find an `i32` of -1. A number with a point or an exponent is first rounded to an `f64`, so
   `1250.0000000000001` finds 1250. Such a number finds no integer of 2^53 or more.
 
 ### Reloading
-- Only `r` reloads, and only on the bytes or the map. It isn't a jump. Afterwards the cursor, and each
-  place that `b` goes back to, is on the field that `g` would show there now, and the list of problems
-  opens at its first. An earlier jump that's now beyond the end keeps its address, in case the file
-  grows again, and until it does, `b` goes to the last byte.
+- Only `r` reloads, and only on the bytes or the map. It isn't a jump. Afterwards the cursor, and
+  each place that `b` goes back to, is on the field that `g` would show there now, and the list of
+  problems opens at its first. An earlier jump that's now beyond the end keeps its address, in case
+  the file grows again, and until it does, `b` goes to the last byte.
 - A reload that fails says why until the next key. The path follows the reason only if both fit on
   the bottom line. A reason that's wider than the screen wraps over the lines about the field.
