@@ -413,6 +413,8 @@ fn Decoder.stop_list(edit self, id: FieldId, amount: Amount?, stop: Stop) {
     every source in count.sources { @file.is_flagged(source) }
   }
 
+  claim if amount is some(count) and count.sources.size > 0 { @file.problems.size > 0 }
+
   if amount is some(count) { @flag_all(count.sources, stop.count_fault(id, count.value)) }
   fail stop
 }
